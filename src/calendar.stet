@@ -1,0 +1,66 @@
+// Pay periods. Dates are day numbers here and in the rest of the logic, so that they can be added.
+import time { Date }
+
+pub type Day = time.DayNumber
+
+pub fn date(day: Day) -> Date { Date.from_day_number(day) }
+
+// Returns none in the years 0 and 9999, since the pay periods around such a day may have no dates.
+pub fn read_day(text: Str) -> Day? {
+  parsed = try Date.parse(text)
+  if 1 <= parsed.year <= 9998 { parsed.day_number() } else { none }
+}
+
+// A pay period includes both of these days.
+pub data Period { first: Day, last: Day } where first <= last <= first + 30
+
+// An anchor is the first day of any one period.
+pub type Calendar = weekly(anchor: Day) | biweekly(anchor: Day) | semimonthly | monthly
+
+pub type PeriodsPerYear = Int where 12 <= it <= 52
+
+pub fn Calendar.periods_per_year(self) -> PeriodsPerYear {
+  match self {
+    :weekly(_) => 52
+    :biweekly(_) => 26
+    :semimonthly => 24
+    :monthly => 12
+  }
+}
+
+pub fn Calendar.period_of(self, day: Day) -> Period {
+  match self {
+    :weekly(anchor) => fixed_period(day, anchor, 7)
+    :biweekly(anchor) => fixed_period(day, anchor, 14)
+    :semimonthly => if date(day).day <= 15 { month_part(day, 1, 15) } else { month_part(day, 16) }
+    :monthly => month_part(day, 1)
+  }
+}
+
+fn fixed_period(day: Day, anchor: Day, length: Int) -> Period {
+  first = day - (day - anchor).floor_mod(length)
+  Period { first, last: first + length - 1 }
+}
+
+// The part of this day's month between two days of the month. A short month ends it early.
+fn month_part(day: Day, first: Int, last: Int = 31) -> Period {
+  within = date(day)
+  Period { first: within.with_day(first).day_number(), last: within.with_day(last).day_number() }
+}
+
+pub spec fn are_consecutive(periods: [Period]) -> Bool {
+  every i in 1..periods.size { periods[i].first == periods[i - 1].last + 1 }
+}
+
+// The periods from the one that holds `first` to the one that holds `last`.
+pub fn Calendar.periods(self, first: Day, last: Day) -> List<Period> {
+  claim are_consecutive(result)
+
+  var periods: List<Period> = [@period_of(first)]
+  while periods[periods.size - 1].last < last {
+    next = periods[periods.size - 1].last + 1
+    periods.push(Period { first: next, last: @period_of(next).last })
+  }
+
+  periods
+}
