@@ -1,0 +1,78 @@
+import ./helpers { day }
+
+const header = "employee,field,effective,value,entered\n"
+
+fn problems_in(text: Str) -> List<Text> {
+  _ = read(text) catch e {
+    return e.found.map(problem => "{problem.line}: {problem.message}")
+  }
+
+  []
+}
+
+test "each kind of change is read" {
+  entries = read(
+    header + """
+      7,hire,2026-01-05,,2026-01-02
+      7,pay,2026-01-05,21.50/hour,2026-01-02
+      7,hours,2026-01-05,37.5,2026-01-02
+      7,department,2026-01-05,"Parts, East",2026-01-02
+      7,termination,2026-03-01,,2026-01-02
+      7,termination,2026-03-01,(void),2026-01-03
+      """
+  )
+  expect entries.map(entry => entry.change) == [
+    :hire,
+    :pay(:hourly(21.5)),
+    :hours(37.5),
+    :department("Parts, East"),
+    :termination,
+    :void(:termination),
+  ]
+}
+
+test "a spreadsheet's headings, spaces, blank rows and extra columns are accepted" {
+  text = "\u{feff}Entered,Name, Employee,Field,Value,Effective\r\n,,,,,\r\n"
+    + "1970-01-01,Ann, 007 ,hire,,2026-01-05\r\n"
+  expect read(text) == [
+    Entry {
+      line: 3,
+      employee: "007",
+      effective: day("2026-01-05"),
+      change: :hire,
+      entered: Moment.epoch(),
+    },
+  ]
+}
+
+test "a time of entry has several spellings" {
+  text = each("1970-01-01 01:30", "1970-01-01T01:30:00", "1970-01-01T03:30:00+02:00")
+  expect read_entered(text) == Moment.epoch() + 90m
+}
+
+test "every bad row is named" {
+  expect problems_in(
+    header + """
+      ,hire,2026-01-05,,2026-01-02
+      7,bonus,2026-01-05,5,2026-01-02
+      7,termination,9999-12-31,,2026-01-02
+      7,hire,2026-01-05,yes,2026-01-02
+      7,department,2026-01-05,,2026-01-02
+      7,hours,2026-01-05,40,2026-01-02 25:00
+      7,department,2026-01-05,"Parts,2026-01-02
+      """
+  )
+    == [
+      "2: the employee is blank",
+      "3: field must be hire, pay, hours, department or termination",
+      "4: effective must be a date like 2026-01-31, in years 1 to 9998",
+      "5: a hire or a termination takes no value, except (void)",
+      "6: the department is blank",
+      "7: entered must be like 2026-01-31 or 2026-01-31 14:05:00",
+      "8: a quote isn't closed",
+    ]
+}
+
+expect problems_in("employee,field,value\n") == ["1: no effective column", "1: no entered column"]
+expect problems_in("").size == 5
+expect read(header).is_empty()

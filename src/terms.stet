@@ -1,0 +1,50 @@
+// The terms of employment: pay, hours and department.
+
+pub type Money = Decimal(2)
+pub type Rate = Decimal(4)
+pub type HourCount = Decimal(2)
+
+// The limits on pay keep a period's exact arithmetic inside an Int.
+pub type Salary = Money where 0 <= it <= 100_000_000_000
+pub type HourlyRate = Rate where 0 <= it <= 10_000_000
+pub type WeeklyHours = HourCount where 0 <= it <= 168
+
+pub type Pay = yearly(Salary) | hourly(HourlyRate)
+
+pub data Terms { pay: Pay, hours: WeeklyHours, department: Text }
+
+// Reads pay such as 52000/year or 21.50/hour.
+pub fn read_pay(text: Str) -> Pay? {
+  match text.cut('/') {
+    (amount, some("year")) => :yearly(try Salary.of(try Money.read(amount)))
+    (amount, some("hour")) => :hourly(try HourlyRate.of(try Rate.read(amount)))
+    else => none
+  }
+}
+
+pub fn read_hours(text: Str) -> WeeklyHours? { WeeklyHours.of(try HourCount.read(text)) }
+
+pub fn Pay.amount_text(self) -> Text {
+  match self {
+    :yearly(salary) => salary.text()
+    :hourly(rate) => rate.text()
+  }
+}
+
+pub fn Pay.unit(self) -> Str {
+  match self {
+    :yearly(_) => "year"
+    :hourly(_) => "hour"
+  }
+}
+
+expect read_pay("52000/year") == :yearly(52_000)
+expect read_pay("21.1234/hour") == :hourly(21.1234)
+expect read_hours("37.5") == 37.5
+
+test "an amount is refused, and never rounded or guessed" {
+  text =
+    each("52000", "5/week", "-1/hour", "1.001/year", "52,000/year", "10000000.01/hour", "/year")
+  expect read_pay(text) is none
+  expect read_hours(each("", "-1", "168.01", "37.501")) is none
+}
