@@ -1,6 +1,4 @@
-import ./helpers { day }
-
-const header = "employee,field,effective,value,entered\n"
+import ./helpers { day, header }
 
 fn problems_in(text: Str) -> List<Text> {
   _ = read(text) catch e {
