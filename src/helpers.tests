@@ -1,5 +1,7 @@
 import ./calendar { Day, Period }
+import ./corrections
 import ./entries { Entry }
+import ./history { History }
 
 pub fn day(text: Str) -> Day { calendar.read_day(text) else panic("a test has a bad date") }
 
@@ -9,3 +11,15 @@ pub const header = "employee,field,effective,value,entered\n"
 
 // Reads rows of an export. The first is on line 2.
 pub fn rows(text: Str) -> List<Entry> { entries.read(header + text) }
+
+// Rows that hire employee 7 into Parts, for 40 hours a week.
+pub fn hired(on: Str, pay: Str) -> Text {
+  changes([("hire", on, ""), ("pay", on, pay), ("hours", on, "40"), ("department", on, "Parts")])
+}
+
+// Rows for employee 7, each from a field, an effective date and a value.
+pub fn changes(cells: [(Str, Str, Str)]) -> Text {
+  cells.map(((field, effective, value)) => "7,{field},{effective},{value},2026-01-01\n").join("")
+}
+
+pub fn history_of(text: Str) -> History { History.new(corrections.resolve(rows(text)).standing) }

@@ -1,0 +1,160 @@
+// What the old system says about one employee on each day, once corrections are resolved.
+import ./calendar { Day }
+import ./entries { Entry }
+import ./problems { Problem }
+import ./terms { Pay, Terms, WeeklyHours }
+
+// The last day of a spell that hasn't ended. It's 9999-12-31, which no entry can have.
+const no_end: Day = 2_932_896
+
+// An unbroken run of days in employment, including both of these.
+pub data Spell { first: Day, last: Day } where first <= last
+
+// Terms that hold until the next stage begins, even across a break in employment.
+pub data Stage { first: Day, terms: Terms }
+
+pub type History { pub readonly spells: List<Spell>, pub readonly stages: List<Stage> }
+  claim have_breaks_between(@spells)
+  claim are_in_order(@stages)
+  claim every spell in @spells { @stages.size > 0 and @stages[0].first <= spell.first }
+
+pub spec fn have_breaks_between(spells: [Spell]) -> Bool {
+  every j in 0..spells.size {
+    every i in 0..j { spells[i].last + 1 < spells[j].first }
+  }
+}
+
+pub spec fn are_in_order(stages: [Stage]) -> Bool {
+  every j in 0..stages.size {
+    every i in 0..j { stages[i].first <= stages[j].first }
+  }
+}
+
+pub spec fn History.employs(self, day: Int) -> Bool {
+  any spell in @spells { spell.first <= day <= spell.last }
+}
+
+// Takes the entries that stand for one employee, in any order.
+pub fn History.new(standing: [Entry]) -> History {
+  // On one day a hire sorts before a termination, so that a spell can be a single day.
+  events = standing.sorted_by(entry => (entry.effective, Int(entry.change.field())))
+  spells = spells_of(events)
+  stages = stages_of(events)
+  if spells.first() is some(spell) and (stages.is_empty() or stages[0].first > spell.first) {
+    fail missing_terms(events, spell.first)
+  }
+
+  // Without this, a mistyped employee would pass for someone whose hire was withdrawn.
+  if standing.first() is some(entry) and not standing.any(each => each.change.field() == :hire) {
+    fail Problem { line: entry.line, message: "this employee has no hire" }
+  }
+
+  History { spells, stages }
+}
+
+fn spells_of(events: [Entry]) -> List<Spell> {
+  claim if succeeds { have_breaks_between(result) }
+
+  var spells = List<Spell>()
+  for event in events {
+    invariant have_breaks_between(spells)
+
+    day = event.effective
+    latest = spells.last()
+    if event.change is :hire {
+      if latest?.last == no_end {
+        fail Problem { line: event.line, message: "this hire is of someone who's still employed" }
+      }
+
+      if latest is some(spell) and day <= spell.last + 1 {
+        spells[spells.size - 1].last = no_end  // No day was missed, so there's no break.
+      } else {
+        spells.push(Spell { first: day, last: no_end })
+      }
+    } else if event.change is :termination {
+      if latest?.last != no_end {
+        fail Problem {
+          line: event.line,
+          message: "this termination is of someone who isn't employed",
+        }
+      }
+
+      spells[spells.size - 1].last = day
+    }
+  }
+
+  spells
+}
+
+// Begins a stage at each change, from the time that all three terms are known.
+fn stages_of(events: [Entry]) -> List<Stage> {
+  proved require every j in 0..events.size {
+    every i in 0..j { events[i].effective <= events[j].effective }
+  }
+
+  claim are_in_order(result)
+
+  var stages = List<Stage>()
+  var pay: Pay? = none, hours: WeeklyHours? = none, department: Text? = none
+  for at, event in events {
+    invariant are_in_order(stages)
+    invariant every stage in stages { at > 0 and stage.first <= events[at - 1].effective }
+
+    match event.change {
+      :pay(value) => pay = value
+      :hours(value) => hours = value
+      :department(value) => department = value
+      :hire | :termination | :void(_) => continue
+    }
+
+    if (pay, hours, department) is (some(p), some(h), some(d)) {
+      stages.push(Stage {
+        first: event.effective,
+        terms: Terms { pay: p, hours: h, department: d },
+      })
+    }
+  }
+
+  stages
+}
+
+fn missing_terms(events: [Entry], hired: Day) -> Problem {
+  hire = events.first_where(event => event.change is :hire) else panic("a spell begins with a hire")
+  known = events.filter(event => event.effective <= hired and event.change is not :void(_))
+  needed: List<entries.Field> = [:pay, :hours, :department]
+  missing = needed.filter(field => not known.any(event => event.change.field() == field))
+  names = missing.map(field => "{field.name}").join(" or ")
+  Problem { line: hire.line, message: "no {names} is in force on the day of this hire" }
+}
+
+// The first spell that ends on this day or later.
+pub fn History.spell_from(self, day: Int) -> Spell? {
+  claim match result {
+    some(spell) => @spells.has(spell) and day <= spell.last and every other in @spells {
+      other.last < day or other == spell or spell.last + 1 < other.first
+    }
+    none => every spell in @spells { spell.last < day }
+  }
+
+  @spells.get(@spells.partition_point(spell => spell.last < day))
+}
+
+pub fn History.is_employed(self, day: Int) -> Bool {
+  claim result == @employs(day)
+
+  @spell_from(day) is some(spell) and spell.first <= day
+}
+
+// The position of the last stage that has begun by this day, or -1 before the first.
+pub spec fn History.stage_number(self, day: Int) -> Int {
+  claim -1 <= result < @stages.size
+
+  @stages.count(stage => stage.first <= day) - 1
+}
+
+pub fn History.terms_on(self, day: Day) -> read Terms {
+  require @stages.size > 0 and @stages[0].first <= day
+  claim @stage_number(day) >= 0 and result == @stages[@stage_number(day)].terms
+
+  @stages[@stages.partition_point(stage => stage.first <= day) - 1].terms
+}

@@ -1,0 +1,61 @@
+import ./helpers { changes, day, hired, history_of }
+
+fn with_hire(cells: [(Str, Str, Str)]) -> History {
+  history_of(hired("2026-01-05", "20/hour") + changes(cells))
+}
+
+test "each term lasts until its own next change" {
+  history = with_hire([("pay", "2026-03-01", "22/hour"), ("department", "2026-02-01", "Sales")])
+  expect history.terms_on(day("2026-01-31"))
+    == Terms { pay: :hourly(20), hours: 40, department: "Parts" }
+  expect history.terms_on(day("2026-02-01"))
+    == Terms { pay: :hourly(20), hours: 40, department: "Sales" }
+  expect history.terms_on(day("2030-01-01"))
+    == Terms { pay: :hourly(22), hours: 40, department: "Sales" }
+}
+
+test "a termination's date is the last day employed, and a rehire keeps the old terms" {
+  history = with_hire([("termination", "2026-01-05", ""), ("hire", "2026-01-07", "")])
+  expect ["2026-01-04", "2026-01-05", "2026-01-06", "2026-01-07"].map(
+    text => history.is_employed(day(text))
+  ) == [false, true, false, true]
+  expect history.terms_on(day("2026-01-07")).pay == :hourly(20)
+}
+
+test "a rehire on the next day isn't a break" {
+  history = with_hire([("termination", "2026-01-20", ""), ("hire", "2026-01-21", "")])
+  expect history.spells == [Spell { first: day("2026-01-05"), last: no_end }]
+}
+
+test "a withdrawn hire leaves no employment" {
+  expect with_hire([("hire", "2026-01-05", "(void)")]).spells.is_empty()
+}
+
+test "a history that makes no sense is refused" {
+  expect with_hire([("hire", "2026-02-01", "")]) fails Problem {
+    line: 6,
+    message: "this hire is of someone who's still employed",
+  }
+
+  expect with_hire([("termination", "2026-02-01", ""), ("hire", "2026-02-01", "")]) fails Problem {
+    line: 7,
+    message: "this hire is of someone who's still employed",
+  }
+
+  expect with_hire([("termination", "2026-01-04", "")]) fails Problem {
+    line: 6,
+    message: "this termination is of someone who isn't employed",
+  }
+
+  expect with_hire([
+    ("pay", "2026-01-05", "(void)"),
+    ("hours", "2026-01-05", "(void)"),
+    ("pay", "2026-01-06", "9/hour"),
+  ]) fails Problem { line: 2, message: "no pay or hours is in force on the day of this hire" }
+  expect history_of(changes([("pay", "2026-01-05", "20/hour")])) fails Problem {
+    line: 2,
+    message: "this employee has no hire",
+  }
+}
+
+expect "{calendar.date(no_end)}" == "9999-12-31"
