@@ -13,6 +13,19 @@ pub type Pay = yearly(Salary) | hourly(HourlyRate)
 
 pub data Terms { pay: Pay, hours: WeeklyHours, department: Text }
 
+// A year's pay in millionths, which is exact for any rate and hours.
+pub type YearlyMicros = Int where 0 <= it <= 100_000_000_000_000_000
+
+pub const micros_per_cent = 10_000
+const weeks_per_year = 52
+
+pub fn Terms.yearly_micros(self) -> YearlyMicros {
+  match @pay {
+    :yearly(salary) => salary.units * micros_per_cent
+    :hourly(rate) => rate.units * @hours.units * weeks_per_year
+  }
+}
+
 // Reads pay such as 52000/year or 21.50/hour.
 pub fn read_pay(text: Str) -> Pay? {
   match text.cut('/') {

@@ -1,0 +1,96 @@
+// What the old system and the new one pay for a period.
+import ./calendar { Day, Period, PeriodsPerYear }
+import ./history { History }
+import ./terms { Money, Terms, YearlyMicros, micros_per_cent }
+
+pub type CountedDays = calendar_days | workdays
+pub type Rounding = half_up | half_even | down
+
+// The old system's rule. Each day that counts earns an equal share of a period's pay, at that
+// day's terms. The period's total is rounded once.
+pub data Rule { periods_per_year: PeriodsPerYear, days: CountedDays, rounding: Rounding }
+
+// Day 0 was a Thursday, so the remainders 2 and 3 are Saturday and Sunday.
+pub spec fn Rule.counts(self, day: Int) -> Bool {
+  @days is :calendar_days or (day.floor_mod(7) != 2 and day.floor_mod(7) != 3)
+}
+
+pub spec fn Rule.counted_days(self, period: Period) -> [Int] {
+  range_list(period.first, period.last + 1).filter(day => @counts(day))
+}
+
+// What `micros` comes to in cents, when it's divided into this many shares.
+pub spec fn Rule.share_in_cents(self, micros: Int, shares: Int) -> Int {
+  if shares <= 0 { return 0 }
+  divisor = shares * 10_000
+  cents = micros / divisor
+  twice_rest = 2 * (micros % divisor)
+  goes_up = match @rounding {
+    :half_up => twice_rest >= divisor
+    :half_even => twice_rest > divisor or (twice_rest == divisor and cents % 2 == 1)
+    :down => false
+  }
+
+  if goes_up { cents + 1 } else { cents }
+}
+
+pub spec fn yearly_micros_on(history: History, day: Int) -> Int {
+  stage = history.stage_number(day)
+  if history.employs(day) and stage >= 0 { history.stages[stage].terms.yearly_micros() } else { 0 }
+}
+
+pub spec fn Rule.old_cents(self, history: History, period: Period) -> Int {
+  days = @counted_days(period)
+  @share_in_cents(days.sum(day => yearly_micros_on(history, day)), @periods_per_year * days.size)
+}
+
+pub spec fn Rule.base_cents(self, terms: Terms) -> Int {
+  @share_in_cents(terms.yearly_micros(), @periods_per_year)
+}
+
+fn Rule.share(self, micros: Int, shares: Int) -> Money {
+  require micros >= 0, 1 <= shares <= 52 * 31
+  claim result.units == @share_in_cents(micros, shares)
+
+  mode: Round = match @rounding {
+    :half_up => :half_up
+    :half_even => :half_even
+    :down => :down
+  }
+
+  Money.units(
+    micros.mul_div(1, shares * micros_per_cent, mode)
+      else panic("a share is no larger than the whole")
+  )
+}
+
+// What the new system pays for any period that has a record with these terms.
+pub fn Rule.base_pay(self, terms: Terms) -> Money {
+  claim result.units == @base_cents(terms)
+
+  @share(terms.yearly_micros(), @periods_per_year)
+}
+
+fn Rule.is_counted(self, day: Day) -> Bool {
+  claim result == @counts(day)
+
+  @days is :calendar_days or (day + 3).floor_mod(7) < 5
+}
+
+pub fn Rule.old_pay(self, history: History, period: Period) -> Money {
+  claim result.units == @old_cents(history, period)
+
+  var micros = 0, day_count = 0
+  for day in period.first..period.last + 1 {
+    invariant day_count == range_list(period.first, day).filter(each => @counts(each)).size
+    invariant micros == range_list(period.first, day)
+      .filter(each => @counts(each))
+      .sum(each => yearly_micros_on(history, each))
+
+    if not @is_counted(day) { continue }
+    day_count += 1
+    if history.is_employed(day) { micros += history.terms_on(day).yearly_micros() }
+  }
+
+  @share(micros, @periods_per_year * day_count)
+}

@@ -1,0 +1,45 @@
+import ./helpers { changes, hired, history_of, period }
+
+fn monthly(days: CountedDays, rounding: Rounding = :half_up) -> Rule {
+  Rule { periods_per_year: 12, days, rounding }
+}
+
+fn january_pay(rule: Rule, text: Str) -> Money {
+  rule.old_pay(history_of(text), period("2026-01-01", "2026-01-31"))
+}
+
+// January 2026 has 22 workdays, and 12 of them are on the 15th or later.
+test "a raise is shared out by the days that count" {
+  text = hired("2025-06-01", "36000/year") + changes([("pay", "2026-01-15", "48000/year")])
+  expect january_pay(monthly(:calendar_days), text) == 3548.39  // (14 * 3000 + 17 * 4000) / 31
+  expect january_pay(monthly(:workdays), text) == 3545.45       // (10 * 3000 + 12 * 4000) / 22
+}
+
+test "days outside employment earn nothing" {
+  weekend = hired("2026-01-03", "36000/year") + changes([("termination", "2026-01-04", "")])
+  expect january_pay(monthly(:calendar_days), weekend) == 193.55
+  expect january_pay(monthly(:workdays), weekend) == 0
+}
+
+test "hours change hourly pay, and not a salary" {
+  halved = changes([("hours", "2026-01-01", "20")])
+  expect january_pay(monthly(:workdays), hired("2025-06-01", "30/hour") + halved) == 2600
+  expect january_pay(monthly(:workdays), hired("2025-06-01", "36000/year") + halved) == 3000
+}
+
+test "half a cent goes as the rule says" {
+  (rounding, low, high): (Rounding, Money, Money) =
+    each((:half_up, 100.01, 100.02), (:half_even, 100.00, 100.02), (:down, 100.00, 100.01))
+  rule = monthly(:calendar_days, rounding)
+  expect january_pay(rule, hired("2025-06-01", "1200.06/year")) == low
+  expect january_pay(rule, hired("2025-06-01", "1200.18/year")) == high
+}
+
+test "the largest pay is exact" {
+  text = hired("2025-06-01", "100000000000/year")
+  expect january_pay(monthly(:calendar_days), text) == 8_333_333_333.33
+}
+
+test "workdays are Monday to Friday" (day: Day) {
+  expect monthly(:workdays).is_counted(day) == (calendar.date(day).weekday() <= 5)
+}
