@@ -50,6 +50,9 @@ fn month_part(day: Day, first: Int, last: Int = 31) -> Period {
 
 pub spec fn are_consecutive(periods: [Period]) -> Bool {
   every i in 1..periods.size { periods[i].first == periods[i - 1].last + 1 }
+    and every j in 0..periods.size {
+      every i in 0..j { periods[i].last < periods[j].first }
+    }
 }
 
 // The periods from the one that holds `first` to the one that holds `last`.
