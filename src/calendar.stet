@@ -29,6 +29,8 @@ pub fn Calendar.periods_per_year(self) -> PeriodsPerYear {
 }
 
 pub fn Calendar.period_of(self, day: Day) -> Period {
+  claim result.first <= day <= result.last
+
   match self {
     :weekly(anchor) => fixed_period(day, anchor, 7)
     :biweekly(anchor) => fixed_period(day, anchor, 14)
@@ -58,6 +60,7 @@ pub spec fn are_consecutive(periods: [Period]) -> Bool {
 // The periods from the one that holds `first` to the one that holds `last`.
 pub fn Calendar.periods(self, first: Day, last: Day) -> List<Period> {
   claim are_consecutive(result)
+  claim result.size > 0 and result[0].first <= first and last <= result[result.size - 1].last
 
   var periods: List<Period> = [@period_of(first)]
   while periods[periods.size - 1].last < last {

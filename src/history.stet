@@ -5,7 +5,7 @@ import ./problems { Problem }
 import ./terms { Pay, Terms, WeeklyHours }
 
 // The last day of a spell that hasn't ended. It's 9999-12-31, which no entry can have.
-const no_end: Day = 2_932_896
+pub const no_end: Day = 2_932_896
 
 // An unbroken run of days in employment, including both of these.
 pub data Spell { first: Day, last: Day } where first <= last
