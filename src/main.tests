@@ -1,0 +1,123 @@
+// These tests run the real main on a simulated machine.
+import server/scenarios {
+  CommandResult, check_all_or_nothing, check_concurrent, read_file, run_command, write_file,
+}
+import ./helpers { changes, header, hired }
+
+const example: [u8] = embed "../example/export.csv"
+const monthly = "in.csv -o out --frequency monthly --prorate-by workdays"
+
+fn with_export(export: [u8], scene: fn()) {
+  scenarios.run(main, autostart: false, files: [("in.csv", export)], scene)
+}
+
+// The lines of an output file, after its header.
+fn saved(name: Str) -> List<Text> {
+  text = read_file("out/{name}") else panic("the file wasn't saved")
+  text.lines()[1..].map(line => "{line}")
+}
+
+test "the example in README.md" with scenarios {
+  with_export(example, () => {
+    expect run_command(monthly)
+      == CommandResult { stdout: "2 employees: 5 records, 3 adjustments\n" }
+    expect read_file("out/records.csv") == """
+      employee,start,end,end_reason,pay,pay_per,hours,department,base_pay
+      E1,2026-01-01,2026-04-30,change,36000.00,year,40.00,Parts,3000.00
+      E1,2026-05-01,2026-05-31,change,45000.00,year,40.00,Parts,3750.00
+      E1,2026-06-01,,ongoing,45000.00,year,40.00,Sales,3750.00
+      E2,2026-01-01,2026-03-10,termination,21.5000,hour,30.00,Parts,2795.00
+      E2,2026-04-01,,ongoing,21.5000,hour,30.00,Parts,2795.00
+
+      """
+    expect read_file("out/adjustments.csv") == """
+      employee,period_start,period_end,base_pay,adjustment,old_pay,has_record
+      E1,2026-04-01,2026-04-30,3000.00,272.73,3272.73,yes
+      E2,2026-01-01,2026-01-31,2795.00,-889.32,1905.68,yes
+      E2,2026-03-01,2026-03-31,2795.00,-1016.36,1778.64,yes
+
+      """
+  })
+}
+
+test "the options choose the calendar and the rule" with scenarios {
+  (options, expected) = each(
+    ("weekly --anchor 2026-01-05", "7,2026-01-05,2026-01-11,1000.00,-142.86,857.14,yes"),
+    ("biweekly --anchor 2025-12-29", "7,2025-12-29,2026-01-11,2000.00,-1142.86,857.14,yes"),
+    ("semimonthly", "7,2026-01-01,2026-01-15,2166.67,-722.23,1444.44,yes"),
+    ("monthly", "7,2026-01-01,2026-01-31,4333.33,-698.92,3634.41,yes"),
+    ("monthly --rounding down", "7,2026-01-01,2026-01-31,4333.33,-698.93,3634.40,yes"),
+  )
+  with_export(header + hired("2026-01-06", "52000/year"), () => {
+    expect run_command("in.csv -o out --prorate-by calendar-days --frequency {options}").exit_code
+      == 0
+    expect saved("adjustments.csv") == [expected]
+  })
+}
+
+test "pay in a period with no record gets a warning" with scenarios {
+  rehire = changes([("termination", "2026-01-31", ""), ("hire", "2026-02-16", "")])
+  with_export(header + hired("2026-01-01", "36000/year") + rehire, () => {
+    expect run_command(monthly).stderr
+      == "payperiods: warning: 1 adjustment is in a period with no record (see has_record in adjustments.csv)\n"
+    expect saved("adjustments.csv") == ["7,2026-02-01,2026-02-28,0.00,1500.00,1500.00,no"]
+  })
+}
+
+test "the earliest and latest dates convert" with scenarios {
+  export = header + hired("0001-01-01", "20/hour") + changes([("hours", "9998-12-31", "30")])
+  with_export(export, () => {
+    expect run_command(monthly).exit_code == 0
+    expect saved("records.csv") == [
+      "7,0001-01-01,9998-12-31,change,20.0000,hour,40.00,Parts,3466.67",
+      "7,9999-01-01,,ongoing,20.0000,hour,30.00,Parts,2600.00",
+    ]
+  })
+}
+
+test "each employee's problem is named, and nothing is written" with scenarios {
+  export = header
+    + hired("2026-01-01", "20/hour")
+    + "9,hours,2026-01-01,40,2026-01-01\n8,hire,2026-01-01,,2026-01-01\n"
+  with_export(export, () => {
+    expect run_command(monthly) == CommandResult {
+      exit_code: 1,
+      stderr: "payperiods: line 6: this employee has no hire\n"
+        + "payperiods: line 7: no pay or hours or department is in force on the day of this hire\n",
+    }
+
+    expect read_file("out/records.csv") is none
+  })
+}
+
+test "a wrong command line or an unreadable export exits with 2" with scenarios {
+  with_export(example, () => {
+    expect run_command("in.csv -o out --frequency weekly --prorate-by workdays").exit_code == 2
+    expect run_command("{monthly} --anchor 2026-01-05").exit_code == 2
+    expect run_command("in.csv -o out --frequency monthly").exit_code == 2
+    expect run_command(monthly.replace("in.csv", "x"))
+      == CommandResult { exit_code: 2, stderr: "payperiods: \"x\": no such file or folder\n" }
+    write_file("in.csv", [0xff])
+    expect run_command(monthly).exit_code == 2
+  })
+}
+
+test "an earlier run's files are never replaced" with scenarios {
+  with_export(example, () => {
+    expect run_command(monthly).exit_code == 0
+    first = saved("records.csv")
+    write_file("in.csv", header)
+    expect run_command(monthly)
+      == CommandResult { exit_code: 3, stderr: "payperiods: \"out\": it already exists\n" }
+    expect saved("records.csv") == first
+  })
+}
+
+test "whatever fails, there are all of the files or none" with scenarios {
+  with_export(example, () => check_all_or_nothing(monthly))
+}
+
+test "two runs into one folder don't mix their files" with scenarios {
+  other = "in.csv -o out --frequency semimonthly --prorate-by calendar-days"
+  with_export(example, () => check_concurrent(monthly, other))
+}

@@ -1,0 +1,66 @@
+// Converts a whole export, an employee at a time.
+import ./calendar { Calendar }
+import ./conversion { Conversion }
+import ./entries
+import ./problems { Problem, Problems }
+import ./proration { Rule }
+import ./tables { Table }
+
+pub type Migration {
+  employee_count: Int = 0,
+  records: Table = tables.records_table(),
+  adjustments: Table = tables.adjustments_table(),
+  paid_without_record: Int = 0,
+}
+
+pub fn migrate(export: Str, schedule: Calendar, rule: Rule) -> Migration {
+  var all = entries.read(export)
+  all.sort_by(entry => entry.employee[..])
+
+  var migration = Migration {}, found = List<Problem>()
+  for own in all.chunks_by(entry => entry.employee[..]) {
+    converted = conversion.convert(own[0].employee, own, schedule, rule) catch problem {
+      found.push(problem)
+      continue
+    }
+
+    migration.add(converted, rule)
+  }
+
+  if not found.is_empty() {
+    fail Problems { found: found.sorted_by(problem => problem.line) }
+  }
+
+  migration
+}
+
+fn Migration.add(edit self, converted: Conversion, rule: Rule) {
+  @employee_count += 1
+  @records.add_records(converted, rule)
+  @adjustments.add_adjustments(converted)
+  @paid_without_record += converted.adjustments.count(adjustment => not adjustment.has_record)
+}
+
+pub fn Migration.summary(self) -> Text {
+  employees = @employee_count.with_noun("employee", "employees")
+  records = @records.row_count.with_noun("record", "records")
+  adjustments = @adjustments.row_count.with_noun("adjustment", "adjustments")
+  "{employees}: {records}, {adjustments}"
+}
+
+// What someone should look at before the files are imported.
+pub fn Migration.warnings(self) -> List<Text> {
+  var warnings = List<Text>()
+  if @paid_without_record > 0 {
+    count = @paid_without_record.with_noun("adjustment is", "adjustments are")
+    warnings.push("{count} in a period with no record (see has_record in adjustments.csv)")
+  }
+
+  warnings
+}
+
+// Each file's name and contents.
+pub fn Migration.into_files(take self) -> List<(Text, Text)> {
+  Migration { records, adjustments, .. } = take self
+  [records.into_file(), adjustments.into_file()]
+}

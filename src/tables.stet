@@ -1,0 +1,61 @@
+// The CSV files that a run writes.
+import csv
+import ./calendar { date }
+import ./conversion { Conversion }
+import ./proration { Rule }
+
+pub type Table { name: Text, writer: csv.Writer, pub readonly row_count: Int = 0 }
+
+fn Table.new(name: Str, take writer: csv.Writer, columns: Str) -> Table {
+  writer.write_row(columns.words().map(column => "{column}"))
+  Table { name, writer }
+}
+
+fn Table.add(edit self, cells: [Text]) {
+  @writer.write_row(cells)
+  @row_count += 1
+}
+
+// The file's name and its contents.
+pub fn Table.into_file(take self) -> (Text, Text) { (@name, @writer.take_text()) }
+
+pub fn records_table() -> Table {
+  columns = "employee start end end_reason pay pay_per hours department base_pay"
+  Table("records.csv", csv.Writer.for_programs(',', line_ending: :lf), columns)
+}
+
+pub fn Table.add_records(edit self, converted: Conversion, rule: Rule) {
+  for record in converted.records {
+    ending = converted.ending_of(record)
+    @add([
+      converted.employee,
+      "{date(record.first)}",
+      if ending is :ongoing { "" } else { "{date(record.last)}" },
+      "{ending.name}",
+      record.terms.pay.amount_text(),
+      record.terms.pay.unit(),
+      "{record.terms.hours}",
+      record.terms.department,
+      "{rule.base_pay(record.terms)}",
+    ])
+  }
+}
+
+pub fn adjustments_table() -> Table {
+  columns = "employee period_start period_end base_pay adjustment old_pay has_record"
+  Table("adjustments.csv", csv.Writer.for_programs(',', line_ending: :lf), columns)
+}
+
+pub fn Table.add_adjustments(edit self, converted: Conversion) {
+  for adjustment in converted.adjustments {
+    @add([
+      converted.employee,
+      "{date(adjustment.period.first)}",
+      "{date(adjustment.period.last)}",
+      "{adjustment.base_pay}",
+      "{adjustment.amount}",
+      "{adjustment.old_pay}",
+      if adjustment.has_record { "yes" } else { "no" },
+    ])
+  }
+}
