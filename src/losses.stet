@@ -1,0 +1,171 @@
+// Finds the dates and values in the export that the records don't show.
+import ./calendar { Day }
+import ./conversion { Conversion }
+import ./corrections { Superseded }
+import ./entries { Entry }
+import ./history { no_end }
+import ./records { Record }
+import ./terms { Terms }
+
+pub type Fate =
+  | superseded(winner: Entry)
+  | tie(winner: Entry)  // The winner was entered at the same moment, and only its line decided.
+  | duplicate(winner: Entry)
+  | unused_void  // There was nothing for it to withdraw.
+  | moved(record_start: Day)
+  | joined(record_start: Day)  // The record that covers its date has this value already.
+  | repeated                   // It's the same as the field's previous value.
+  | no_break                   // A termination and a rehire with no day between them.
+  | dropped                    // It's in no record.
+
+pub data Loss { entry: Entry, fate: Fate }
+
+fn has_value(terms: Terms, entry: Entry) -> Bool {
+  match entry.change {
+    :pay(pay) => terms.pay == pay
+    :hours(hours) => terms.hours == hours
+    :department(department) => terms.department == department
+    :hire | :termination | :void(_) => false
+  }
+}
+
+// Whether someone who had only this record would see the entry's date and value.
+pub spec fn shows(record: Record, entry: Entry, converted: Conversion) -> Bool {
+  day = entry.effective
+  match entry.change {
+    :hire => record.first == day and not converted.history.employs(day - 1)
+    :termination => record.last == day and not converted.history.employs(day + 1)
+    :pay(pay) => record.first == day and record.terms.pay == pay
+    :hours(hours) => record.first == day and record.terms.hours == hours
+    :department(department) => record.first == day and record.terms.department == department
+    :void(_) => false
+  }
+}
+
+pub spec fn is_shown(entry: Entry, converted: Conversion) -> Bool {
+  any record in converted.records { shows(record, entry, converted) }
+}
+
+fn record_on(day: Day, all: [Record]) -> read Record? {
+  record = try all.get(all.partition_point(each => each.last < day))
+  if record.first <= day { record } else { none }
+}
+
+// The fate of something that holds from `first` to `last`, and isn't shown on its own date.
+fn moved_or_dropped(first: Day, last: Day, all: [Record]) -> Fate {
+  match all.get(all.partition_point(record => record.terms_day < first)) {
+    some(record) if record.terms_day <= last => :moved(record.first)
+    else => :dropped
+  }
+}
+
+fn fate_of_hire(day: Day, converted: Conversion) -> Fate? {
+  if converted.history.is_employed(day - 1) { return :no_break }
+  if record_on(day, converted.records)?.first == day { return none }
+  spell = converted.history.spell_from(day) else panic("a hire begins a spell")
+  moved_or_dropped(day, spell.last, converted.records)
+}
+
+fn fate_of_termination(day: Day, converted: Conversion) -> Fate? {
+  if converted.history.is_employed(day + 1) { return :no_break }
+  if record_on(day, converted.records)?.last == day { none } else { :dropped }
+}
+
+// `changes` is in order of field and then date, and has no voids.
+fn fate_of_term(changes: [Entry], at: Int, all: [Record]) -> Fate? {
+  entry = changes[at]
+  covering = record_on(entry.effective, all)
+  if covering is some(record)
+      and record.first == entry.effective
+      and has_value(record.terms, entry) {
+    return none
+  }
+
+  if at > 0 and changes[at - 1].change == entry.change { return :repeated }
+  if covering is some(record)
+      and record.terms_day < entry.effective
+      and has_value(record.terms, entry) {
+    return :joined(record.first)
+  }
+
+  last: Day = match changes[at..].first_where(later => later.change != entry.change) {
+    some(next) if next.change.field() == entry.change.field() => next.effective - 1
+    else => no_end
+  }
+
+  moved_or_dropped(entry.effective, last, all)
+}
+
+// Returns none if the records show the change just as it was entered.
+fn fate_of_change(changes: [Entry], at: Int, converted: Conversion) -> Fate? {
+  require 0 <= at < changes.size
+  claim result is not none or is_shown(changes[at], converted)
+
+  match changes[at].change {
+    :hire => fate_of_hire(changes[at].effective, converted)
+    :termination => fate_of_termination(changes[at].effective, converted)
+    :pay(_) | :hours(_) | :department(_) => fate_of_term(changes, at, converted.records)
+    :void(_) => panic("voids were left out")
+  }
+}
+
+fn lost_changes(converted: Conversion) -> List<Loss> {
+  claim every entry in converted.resolved.standing {
+    entry.change is :void(_)
+      or is_shown(entry, converted)
+      or any loss in result { loss.entry == entry }
+  }
+
+  changes = converted.resolved.standing
+    .filter(entry => entry.change is not :void(_))
+    .sorted_by(entry => (Int(entry.change.field()), entry.effective))
+  var losses = List<Loss>()
+  for at, entry in changes {
+    invariant every done in changes[..at] {
+      is_shown(done, converted) or any loss in losses { loss.entry == done }
+    }
+
+    if fate_of_change(changes, at, converted) is some(fate) { losses.push(Loss { entry, fate }) }
+  }
+
+  losses
+}
+
+fn loss_of(lost: Superseded) -> Loss {
+  fate: Fate = if lost.entry.change == lost.winner.change {
+    :duplicate(lost.winner)
+  } else if lost.entry.entered == lost.winner.entered {
+    :tie(lost.winner)
+  } else {
+    :superseded(lost.winner)
+  }
+
+  Loss { entry: lost.entry, fate }
+}
+
+// A void that withdrew nothing may have the wrong date, and so have left a mistake standing.
+fn unused_voids(converted: Conversion) -> List<Loss> {
+  withdrawn = converted.resolved.superseded.filter(lost => lost.entry.change is not :void(_))
+  used_lines = Set.of(withdrawn.map(lost => lost.winner.line))
+  converted.resolved.standing
+    .filter(entry => entry.change is :void(_) and not used_lines.has(entry.line))
+    .map(entry => Loss { entry, fate: :unused_void })
+}
+
+// Returns the losses in the order of the export's lines.
+pub fn find(converted: Conversion) -> List<Loss> {
+  // Every entry that lost to a correction is reported.
+  claim every lost in converted.resolved.superseded {
+    any loss in result { loss.entry == lost.entry }
+  }
+
+  // So is every other change, unless a record shows its date and its value.
+  claim every entry in converted.resolved.standing {
+    entry.change is :void(_)
+      or is_shown(entry, converted)
+      or any loss in result { loss.entry == entry }
+  }
+
+  corrected = converted.resolved.superseded.map(lost => loss_of(lost))
+  (corrected + unused_voids(converted) + lost_changes(converted)).sorted_by(loss => loss.entry.line)
+}

@@ -1,0 +1,83 @@
+import ./calendar { date }
+import ./helpers { changes, hired, rows }
+import ./proration { Rule }
+
+// The losses of someone who's paid monthly and hired on January 1. `text` begins on line 6.
+fn losses_in(text: Str) -> List<Text> {
+  rule = Rule { periods_per_year: 12, days: :workdays, rounding: :half_up }
+  all = rows(hired("2026-01-01", "20/hour") + text)
+  find(conversion.convert("7", all, :monthly, rule)).map(loss => {
+    fate: Text = match loss.fate {
+      :superseded(winner) => "superseded by {winner.line}"
+      :tie(winner) => "tie with {winner.line}"
+      :duplicate(winner) => "duplicate of {winner.line}"
+      :moved(start) => "moved to {date(start)}"
+      :joined(start) => "joined to {date(start)}"
+      :unused_void => "unused void"
+      :repeated => "repeated"
+      :no_break => "no break"
+      :dropped => "dropped"
+    }
+
+    "{loss.entry.line} {fate}"
+  })
+}
+
+test "changes on boundaries, and a termination on any day, lose nothing" {
+  expect losses_in(changes([("hours", "2026-02-01", "30"), ("termination", "2026-02-11", "")]))
+    == []
+}
+
+test "each loser is reported with the entry that won" {
+  expect losses_in("""
+    7,hours,2026-02-01,10,2026-01-01
+    7,hours,2026-02-01,30,2026-01-02
+    7,hours,2026-02-01,20,2026-01-03
+    7,hours,2026-02-01,30,2026-01-03
+    """)
+    == ["6 superseded by 9", "7 duplicate of 9", "8 tie with 9"]
+}
+
+test "a void is reported only if it withdraws nothing" {
+  expect losses_in("""
+    7,hours,2026-02-01,30,2026-01-01
+    7,hours,2026-02-01,(void),2026-01-02
+    7,hours,2026-02-02,(void),2026-01-02
+    """)
+    == ["6 superseded by 7", "8 unused void"]
+}
+
+test "of several changes in one period, only the last reaches a record" {
+  expect losses_in(changes([
+    ("hours", "2026-02-03", "10"),
+    ("hours", "2026-02-10", "20"),
+    ("hours", "2026-02-17", "20"),
+  ])) == ["6 dropped", "7 moved to 2026-03-01", "8 repeated"]
+}
+
+test "a change that's undone leaves its return joined to the old record" {
+  expect losses_in(changes([("hours", "2026-02-03", "10"), ("hours", "2026-03-01", "40")]))
+    == ["6 dropped", "7 joined to 2026-01-01"]
+}
+
+test "a rehire moves back or forward, and takes along a change made during the break" {
+  (rehired, start) = each(("2026-02-20", "2026-03-01"), ("2026-04-20", "2026-04-01"))
+  expect losses_in(changes([
+    ("termination", "2026-02-03", ""),
+    ("hours", "2026-02-10", "20"),
+    ("hire", rehired, ""),
+  ])) == ["7 moved to {start}", "8 moved to {start}"]
+}
+
+test "a second spell inside one period has no record" {
+  expect losses_in(changes([
+    ("termination", "2026-02-03", ""),
+    ("hire", "2026-02-10", ""),
+    ("termination", "2026-02-12", ""),
+  ])) == ["7 dropped", "8 dropped"]
+}
+
+test "a rehire on the next day loses both dates" {
+  expect losses_in(changes([("termination", "2026-01-31", ""), ("hire", "2026-02-01", "")]))
+    == ["6 no break", "7 no break"]
+}
