@@ -30,6 +30,17 @@ pub fn Change.field(self) -> Field {
   }
 }
 
+// The change as the export's value column would have it.
+pub fn Change.value_text(self) -> Text {
+  match self {
+    :hire | :termination => ""
+    :pay(pay) => "{pay.amount_text()}/{pay.unit()}"
+    :hours(hours) => "{hours}"
+    :department(department) => department
+    :void(_) => void_mark
+  }
+}
+
 data Row { employee: Text, field: Text, effective: Text, value: Text, entered: Text }
 
 Row is csv.Csv

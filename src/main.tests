@@ -1,4 +1,5 @@
 // These tests run the real main on a simulated machine.
+import csv
 import server/scenarios {
   CommandResult, check_all_or_nothing, check_concurrent, read_file, run_command, write_file,
 }
@@ -20,7 +21,7 @@ fn saved(name: Str) -> List<Text> {
 test "the example in README.md" with scenarios {
   with_export(example, () => {
     expect run_command(monthly)
-      == CommandResult { stdout: "2 employees: 5 records, 3 adjustments\n" }
+      == CommandResult { stdout: "2 employees: 5 records, 3 adjustments, 8 losses reported\n" }
     expect read_file("out/records.csv") == """
       employee,start,end,end_reason,pay,pay_per,hours,department,base_pay
       E1,2026-01-01,2026-04-30,change,36000.00,year,40.00,Parts,3000.00
@@ -37,6 +38,20 @@ test "the example in README.md" with scenarios {
       E2,2026-03-01,2026-03-31,2795.00,-1016.36,1778.64,yes
 
       """
+
+    // The report's writer may quote more than it has to, so its cells are compared.
+    report = """
+      employee,line,field,effective,value,loss,record_start,winning_line,winning_value,note
+      E1,6,pay,2026-04-21,42000.00/year,superseded,,7,45000.00/year,a correction was entered later
+      E1,7,pay,2026-04-21,45000.00/year,moved,2026-05-01,,,its record begins on a period boundary instead
+      E2,9,hire,2026-01-12,,moved,2026-01-01,,,its record begins on a period boundary instead
+      E2,10,pay,2026-01-12,21.5000/hour,moved,2026-01-01,,,its record begins on a period boundary instead
+      E2,11,hours,2026-01-12,30.00,moved,2026-01-01,,,its record begins on a period boundary instead
+      E2,12,department,2026-01-12,Parts,moved,2026-01-01,,,its record begins on a period boundary instead
+      E2,13,termination,2026-03-06,,superseded,,14,(void),a correction was entered later
+      E2,16,hire,2026-03-23,,moved,2026-04-01,,,its record begins on a period boundary instead
+      """
+    expect csv.rows(read_file("out/report.csv") else "", ',') == csv.rows(report, ',')
   })
 }
 
@@ -61,6 +76,27 @@ test "pay in a period with no record gets a warning" with scenarios {
     expect run_command(monthly).stderr
       == "payperiods: warning: 1 adjustment is in a period with no record (see has_record in adjustments.csv)\n"
     expect saved("adjustments.csv") == ["7,2026-02-01,2026-02-28,0.00,1500.00,1500.00,no"]
+  })
+}
+
+test "a tie and a void that withdraws nothing get warnings" with scenarios {
+  doubtful = changes([("hours", "2026-01-01", "30"), ("pay", "2026-02-01", "(void)")])
+  with_export(header + hired("2026-01-01", "36000/year") + doubtful, () => {
+    expect run_command(monthly) == CommandResult {
+      stdout: "1 employee: 1 record, 0 adjustments, 2 losses reported\n",
+      stderr: "payperiods: warning: 1 conflict was decided by the order of the lines (see tie in report.csv)\n"
+        + "payperiods: warning: 1 void withdraws nothing (see unused_void in report.csv)\n",
+    }
+  })
+}
+
+test "a department is imported as it is, and can't run as a formula in the report" with scenarios {
+  export =
+    header + hired("2026-01-01", "36000/year") + changes([("department", "2026-01-05", "=A1")])
+  with_export(export, () => {
+    expect run_command(monthly).exit_code == 0
+    expect saved("records.csv")[1].contains(",=A1,")
+    expect saved("report.csv")[0].contains("'=A1")
   })
 }
 

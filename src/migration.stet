@@ -2,15 +2,20 @@
 import ./calendar { Calendar }
 import ./conversion { Conversion }
 import ./entries
+import ./losses
 import ./problems { Problem, Problems }
 import ./proration { Rule }
+import ./report
 import ./tables { Table }
 
 pub type Migration {
   employee_count: Int = 0,
   records: Table = tables.records_table(),
   adjustments: Table = tables.adjustments_table(),
+  report: Table = report.new_table(),
   paid_without_record: Int = 0,
+  ties: Int = 0,
+  unused_voids: Int = 0,
 }
 
 pub fn migrate(export: Str, schedule: Calendar, rule: Rule) -> Migration {
@@ -39,13 +44,19 @@ fn Migration.add(edit self, converted: Conversion, rule: Rule) {
   @records.add_records(converted, rule)
   @adjustments.add_adjustments(converted)
   @paid_without_record += converted.adjustments.count(adjustment => not adjustment.has_record)
+  for loss in losses.find(converted) {
+    @report.add(report.row(loss))
+    if loss.fate is :tie(_) { @ties += 1 }
+    if loss.fate is :unused_void { @unused_voids += 1 }
+  }
 }
 
 pub fn Migration.summary(self) -> Text {
   employees = @employee_count.with_noun("employee", "employees")
   records = @records.row_count.with_noun("record", "records")
   adjustments = @adjustments.row_count.with_noun("adjustment", "adjustments")
-  "{employees}: {records}, {adjustments}"
+  reported = @report.row_count.with_noun("loss", "losses")
+  "{employees}: {records}, {adjustments}, {reported} reported"
 }
 
 // What someone should look at before the files are imported.
@@ -56,11 +67,20 @@ pub fn Migration.warnings(self) -> List<Text> {
     warnings.push("{count} in a period with no record (see has_record in adjustments.csv)")
   }
 
+  if @ties > 0 {
+    count = @ties.with_noun("conflict was", "conflicts were")
+    warnings.push("{count} decided by the order of the lines (see tie in report.csv)")
+  }
+
+  if @unused_voids > 0 {
+    count = @unused_voids.with_noun("void withdraws", "voids withdraw")
+    warnings.push("{count} nothing (see unused_void in report.csv)")
+  }
+
   warnings
 }
 
 // Each file's name and contents.
 pub fn Migration.into_files(take self) -> List<(Text, Text)> {
-  Migration { records, adjustments, .. } = take self
-  [records.into_file(), adjustments.into_file()]
+  [(take @records).into_file(), (take @adjustments).into_file(), (take @report).into_file()]
 }

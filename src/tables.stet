@@ -6,12 +6,12 @@ import ./proration { Rule }
 
 pub type Table { name: Text, writer: csv.Writer, pub readonly row_count: Int = 0 }
 
-fn Table.new(name: Str, take writer: csv.Writer, columns: Str) -> Table {
+pub fn Table.new(name: Str, take writer: csv.Writer, columns: Str) -> Table {
   writer.write_row(columns.words().map(column => "{column}"))
   Table { name, writer }
 }
 
-fn Table.add(edit self, cells: [Text]) {
+pub fn Table.add(edit self, cells: [Text]) {
   @writer.write_row(cells)
   @row_count += 1
 }
