@@ -19,6 +19,7 @@ data Options {
   anchor: Date?,  // the first day of any weekly or biweekly period
   prorate_by: CountedDays,  // the days that the old system shared a period's pay between
   rounding: Rounding = :half_up,  // how pay is rounded to cents
+  round_each_rate: Bool,  // round each run of days at one rate, and not just the period's total
 }
 
 Options is cli.Cli {
@@ -63,6 +64,7 @@ fn main() -> u8 {
     periods_per_year: schedule.periods_per_year(),
     days: options.prorate_by,
     rounding: options.rounding,
+    rounds_each_rate: options.round_each_rate,
   }
 
   export = io.read_text(options.export.path()) catch e { return io.report(2, "payperiods: {e}") }

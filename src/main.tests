@@ -70,6 +70,15 @@ test "the options choose the calendar and the rule" with scenarios {
   })
 }
 
+test "each rate is rounded by itself only on request" with scenarios {
+  (flag, expected) = each(("", "2903.23"), (" --round-each-rate", "2903.22"))
+  raises = changes([("pay", "2026-01-04", "36000/year"), ("pay", "2026-01-31", "72002/year")])
+  with_export(header + hired("2026-01-01", "12000/year") + raises, () => {
+    expect run_command(monthly.replace("workdays", "calendar-days") + flag).exit_code == 0
+    expect saved("adjustments.csv")[0].ends_with(",{expected},yes")
+  })
+}
+
 test "pay in a period with no record gets a warning" with scenarios {
   rehire = changes([("termination", "2026-01-31", ""), ("hire", "2026-02-16", "")])
   with_export(header + hired("2026-01-01", "36000/year") + rehire, () => {

@@ -1,14 +1,19 @@
 // What the old system and the new one pay for a period.
 import ./calendar { Day, Period, PeriodsPerYear }
 import ./history { History }
-import ./terms { Money, Terms, YearlyMicros, micros_per_cent }
+import ./terms { Money, Terms, micros_per_cent }
 
 pub type CountedDays = calendar_days | workdays
 pub type Rounding = half_up | half_even | down
 
 // The old system's rule. Each day that counts earns an equal share of a period's pay, at that
-// day's terms. The period's total is rounded once.
-pub data Rule { periods_per_year: PeriodsPerYear, days: CountedDays, rounding: Rounding }
+// day's terms. Either the period's total is rounded, or each run of days at one rate is.
+pub data Rule {
+  periods_per_year: PeriodsPerYear,
+  days: CountedDays,
+  rounding: Rounding,
+  rounds_each_rate: Bool = false,
+}
 
 // Day 0 was a Thursday, so the remainders 2 and 3 are Saturday and Sunday.
 pub spec fn Rule.counts(self, day: Int) -> Bool {
@@ -40,8 +45,13 @@ pub spec fn yearly_micros_on(history: History, day: Int) -> Int {
 }
 
 pub spec fn Rule.old_cents(self, history: History, period: Period) -> Int {
-  days = @counted_days(period)
-  @share_in_cents(days.sum(day => yearly_micros_on(history, day)), @periods_per_year * days.size)
+  rates = @counted_days(period).map(day => yearly_micros_on(history, day))
+  shares = @periods_per_year * rates.size
+  if @rounds_each_rate {
+    rates.chunks_by(rate => rate).sum(run => @share_in_cents(run.sum(), shares))
+  } else {
+    @share_in_cents(rates.sum(), shares)
+  }
 }
 
 pub spec fn Rule.base_cents(self, terms: Terms) -> Int {
@@ -77,20 +87,36 @@ fn Rule.is_counted(self, day: Day) -> Bool {
   @days is :calendar_days or (day + 3).floor_mod(7) < 5
 }
 
+// The yearly pay in force on each day that counts, which is 0 outside employment.
+fn Rule.daily_rates(self, history: History, period: Period) -> List<Int> {
+  claim result == @counted_days(period).map(day => yearly_micros_on(history, day))
+
+  var rates = List<Int>()
+  for day in period.first..period.last + 1 {
+    invariant rates == range_list(period.first, day)
+      .filter(each => @counts(each))
+      .map(each => yearly_micros_on(history, each))
+
+    if not @is_counted(day) { continue }
+    rates.push(if history.is_employed(day) { history.terms_on(day).yearly_micros() } else { 0 })
+  }
+
+  rates
+}
+
 pub fn Rule.old_pay(self, history: History, period: Period) -> Money {
   claim result.units == @old_cents(history, period)
 
-  var micros = 0, day_count = 0
-  for day in period.first..period.last + 1 {
-    invariant day_count == range_list(period.first, day).filter(each => @counts(each)).size
-    invariant micros == range_list(period.first, day)
-      .filter(each => @counts(each))
-      .sum(each => yearly_micros_on(history, each))
+  rates = @daily_rates(history, period)
+  shares = @periods_per_year * rates.size
+  if not @rounds_each_rate { return @share(rates.sum(), shares) }
+  runs = rates.chunks_by(rate => rate)
+  var total: Money = 0
+  for at, run in runs {
+    invariant total.units == runs[..at].sum(done => @share_in_cents(done.sum(), shares))
 
-    if not @is_counted(day) { continue }
-    day_count += 1
-    if history.is_employed(day) { micros += history.terms_on(day).yearly_micros() }
+    total += @share(run.sum(), shares)
   }
 
-  @share(micros, @periods_per_year * day_count)
+  total
 }

@@ -35,6 +35,18 @@ test "half a cent goes as the rule says" {
   expect january_pay(rule, hired("2025-06-01", "1200.18/year")) == high
 }
 
+test "each rate can be rounded by itself, and a new department isn't a new rate" {
+  rule = Rule { ..monthly(:calendar_days), rounds_each_rate: true }
+  text = hired("2025-06-01", "12000/year") + changes([("department", "2026-01-02", "Sales")])
+  expect january_pay(rule, text) == 1000
+
+  // Three days earn 96.774, 27 days earn 2612.903, and the last day earns 193.554.
+  raised =
+    text + changes([("pay", "2026-01-04", "36000/year"), ("pay", "2026-01-31", "72002/year")])
+  expect january_pay(rule, raised) == 2903.22
+  expect january_pay(monthly(:calendar_days), raised) == 2903.23
+}
+
 test "the largest pay is exact" {
   text = hired("2025-06-01", "100000000000/year")
   expect january_pay(monthly(:calendar_days), text) == 8_333_333_333.33
