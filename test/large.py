@@ -1,0 +1,56 @@
+#!/usr/bin/env python3
+"""Converts a large bureau's export, and one very long history, with the built program."""
+import csv
+import datetime
+import os
+import random
+import subprocess
+import sys
+import time
+
+EMPLOYEES = int(sys.argv[1]) if len(sys.argv) > 1 else 10_000
+START = datetime.date(2006, 1, 2)
+
+
+def history(rng, employee, changes, longest_gap):
+    day = START + datetime.timedelta(rng.randrange(365))
+    yield employee, "hire", day, "", day
+    yield employee, "hours", day, 40, day
+    yield employee, "department", day, "Parts", day
+    for _ in range(changes):
+        yield employee, "pay", day, f"{rng.randrange(1500, 6000) / 100}/hour", day
+        if rng.random() < 0.1:
+            yield employee, "pay", day, "50000/year", day + datetime.timedelta(40)
+        if rng.random() < 0.05:
+            yield employee, "termination", day, "", day
+            day += datetime.timedelta(rng.randrange(2, 60))
+            yield employee, "hire", day, "", day
+        day += datetime.timedelta(rng.randrange(1, longest_gap))
+
+
+def convert(name, rows, employees):
+    random.Random(1).shuffle(rows)
+    with open(f"{name}.csv", "w", newline="") as file:
+        writer = csv.writer(file)
+        writer.writerow(["employee", "field", "effective", "value", "entered"])
+        writer.writerows(rows)
+
+    began = time.monotonic()
+    options = "--frequency biweekly --anchor 2026-01-05 --prorate-by workdays".split()
+    subprocess.run([os.environ["PROGRAM"], f"{name}.csv", "-o", name, *options], check=True)
+    print(f"{name}: {len(rows)} rows in {time.monotonic() - began:.1f} s")
+
+    ongoing, previous = 0, None
+    with open(f"{name}/records.csv") as file:
+        for record in csv.DictReader(file):
+            assert (datetime.date.fromisoformat(record["start"]) - START).days % 14 == 0, record
+            if previous and previous["employee"] == record["employee"]:
+                assert "" < previous["end"] < record["start"], record
+            ongoing += record["end_reason"] == "ongoing"
+            previous = record
+    assert ongoing == employees
+
+
+rng = random.Random(0)
+convert("bureau", [row for n in range(EMPLOYEES) for row in history(rng, n, 40, 365)], EMPLOYEES)
+convert("long", list(history(rng, "one", 100_000, 20)), 1)
