@@ -59,6 +59,9 @@ pub fn resolve(all: [Entry]) -> Resolved {
     conflict(lost.entry, lost.winner) and not was_entered_after(lost.entry, lost.winner)
   }
 
+  // The winner really stands, so a conflict never leaves both sides out.
+  claim every lost in result.superseded { result.standing.has(lost.winner) }
+
   // No entry disappears, and none is counted twice.
   claim every entry in all {
     result.standing.has(entry) or any lost in result.superseded { lost.entry == entry }
@@ -69,6 +72,11 @@ pub fn resolve(all: [Entry]) -> Resolved {
   winners = find_winners(all)
   var standing = List<Entry>(), superseded = List<Superseded>()
   for at, entry in all {
+    invariant every _, held in winners { held >= at or standing.has(all[held]) }
+    invariant every lost in superseded {
+      winners.get(subject_of(lost.entry)) is some(held) and lost.winner == all[held]
+    }
+
     winner = winners.get(subject_of(entry)) else panic("every subject has a winner")
     if winner == at {
       standing.push(entry)

@@ -120,3 +120,34 @@ pub fn Rule.old_pay(self, history: History, period: Period) -> Money {
 
   total
 }
+
+// Someone whose pay is the same all through a period gets exactly the base pay, however it's
+// rounded. So the periods after the last change need no adjustments.
+pub proof fn steady_pay_needs_no_adjustment(
+  rule: Rule,
+  history: History,
+  period: Period,
+  terms: Terms,
+) {
+  require rule.counted_days(period).size > 0
+  require every day in period.first..period.last + 1 {
+    yearly_micros_on(history, day) == terms.yearly_micros()
+  }
+
+  claim rule.old_cents(history, period) == rule.base_cents(terms)
+
+  rates = rule.counted_days(period).map(day => yearly_micros_on(history, day))
+  prove every rate in rates { rate == terms.yearly_micros() }
+  prove rates.sum() == terms.yearly_micros() * rates.size
+  prove rates.chunks_by(rate => rate) == [rates]
+  equal_fractions_round_alike(rule, terms.yearly_micros(), rule.periods_per_year, rates.size)
+}
+
+proof fn equal_fractions_round_alike(rule: Rule, micros: Int, shares: Int, factor: Int) {
+  require micros >= 0, shares > 0, factor > 0
+  claim rule.share_in_cents(micros * factor, shares * factor) == rule.share_in_cents(micros, shares)
+
+  divisor = shares * 10_000
+  prove (micros * factor) / (divisor * factor) == micros / divisor
+  prove (micros * factor) % (divisor * factor) == (micros % divisor) * factor
+}
