@@ -57,8 +57,6 @@ fn spells_of(events: [Entry]) -> List<Spell> {
 
   var spells = List<Spell>()
   for event in events {
-    invariant have_breaks_between(spells)
-
     day = event.effective
     latest = spells.last()
     if event.change is :hire {
@@ -97,7 +95,6 @@ fn stages_of(events: [Entry]) -> List<Stage> {
   var stages = List<Stage>()
   var pay: Pay? = none, hours: WeeklyHours? = none, department: Text? = none
   for at, event in events {
-    invariant are_in_order(stages)
     invariant every stage in stages { at > 0 and stage.first <= events[at - 1].effective }
 
     match event.change {

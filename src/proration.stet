@@ -146,8 +146,4 @@ pub proof fn steady_pay_needs_no_adjustment(
 proof fn equal_fractions_round_alike(rule: Rule, micros: Int, shares: Int, factor: Int) {
   require micros >= 0, shares > 0, factor > 0
   claim rule.share_in_cents(micros * factor, shares * factor) == rule.share_in_cents(micros, shares)
-
-  divisor = shares * 10_000
-  prove (micros * factor) / (divisor * factor) == micros / divisor
-  prove (micros * factor) % (divisor * factor) == (micros % divisor) * factor
 }

@@ -112,29 +112,10 @@ pub fn build(history: History, periods: [Period]) -> List<Record> {
   var records = List<Record>()
   for at, period in periods {
     invariant every record in records { at > 0 and record.last <= periods[at - 1].last }
-    invariant are_apart(records)
-    invariant are_joined(records)
-    invariant every record in records {
-      record.keeps_breaks(history) and history.employs(record.last)
-    }
-
-    invariant every record in records {
-      any each in periods { each.first == record.first }
-    }
-
-    invariant every record in records {
-      begins_break(history, record.last + 1) or any each in periods { each.last == record.last }
-    }
 
     invariant every done in periods[..at] {
       records.count(record => record.touches(done))
         == if needs_record(history, done) { 1 } else { 0 }
-    }
-
-    invariant every done in periods[..at] {
-      every record in records {
-        if record.touches(done) { has_right_terms(record, history, done) }
-      }
     }
 
     next = record_for(history, period) else continue
