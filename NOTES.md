@@ -29,3 +29,20 @@ SPEC.md leaves these open. Each is followed by what the program does today.
 7. A run writes all of its files or none, and never replaces an earlier run's.
 
 ## Other rules
+- One mistake in the export stops the whole run. Bad rows are all named first, and once there are
+  none, the first mistake in each employee's history is.
+- A history is refused if it hires someone who's employed, terminates someone who isn't, has no hire
+  row at all, or lacks pay, hours or a department on the day of the first hire.
+- A rehire keeps whichever terms aren't restated, including changes dated during the break.
+- A hire and a termination on the same date are one day of employment.
+- An `entered` with no time of day is midnight, and one with no offset is UTC.
+- Spaces around cells, the case of headings, blank rows and extra columns are ignored. Ids and
+  departments are otherwise compared exactly, so `7` and `007` are two people.
+- Effective dates are in the years 1 to 9998, so a placeholder such as 9999-12-31 is refused.
+- A salary has up to two decimals and is at most 100 billion. An hourly rate has up to four and is
+  at most 10 million. Hours have up to two and are at most 168. None is negative or gets rounded.
+- Holidays count as workdays.
+- Employees are written in the order of their ids as text, and only the files' owner can read them.
+- In report.csv, a value that a spreadsheet could run as a formula gets a `'` before it. The other
+  two files are for importing, and keep every value as it is.
+- A tie, an unused void and an adjustment with no record get a warning, and the run still succeeds.
