@@ -71,8 +71,9 @@ Proved, for any employee's dated terms and spells of employment:
 - Each record begins on a period's first day and has the terms of the first day employed in each of
   its periods. Identical neighbors are joined. A period with a day of employment has exactly one
   record, unless a break begins on its first day.
-- In each period from the first hire to the last change, base pay plus the adjustment is the old pay
-  to the cent. A period of unchanged pay needs no adjustment.
+- Base pay plus the adjustment is the old pay to the cent, in each period from the first hire to the
+  final termination, or to the last change for someone who's still employed. A whole period at one
+  rate needs no adjustment.
 
 Proved, for any employee's entries:
 - Of conflicting entries, the one entered last stands, and the others are listed as losses.

@@ -27,6 +27,10 @@ fn periods_of(history: History, schedule: Calendar) -> List<Period> {
         <= result[result.size - 1].last
   }
 
+  claim if history.spells.last()?.last == no_end {
+    every stage in history.stages { stage.first < result[result.size - 1].last }
+  }
+
   latest = history.spells.last() else return []
   hired = history.spells[0].first
   if latest.last != no_end { return schedule.periods(hired, latest.last) }
