@@ -30,14 +30,17 @@ SPEC.md leaves these open. Each is followed by what the program does today.
 
 ## Other rules
 - One mistake in the export stops the whole run. Bad rows are all named first, and once there are
-  none, the first mistake in each employee's history is.
+  none, the first mistake in each employee's history is. A bad header is named by itself.
+- A row is bad if it has more or fewer cells than the header, or a misplaced quote. One that spans
+  several lines is named by its first, and after a misplaced quote the rest are read as rows.
 - A history is refused if it hires someone who's employed, terminates someone who isn't, has no hire
   row at all, or lacks pay, hours or a department on the day of the first hire.
 - A rehire keeps whichever terms aren't restated, including changes dated during the break.
 - A hire and a termination on the same date are one day of employment.
 - An `entered` with no time of day is midnight, and one with no offset is UTC.
-- Spaces around cells, the case of headings, blank rows and extra columns are ignored. Ids and
-  departments are otherwise compared exactly, so `7` and `007` are two people.
+- Spaces around cells, the case of headings, blank rows and extra columns are ignored, but none of
+  the five columns may be repeated. Ids and departments are otherwise compared exactly, so `7` and
+  `007` are two people.
 - Effective dates are in the years 1 to 9998, so a placeholder such as 9999-12-31 is refused.
 - A salary has up to two decimals and is at most 100 billion. An hourly rate has up to four and is
   at most 10 million. Hours have up to two and are at most 168. None is negative or gets rounded.

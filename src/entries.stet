@@ -18,6 +18,7 @@ pub type Change =
 pub data Entry { line: Int, employee: Text, effective: Day, change: Change, entered: Moment }
 
 const void_mark = "(void)"
+const padding = ascii_set(" \t")
 
 pub fn Change.field(self) -> Field {
   match self {
@@ -41,9 +42,12 @@ pub fn Change.value_text(self) -> Text {
   }
 }
 
-data Row { employee: Text, field: Text, effective: Text, value: Text, entered: Text }
+data Row { employee: Str, field: Str, effective: Str, value: Str, entered: Str }
 
-Row is csv.Csv
+const column_names: List<Text> = ["employee", "field", "effective", "value", "entered"]
+
+// `positions` says where each of `column_names` is.
+data Header { cell_count: Int, positions: List<Int> }
 
 // Reads a date, a date with a time of day in UTC, or an RFC 3339 timestamp.
 fn read_entered(text: Str) -> Moment? {
@@ -89,38 +93,88 @@ fn Row.entry(self, line: Int) -> Entry {
   Entry { line, employee: @employee, effective, change, entered }
 }
 
-fn open_rows(text: Str) -> csv.Reader {
-  var rows = csv.named_reader(text, ',')
-  rows.rename_columns(name => name.trim().lower_ascii())
-  rows
+fn Header.new(cells: [Text], line: Int) -> Header {
+  names = cells.map(cell => cell.trim().lower_ascii())
+  var positions = List<Int>(), found = List<Problem>()
+  for name in column_names {
+    match names.find(name) {
+      none => found.push(Problem { line, message: "no {name} column" })
+      some(at) if names[at + 1..].has(name) =>
+        found.push(Problem { line, message: "more than one {name} column" })
+      some(at) => positions.push(at)
+    }
+  }
+
+  if not found.is_empty() { fail Problems { found } }
+  Header { cell_count: cells.size, positions }
+}
+
+fn Header.entry(self, cells: [Text], line: Int) -> Entry {
+  if cells.size != @cell_count { fail bad_row(line, :wrong_cell_count) }
+  row = Row {
+    employee: cells[@positions[0]].trim_chars(padding),
+    field: cells[@positions[1]].trim_chars(padding),
+    effective: cells[@positions[2]].trim_chars(padding),
+    value: cells[@positions[3]].trim_chars(padding),
+    entered: cells[@positions[4]].trim_chars(padding),
+  }
+
+  row.entry(line)
+}
+
+fn bad_row(line: Int, kind: csv.ErrorKind) -> Problem {
+  Problem { line, message: "{kind.message()}" }
+}
+
+// The export's rows that aren't blank. Unlike a csv.Reader, this goes on after one that isn't CSV.
+type Rows { unread: Str, reader: csv.LineReader }
+
+fn Rows.new(text: Str) -> Rows {
+  var reader = csv.line_reader(',')
+
+  // Otherwise a quote that isn't closed would hide the rows after it.
+  reader.reread_after_error = true
+  reader.max_row_bytes = Size.largest()
+  Rows { unread: text, reader }
+}
+
+// Moves `reader` to the next row, or returns false at the end. It fails for a row that isn't CSV.
+fn Rows.next(edit self) -> Bool {
+  loop {
+    step = if @reader.reread_next() is some(again) {
+      again
+    } else if not @unread.is_empty() {
+      end = (@unread.find('\n') else @unread.size - 1) + 1
+      line = @unread[..end]
+      @unread = @unread[end..]
+      @reader.add_line(line)
+    } else if @reader.is_mid_row() {
+      @reader.end()
+    } else {
+      return false
+    }
+
+    match step {
+      :row => if not @reader.row.all(cell => cell.is_blank()) { return true }
+      :need_input => {}
+      :invalid(kind) => fail bad_row(@reader.line, kind)
+    }
+  }
 }
 
 // Returns the entries in the order of their lines.
 pub fn read(text: Str) -> List<Entry> {
+  var rows = Rows(text)
+  has_header = rows.next() catch problem { fail Problems { found: [problem] } }
+  header = if has_header { Header(rows.reader.row, rows.reader.line) } else { Header([], 1) }
   var entries = List<Entry>(), found = List<Problem>()
-  {
-    var rows = open_rows(text)
-    for name in csv.column_names<Row>() {
-      if not rows.names.has(name) { found.push(Problem { line: 1, message: "no {name} column" }) }
+  loop {
+    {
+      if not rows.next() { break }
+      entries.push(header.entry(rows.reader.row, rows.reader.line))
+    } catch problem {
+      found.push(problem)
     }
-
-    if not found.is_empty() { fail Problems { found } }
-    while rows.next() {
-      if rows.row.all(cell => cell.is_blank()) { continue }
-      row = rows.decode<Row>(csv.RecordOptions { trim_cells: true }) catch _ {
-        panic("every column is there, and holds text")
-      }
-
-      entry = row.entry(rows.line) catch problem {
-        found.push(problem)
-        continue
-      }
-
-      entries.push(entry)
-    }
-  } catch csv.ParseError(e) {
-    // The rows after this one can't be told apart, so reading ends here.
-    found.push(Problem { line: e.line, message: "{e.kind.message()}" })
   }
 
   if not found.is_empty() { fail Problems { found } }

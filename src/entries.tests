@@ -71,6 +71,61 @@ test "every bad row is named" {
     ]
 }
 
+// Each of these is a row with one mistake, or none.
+table Sample      | text: Str                                 | problem: Str {
+  good            | `7,hours,2026-01-05,40,2026-01-02`        | ""
+  quoted          | `7,department,2026-01-05,"Parts, East",2026-01-02` | ""
+  two_lines       | "7,department,2026-01-05,\"Parts\nEast\",2026-01-02" | ""
+  empty           | ""                                        | ""
+  blank_and_short | " , "                                     | ""
+  bad_value       | `7,department,2026-01-05,,2026-01-02`     | "the department is blank"
+  long            | `7,pay,2026-01-05,52,000/year,2026-01-02` | "number of cells"
+  short           | `7,hire,2026-01-05,2026-01-02`            | "number of cells"
+  stray_quote     | `7,department,2026-01-05,5" Pipe,2026-01-02` | "quote"
+  after_quote     | `7,department,2026-01-05,"Big" Parts,2026-01-02` | "quote"
+  open_quote      | `7,department,2026-01-05,"Parts,2026-01-02` | "quote"
+}
+
+test "a bad row never hides another, and no good row is blamed" {
+  ending = each("\n", "\r\n")
+  for first in Sample.all {
+    for second in Sample.all {
+      for third in Sample.all {
+        var text = header + "", expected = List<(Int, Str)>()
+        for sample in [first, second, third] {
+          if not sample.problem.is_empty() { expected.push((text.count("\n") + 1, sample.problem)) }
+          text += sample.text + ending
+        }
+
+        found = problems_in(text)
+        expect found.size == expected.size
+        for at, (line, words) in expected {
+          expect found[at].starts_with("{line}: ") and found[at].contains(words)
+        }
+      }
+    }
+  }
+}
+
+test "an unquoted thousands separator doesn't end the reading" {
+  expect problems_in(
+    header + "7,pay,2026-01-05,52,000/year,2026-01-02\n,hire,2026-01-05,,2026-01-02"
+  ) == ["2: a row has a different number of cells than the header", "3: the employee is blank"]
+}
+
+test "a cell keeps its line breaks, and the rows after it keep their lines" {
+  entries =
+    read(header + "7,department,2026-01-05,\"A\r\nB\",2026-01-02\n\n7,hire,2026-01-05,,2026-01-02")
+  expect entries.map(entry => (entry.line, entry.change))
+    == [(2, :department("A\r\nB")), (5, :hire)]
+}
+
+test "an extra column may be repeated, and one that's needed may not" {
+  expect problems_in("note,note,{header}a,b,7,hire,2026-01-05,,2026-01-02") == []
+  expect problems_in(",,\n\nValue,{header}") == ["3: more than one value column"]
+}
+
+expect problems_in("employee,\"field\n7,hire\n") == ["1: a quote isn't closed"]
 expect problems_in("employee,field,value\n") == ["1: no effective column", "1: no entered column"]
 expect problems_in("").size == 5
 expect read(header).is_empty()
