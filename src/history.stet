@@ -38,11 +38,16 @@ pub spec fn History.employs(self, day: Int) -> Bool {
 pub fn History.new(standing: [Entry]) -> History {
   // On one day a hire sorts before a termination, so that a spell can be a single day.
   events = standing.sorted_by(entry => (entry.effective, Int(entry.change.field())))
-  spells = spells_of(events)
   stages = stages_of(events)
-  if spells.first() is some(spell) and (stages.is_empty() or stages[0].first > spell.first) {
-    fail missing_terms(events, spell.first)
+
+  // This comes before the spells, so that the earliest mistake is the one that's named.
+  if events.first_where(event => event.change is :hire | :termination) is some(first)
+      and first.change is :hire
+      and (stages.is_empty() or stages[0].first > first.effective) {
+    fail missing_terms(events, first)
   }
+
+  spells = spells_of(events)
 
   // Without this, a mistyped employee would pass for someone whose hire was withdrawn.
   if standing.first() is some(entry) and not standing.any(each => each.change.field() == :hire) {
@@ -54,9 +59,20 @@ pub fn History.new(standing: [Entry]) -> History {
 
 fn spells_of(events: [Entry]) -> List<Spell> {
   claim if succeeds { have_breaks_between(result) }
+  claim if succeeds and result.size > 0 {
+    events.first_where(event => event.change is :hire | :termination) is some(first)
+      and first.change is :hire
+      and first.effective == result[0].first
+  }
 
   var spells = List<Spell>()
-  for event in events {
+  for at, event in events {
+    invariant match events[..at].first_where(done => done.change is :hire | :termination) {
+      some(first) =>
+        first.change is :hire and spells.size > 0 and first.effective == spells[0].first
+      none => spells.is_empty()
+    }
+
     day = event.effective
     latest = spells.last()
     if event.change is :hire {
@@ -115,9 +131,8 @@ fn stages_of(events: [Entry]) -> List<Stage> {
   stages
 }
 
-fn missing_terms(events: [Entry], hired: Day) -> Problem {
-  hire = events.first_where(event => event.change is :hire) else panic("a spell begins with a hire")
-  known = events.filter(event => event.effective <= hired and event.change is not :void(_))
+fn missing_terms(events: [Entry], hire: Entry) -> Problem {
+  known = events.filter(event => event.effective <= hire.effective and event.change is not :void(_))
   needed: List<entries.Field> = [:pay, :hours, :department]
   missing = needed.filter(field => not known.any(event => event.change.field() == field))
   names = missing.map(field => "{field.name}").join(" or ")

@@ -58,4 +58,16 @@ test "a history that makes no sense is refused" {
   }
 }
 
+test "of two mistakes, the earlier is named" {
+  expect with_hire([("pay", "2026-01-05", "(void)"), ("hire", "2026-02-01", "")]) fails Problem {
+    line: 2,
+    message: "no pay is in force on the day of this hire",
+  }
+
+  expect with_hire([
+    ("pay", "2026-01-05", "(void)"),
+    ("termination", "2026-01-04", ""),
+  ]) fails Problem { line: 7, message: "this termination is of someone who isn't employed" }
+}
+
 expect "{calendar.date(no_end)}" == "9999-12-31"

@@ -1,18 +1,21 @@
 // Compares whole files with a slow model, which follows README.md a day at a time. It shares no
 // logic with the program. Its days count from Monday, 2024-01-01.
 import csv
+import random
 import time { Date }
 import ./helpers { header }
 
 // `micros` is a year's pay in millionths, or for hourly pay, that for each weekly hour.
-table Value   | field: Str   | text: Str       | cells: Str      | micros: Int {
-  low_salary  | "pay"        | "31200.78/year" | "31200.78,year" | 31_200_780_000
-  high_salary | "pay"        | "70000.00/year" | "70000.00,year" | 70_000_000_000
-  wage        | "pay"        | "19.3333/hour"  | "19.3333,hour"  | 1_005_331_600
-  part_time   | "hours"      | "21.00"         | "21.00"         | 0
-  full_time   | "hours"      | "40.00"         | "40.00"         | 0
-  parts       | "department" | "Parts"         | "Parts"         | 0
-  sales       | "department" | "Sales"         | "Sales"         | 0
+table Value   | field: Str    | text: Str       | cells: Str      | micros: Int {
+  low_salary  | "pay"         | "31200.78/year" | "31200.78,year" | 31_200_780_000
+  high_salary | "pay"         | "70000.00/year" | "70000.00,year" | 70_000_000_000
+  wage        | "pay"         | "19.3333/hour"  | "19.3333,hour"  | 1_005_331_600
+  part_time   | "hours"       | "21.00"         | "21.00"         | 0
+  full_time   | "hours"       | "40.00"         | "40.00"         | 0
+  parts       | "department"  | "Parts"         | "Parts"         | 0
+  sales       | "department"  | "Sales"         | "Sales"         | 0
+  hire        | "hire"        | ""              | ""              | 0
+  termination | "termination" | ""              | ""              | 0
 }
 
 table Frequency | per_year: Int {
@@ -23,74 +26,116 @@ table Frequency | per_year: Int {
 }
 
 // Changes are five days apart, so that they often conflict, and fall on every weekday.
-type Slot = Int where 1 <= it <= 24
+type Slot = Int where 0 <= it <= 24
 type Entered = Int where 1 <= it <= 3
 type Length = Int where 0 <= it <= 40
-data Draft { slot: Slot, value: Value, is_void: Bool, entered: Entered }
+type Term = Value where it is not :hire | :termination
+data Draft { slot: Slot, value: Term, is_void: Bool, entered: Entered }
 type Drafts = List<Draft> where it.size <= 20
 type Lengths = List<Length> where 1 <= it.size <= 6
 
-data Line { day: Int, value: Value, is_void: Bool = false, entered: Int = 1 }
+// What's later done to a hire or a termination. Any but the first may spoil the history.
+type Position = Int where 0 <= it <= 5
+type Shift = Int where 1 <= it <= 10
+type Action = repeat | void | postpone(Shift) | add_opposite
+data Revision { event: Position, action: Action, entered: Entered }
+type Revisions = List<Revision> where it.size <= 3
 
-// `events` alternates between hires and terminations. The export has `lines` and then those.
-data Model { lines: List<Line>, events: List<Int>, frequency: Frequency, rule: Rule }
+// `lengths` has the days from each hire or termination to the next.
+data Person { drafts: Drafts, lengths: Lengths, revisions: Revisions = [] }
+type People = List<Person> where 1 <= it.size <= 3
 
+data Line {
+  employee: Text = "",
+  number: Int = 0,
+  day: Int,
+  value: Value,
+  is_void: Bool = false,
+  entered: Int = 1,
+}
+
+// One employee's lines, and those of them that stand and aren't voids.
+data Model { lines: List<Line>, in_effect: List<Line>, frequency: Frequency, rule: Rule }
+
+const term_fields: List<Text> = ["pay", "hours", "department"]
 const last_day = 330  // This is more than two periods after any change.
 
 fn date_of(day: Int) -> Date {
   Date { year: 2024, month: 1, day: 1 }.plus_days(day) else panic("in range")
 }
 
-fn Model.export(self) -> Text {
-  var text = header + ""
-  for line in @lines {
-    value = if line.is_void { "(void)" } else { line.value.text }
-    text += "7,{line.value.field},{date_of(line.day)},{value},2025-01-0{line.entered}\n"
-  }
-
-  for at, day in @events {
-    field = if at % 2 == 0 { "hire" } else { "termination" }
-    text += "7,{field},{date_of(day)},,2025-01-01\n"
-  }
-
-  text
+fn Line.value_text(self) -> Str {
+  if @is_void { "(void)" } else { @value.text }
 }
 
-fn Model.is_beaten(self, at: Int) -> Bool {
-  line = @lines[at]
-  for other_at, other in @lines {
-    is_rival = other.day == line.day and other.value.field == line.value.field
-    if is_rival and (other.entered, other_at) > (line.entered, at) { return true }
-  }
-
-  false
+fn Line.text(self) -> Text {
+  "{@employee},{@value.field},{date_of(@day)},{@value_text()},2025-01-0{@entered}\n"
 }
 
-fn Model.value_on(self, day: Int, field: Str) -> Value {
+// The lines that are about the same thing as this one, including itself.
+fn Line.rivals(self, lines: [Line]) -> List<Line> {
+  lines.filter(other => other.day == @day and other.value.field == @value.field)
+}
+
+fn Line.winner(self, lines: [Line]) -> Line {
+  @rivals(lines).max_by(rival => (rival.entered, rival.number)) else panic("it's its own rival")
+}
+
+fn Model.new(lines: [Line], frequency: Frequency, rule: Rule) -> Model {
+  in_effect = lines.filter(line => line.winner(lines) == line and not line.is_void)
+  Model { lines, in_effect, frequency, rule }
+}
+
+fn Model.value_on(self, day: Int, field: Str) -> Value? {
   var latest: Line? = none
-  for at, line in @lines {
-    if line.value.field != field or line.day > day or line.is_void or @is_beaten(at) { continue }
-    if line.day > (latest?.day else -1) { latest = line }
+  for line in @in_effect {
+    if line.value.field == field and (latest?.day else -1) < line.day <= day { latest = line }
   }
 
-  latest?.value else panic("day 0 sets every field")
+  latest?.value
 }
 
 fn Model.is_employed(self, day: Int) -> Bool {
+  @in_effect.count(line => line.value is :hire and line.day <= day)
+    > @in_effect.count(line => line.value is :termination and line.day < day)
+}
+
+fn Model.first_mistake(self) -> Problem? {
   var employed = false
-  for at, event in @events {
-    if at % 2 == 0 and event <= day { employed = true }
-    if at % 2 == 1 and event < day { employed = false }
+  for day in 0..=last_day {
+    if @in_effect.first_where(line => line.value is :hire and line.day == day) is some(hire) {
+      missing = term_fields.filter(field => @value_on(day, field) is none).join(" or ")
+      if employed {
+        return hire.problem("this hire is of someone who's still employed")
+      }
+
+      if missing != "" {
+        return hire.problem("no {missing} is in force on the day of this hire")
+      }
+
+      employed = true
+    }
+
+    if @in_effect.first_where(line => line.value is :termination and line.day == day) is some(end) {
+      if not employed {
+        return end.problem("this termination is of someone who isn't employed")
+      }
+
+      employed = false
+    }
   }
 
-  employed
+  if @lines.any(line => line.value is :hire) { return none }
+  @lines.first_where(line => line.winner(@lines) == line)?.problem("this employee has no hire")
 }
+
+fn Line.problem(self, message: Str) -> Problem { Problem { line: @number, message } }
 
 fn Model.yearly_on(self, day: Int) -> Int {
   if not @is_employed(day) { return 0 }
-  pay = @value_on(day, "pay")
+  pay = @value_on(day, "pay") else panic("such a history is refused")
   if pay is not :wage { return pay.micros }
-  pay.micros * if @value_on(day, "hours") is :full_time { 40 } else { 21 }
+  pay.micros * if @value_on(day, "hours") is some(:full_time) { 40 } else { 21 }
 }
 
 fn Model.periods(self) -> List<List<Int>> {
@@ -149,7 +194,7 @@ fn Model.record_for(self, days: [Int]) -> Expected? {
   worked: Int = try days.first_where(day => @is_employed(day))
   var last = worked
   while days.has(last + 1) and @is_employed(last + 1) { last += 1 }
-  values = ["pay", "hours", "department"].map(field => @value_on(worked, field))
+  values = term_fields.filter_map(field => @value_on(worked, field))
   Expected { first: days[0], last, values, base: @cents(@yearly_on(worked), 1) }
 }
 
@@ -178,7 +223,7 @@ fn Model.record_rows(self) -> List<Text> {
     }
 
     cells = record.values.map(value => value.cells).join(",")
-    "7,{date_of(record.first)},{ending},{cells},{money(record.base)}"
+    "{@lines[0].employee},{date_of(record.first)},{ending},{cells},{money(record.base)}"
   })
 }
 
@@ -190,7 +235,8 @@ fn Model.adjustment_rows(self) -> List<Text> {
     if base == old_pay { continue }
     dates = "{date_of(days[0])},{date_of(days[days.size - 1])}"
     has_record = if record is none { "no" } else { "yes" }
-    rows.push("7,{dates},{money(base)},{money(old_pay - base)},{money(old_pay)},{has_record}")
+    amounts = "{money(base)},{money(old_pay - base)},{money(old_pay)}"
+    rows.push("{@lines[0].employee},{dates},{amounts},{has_record}")
   }
 
   rows
@@ -200,87 +246,126 @@ fn Model.adjustment_rows(self) -> List<Text> {
 fn Model.lost_lines(self) -> List<Text> {
   records = @records()
   var lost = List<Text>()
-  for at, line in @lines {
+  for line in @lines {
+    day = line.day
     is_accounted_for = if line.is_void {
-      @lines.any(
-        other => not other.is_void
-          and other.day == line.day
-          and other.value.field == line.value.field
-      )
-    } else {
-      records.any(record => record.first == line.day and record.values.has(line.value))
-    }
-
-    if @is_beaten(at) or not is_accounted_for { lost.push("{at + 2}") }
-  }
-
-  for at, day in @events {
-    is_shown = if at % 2 == 0 {
+      line.rivals(@lines).any(rival => not rival.is_void)
+    } else if line.value is :hire {
       not @is_employed(day - 1) and records.any(record => record.first == day)
-    } else {
+    } else if line.value is :termination {
       not @is_employed(day + 1) and records.any(record => record.last == day)
+    } else {
+      records.any(record => record.first == day and record.values.has(line.value))
     }
 
-    if not is_shown { lost.push("{@lines.size + at + 2}") }
+    if line.winner(@lines) != line or not is_accounted_for { lost.push("{line.number}") }
   }
 
   lost
 }
 
-fn Model.check(self) {
+// If some employees have to be refused, this checks that they are, and goes on with the others.
+fn check(unnumbered: [Line], frequency: Frequency, options: Rule) {
   anchor = date_of(0).day_number()
-  schedule: Calendar = match @frequency {
+  schedule: Calendar = match frequency {
     :weekly => :weekly(anchor + 7000)
     :biweekly => :biweekly(anchor - 14)
     :semimonthly => :semimonthly
     :monthly => :monthly
   }
 
-  files =
-    migrate(@export(), schedule, @rule).into_files().map(file => csv.rows(file.1, ',').split_off(1))
-  expect files[0].map(cells => cells.join(",")) == @record_rows()
-  expect files[1].map(cells => cells.join(",")) == @adjustment_rows()
-  expect files[2].map(cells => cells[1]) == @lost_lines()
+  rule = Rule { ..options, periods_per_year: frequency.per_year }
+  lines = List.filled_by(unnumbered.size, at => Line { ..unnumbered[at], number: at + 2 })
+  export = header + lines.map(line => line.text()).join("")
+  employees = Set.of(lines.map(line => line.employee)).keys().sorted()
+  models = employees.map(id => Model(lines.filter(line => line.employee == id), frequency, rule))
+  mistakes = models.filter_map(model => model.first_mistake()).sorted_by(mistake => mistake.line)
+  migrated = migrate(export, schedule, rule) catch refused {
+    expect refused.found == mistakes
+    at_fault = mistakes.map(mistake => lines[mistake.line - 2].employee)
+    check(lines.filter(line => not at_fault.has(line.employee)), frequency, rule)
+    return
+  }
+
+  expect mistakes == []
+  files = migrated.into_files().map(file => csv.rows(file.1, ',').split_off(1))
+  expect files[0].map(cells => cells.join(",")) == models.flat_map(model => model.record_rows())
+  expect files[1].map(cells => cells.join(",")) == models.flat_map(model => model.adjustment_rows())
+  expect files[2].map(cells => cells[1]) == models.flat_map(model => model.lost_lines())
 
   // A record that the report points to exists, and has the value.
   for cells in files[2].filter(cells => cells[5] is "moved" | "joined") {
-    record = files[0].first_where(record => record[1] == cells[6]) else panic("no such record")
+    record = files[0].first_where(record => record[..2] == [cells[0], cells[6]])
+      else panic("no such record")
     expect record.join(",").contains(cells[4].replace("/", ","))
   }
 }
 
-fn model_of(drafts: [Draft], lengths: [Length], frequency: Frequency, rule: Rule) -> Model {
+fn Person.lines(self, employee: Str = "7") -> List<Line> {
   starting: List<Value> = [:low_salary, :full_time, :parts]
-  lines = starting.map(value => Line { day: 0, value }) + drafts.map(draft => {
+  var lines = starting.map(value => Line { day: 0, value }) + @drafts.map(draft => {
     Line { day: draft.slot * 5, value: draft.value, is_void: draft.is_void, entered: draft.entered }
   })
 
-  var events = List<Int>(), day = 0
-  for at, length in lengths {
+  var events = List<Line>(), day = 0
+  for at, length in @lengths {
     day += length
-    events.push(day)
+    events.push(Line { day, value: if at % 2 == 0 { :hire } else { :termination }, entered: 2 })
     if at % 2 == 1 { day += 1 }  // A rehire is on the day after a termination, at the earliest.
   }
 
-  Model { lines, events, frequency, rule: Rule { ..rule, periods_per_year: frequency.per_year } }
+  lines.extend(events)
+  for revision in @revisions {
+    event = Line { ..events[revision.event % events.size], entered: revision.entered }
+    void = Line { ..event, is_void: true }
+    opposite: Value = if event.value is :hire { :termination } else { :hire }
+    match revision.action {
+      :repeat => lines.push(event)
+      :void => lines.push(void)
+      :postpone(days) => lines.extend([void, Line { ..event, day: event.day + days }])
+      :add_opposite => lines.push(Line { ..event, value: opposite })
+    }
+  }
+
+  lines.map(line => Line { ..line, employee })
 }
 
+const by_workdays = Rule { periods_per_year: 52, days: :workdays, rounding: :half_up }
+
 test "the three files match the model" (
-  drafts: Drafts,
-  lengths: Lengths,
+  people: People,
+  seed: u64,
   frequency: Frequency,
   rule: Rule,
 ) {
   set_time_limit(120s)
-  model_of(drafts, lengths, frequency, rule).check()
+  ids = ["7", "07", "10"]
+  var lines = List<Line>(), rng = random.new(seed)
+  for at, person in people { lines.extend(person.lines(ids[at])) }
+  rng.shuffle(edit lines)
+  check(lines, frequency, rule)
 }
 
 test "they match for every short break around a boundary" {
   set_time_limit(120s)
-  rule = Rule { periods_per_year: 52, days: :workdays, rounding: :half_up }
   raise = Draft { slot: 2, value: :wage, is_void: false, entered: 1 }
   lengths: List<Length> = [each(0, 3), each(0..9), each(0..10), each(0, 2, 30)]
-  model_of([raise], lengths, :weekly, rule).check()
+  check(Person { drafts: [raise], lengths }.lines(), :weekly, by_workdays)
+}
+
+test "they match for every mix of hires and terminations on four days, whenever the pay begins" {
+  set_time_limit(120s)
+  var lines: List<Line> = [
+    Line { day: 0, value: :full_time },
+    Line { day: 0, value: :parts },
+    Line { day: each(0, 7), value: :wage },
+  ]
+  for day in [5, 6, 7, 9] {
+    if each(false, true) { lines.push(Line { day, value: :termination }) }
+    if each(false, true) { lines.push(Line { day, value: :hire }) }
+  }
+
+  check(lines.map(line => Line { ..line, employee: "7" }), :weekly, by_workdays)
 }
 
 test "employees are kept apart, and come out in order" {
