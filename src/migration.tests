@@ -187,7 +187,8 @@ fn money(cents: Int) -> Text {
   "{sign}{cents.abs() / 100}.{(cents.abs() % 100).zero_pad(2)}"
 }
 
-data Expected { first: Int, last: Int, values: List<Value>, base: Int }
+// `worked` is the first day employed.
+data Expected { first: Int, last: Int, worked: Int, values: List<Value>, base: Int }
 
 fn Model.record_for(self, days: [Int]) -> Expected? {
   if @is_employed(days[0] - 1) and not @is_employed(days[0]) { return none }
@@ -195,7 +196,7 @@ fn Model.record_for(self, days: [Int]) -> Expected? {
   var last = worked
   while days.has(last + 1) and @is_employed(last + 1) { last += 1 }
   values = term_fields.filter_map(field => @value_on(worked, field))
-  Expected { first: days[0], last, values, base: @cents(@yearly_on(worked), 1) }
+  Expected { first: days[0], last, worked, values, base: @cents(@yearly_on(worked), 1) }
 }
 
 fn Model.records(self) -> List<Expected> {
@@ -242,26 +243,76 @@ fn Model.adjustment_rows(self) -> List<Text> {
   rows
 }
 
-// The export's lines that can't be read back from the records, except voids that did their job.
-fn Model.lost_lines(self) -> List<Text> {
-  records = @records()
-  var lost = List<Text>()
-  for line in @lines {
-    day = line.day
-    is_accounted_for = if line.is_void {
-      line.rivals(@lines).any(rival => not rival.is_void)
-    } else if line.value is :hire {
-      not @is_employed(day - 1) and records.any(record => record.first == day)
-    } else if line.value is :termination {
-      not @is_employed(day + 1) and records.any(record => record.last == day)
-    } else {
-      records.any(record => record.first == day and record.values.has(line.value))
-    }
+// The first day of the first record that takes a period's terms from a day that passes this test.
+fn Model.start_of_record(self, records: [Expected], is_wanted: fn(Int) -> Bool) -> Int? {
+  taken =
+    try @periods().filter_map(days => @record_for(days)).first_where(one => is_wanted(one.worked))
+  records.first_where(record => record.first <= taken.first <= record.last)?.first
+}
 
-    if line.winner(@lines) != line or not is_accounted_for { lost.push("{line.number}") }
+// What README.md's table calls the loss of a line that stands, and the record that it points to.
+fn Model.loss_of(self, line: Line, records: [Expected]) -> (Str, Int?)? {
+  Line { day, value, .. } = line
+  if line.is_void {
+    return if line.rivals(@lines).all(rival => rival.is_void) {
+      ("unused_void", none)
+    } else {
+      none
+    }
   }
 
-  lost
+  if value is :termination {
+    if @is_employed(day + 1) { return ("no_break", none) }
+    return if records.any(record => record.last == day) { none } else { ("dropped", none) }
+  }
+
+  if value is :hire {
+    if @is_employed(day - 1) { return ("no_break", none) }
+    if records.any(record => record.first == day) { return none }
+  } else {
+    showing =
+      records.filter(record => record.first <= day <= record.last and record.values.has(value))
+    if showing.first()?.first == day { return none }
+    if @value_on(day - 1, value.field) == value { return ("repeated", none) }
+    if showing.first() is some(record) and record.worked < day { return ("joined", record.first) }
+  }
+
+  var end = day
+  while end <= last_day and @holds_on(end, value) { end += 1 }
+  start = @start_of_record(records, worked => day <= worked < end)
+  (if start is none { "dropped" } else { "moved" }, start)
+}
+
+fn Model.holds_on(self, day: Int, value: Value) -> Bool {
+  if value is :hire { @is_employed(day) } else { @value_on(day, value.field) == value }
+}
+
+// Every column of the report but the note.
+fn Model.report_rows(self) -> List<Text> {
+  records = @records()
+  var rows = List<Text>()
+  for line in @lines {
+    winner = line.winner(@lines)
+    loss: Text = if winner != line {
+      kind = if winner.value_text() == line.value_text() {
+        "duplicate"
+      } else if winner.entered == line.entered {
+        "tie"
+      } else {
+        "superseded"
+      }
+
+      "{kind},,{winner.number},{winner.value_text()}"
+    } else {
+      (kind, start) = @loss_of(line, records) else continue
+      "{kind},{start.map(day => "{date_of(day)}") else ""},,"
+    }
+
+    what = "{line.value.field},{date_of(line.day)},{line.value_text()}"
+    rows.push("{line.employee},{line.number},{what},{loss}")
+  }
+
+  rows
 }
 
 // If some employees have to be refused, this checks that they are, and goes on with the others.
@@ -291,7 +342,16 @@ fn check(unnumbered: [Line], frequency: Frequency, options: Rule) {
   files = migrated.into_files().map(file => csv.rows(file.1, ',').split_off(1))
   expect files[0].map(cells => cells.join(",")) == models.flat_map(model => model.record_rows())
   expect files[1].map(cells => cells.join(",")) == models.flat_map(model => model.adjustment_rows())
-  expect files[2].map(cells => cells[1]) == models.flat_map(model => model.lost_lines())
+  expect files[2].map(cells => cells[..9].join(","))
+    == models.flat_map(model => model.report_rows())
+
+  // The summary and the warnings count what's in the files.
+  expect migrated.employee_count == models.size
+  expect [migrated.records.row_count, migrated.adjustments.row_count, migrated.report.row_count]
+    == [files[0].size, files[1].size, files[2].size]
+  expect migrated.paid_without_record == files[1].count(cells => cells[6] == "no")
+  expect migrated.ties == files[2].count(cells => cells[5] == "tie")
+  expect migrated.unused_voids == files[2].count(cells => cells[5] == "unused_void")
 
   // A record that the report points to exists, and has the value.
   for cells in files[2].filter(cells => cells[5] is "moved" | "joined") {
@@ -366,6 +426,17 @@ test "they match for every mix of hires and terminations on four days, whenever 
   }
 
   check(lines.map(line => Line { ..line, employee: "7" }), :weekly, by_workdays)
+}
+
+test "they match for every run of changes to one field around a hire, a break and a boundary" {
+  set_time_limit(120s)
+  var lines = Person { drafts: [], lengths: each([3], [3, 3, 2], [0, 4, 12]) }.lines()
+  for day in [2, 5, 7, 10] {
+    value: Value = each(none, some(Value.parts), some(Value.sales)) else continue
+    lines.push(Line { employee: "7", day, value })
+  }
+
+  check(lines, :weekly, by_workdays)
 }
 
 test "employees are kept apart, and come out in order" {
