@@ -28,8 +28,21 @@ pub fn Calendar.periods_per_year(self) -> PeriodsPerYear {
   }
 }
 
+// Whether this is one of the calendar's pay periods, with its true first and last days.
+pub spec fn Calendar.has_period(self, period: Period) -> Bool {
+  length = period.last - period.first + 1
+  start = time.date_of_epoch_day(period.first)
+  month = time.month_length(start.year, start.month)
+  match self {
+    :weekly(anchor) => (period.first - anchor).floor_mod(7) == 0 and length == 7
+    :biweekly(anchor) => (period.first - anchor).floor_mod(14) == 0 and length == 14
+    :semimonthly => (start.day == 1 and length == 15) or (start.day == 16 and length == month - 15)
+    :monthly => start.day == 1 and length == month
+  }
+}
+
 pub fn Calendar.period_of(self, day: Day) -> Period {
-  claim result.first <= day <= result.last
+  claim @has_period(result) and result.first <= day <= result.last
 
   match self {
     :weekly(anchor) => fixed_period(day, anchor, 7)
@@ -60,13 +73,24 @@ pub spec fn are_consecutive(periods: [Period]) -> Bool {
 // The periods from the one that holds `first` to the one that holds `last`.
 pub fn Calendar.periods(self, first: Day, last: Day) -> List<Period> {
   claim are_consecutive(result)
+  claim every period in result { @has_period(period) }
   claim result.size > 0 and result[0].first <= first and last <= result[result.size - 1].last
 
   var periods: List<Period> = [@period_of(first)]
   while periods[periods.size - 1].last < last {
-    next = periods[periods.size - 1].last + 1
-    periods.push(Period { first: next, last: @period_of(next).last })
+    latest = periods[periods.size - 1]
+    next = @period_of(latest.last + 1)
+    proof periods_never_overlap(self, latest, next)
+    periods.push(next)
   }
 
   periods
+}
+
+pub proof fn periods_never_overlap(schedule: Calendar, a: Period, b: Period) {
+  require schedule.has_period(a), schedule.has_period(b)
+  claim a == b or a.last < b.first or b.last < a.first
+
+  time.date_round_trip_from_day(a.first)
+  time.date_round_trip_from_day(b.first)
 }
