@@ -2,7 +2,7 @@
 import ./adjustments { Adjustment, adjusted_cents_in, base_cents_in }
 import ./calendar { Calendar, Period, are_consecutive }
 import ./corrections { Resolved }
-import ./entries { Entry }
+import ./entries { Entry, have_own_lines }
 import ./history { History, no_end }
 import ./proration { Rule }
 import ./records { Record, are_apart }
@@ -39,6 +39,8 @@ fn periods_of(history: History, schedule: Calendar) -> List<Period> {
 }
 
 pub fn convert(employee: Str, all: [Entry], schedule: Calendar, rule: Rule) -> Conversion {
+  proved require have_own_lines(all), every entry in all { entry.employee == employee }
+  claim if succeeds { result.employee == employee and result.resolved.settles(all) }
   claim if succeeds { are_apart(result.records) }
   claim if succeeds {
     every record in result.records { record.keeps_breaks(result.history) }

@@ -1,9 +1,22 @@
 // Decides which entries stand, where several are about the same thing.
 import ./calendar { Day }
-import ./entries { Entry, Field }
+import ./entries { Entry, Field, have_own_lines }
 
 pub data Superseded { entry: Entry, winner: Entry }
-pub data Resolved { standing: List<Entry>, superseded: List<Superseded> }
+
+pub type Resolved { pub readonly standing: List<Entry>, pub readonly superseded: List<Superseded> }
+  claim have_no_conflicts(@standing)
+  // An entry loses only to one that conflicts with it, and was entered later.
+  claim every lost in @superseded {
+    conflict(lost.entry, lost.winner) and was_entered_after(lost.winner, lost.entry)
+  }
+  // The winner really stands, so a conflict never leaves both sides out.
+  claim every lost in @superseded { @standing.has(lost.winner) }
+  // No line is here twice.
+  claim have_own_lines(@standing) and have_own_lines(@superseded.map(lost => lost.entry))
+  claim every lost in @superseded {
+    every kept in @standing { kept.line != lost.entry.line }
+  }
 
 pub spec fn conflict(a: Entry, b: Entry) -> Bool {
   a.employee == b.employee and a.change.field() == b.change.field() and a.effective == b.effective
@@ -12,6 +25,28 @@ pub spec fn conflict(a: Entry, b: Entry) -> Bool {
 // Of two entries made at the same moment, the one on the later line counts as the later.
 pub spec fn was_entered_after(a: Entry, b: Entry) -> Bool {
   a.entered > b.entered or (a.entered == b.entered and a.line > b.line)
+}
+
+// An entry stands if nothing that conflicts with it was entered later.
+pub spec fn stands(entry: Entry, all: [Entry]) -> Bool {
+  every other in all {
+    not (conflict(other, entry) and was_entered_after(other, entry))
+  }
+}
+
+pub spec fn have_no_conflicts(all: [Entry]) -> Bool {
+  every j in 0..all.size {
+    every i in 0..j { not conflict(all[i], all[j]) }
+  }
+}
+
+// Whether this has just those entries, and each on the right side.
+pub spec fn Resolved.settles(self, all: [Entry]) -> Bool {
+  every kept in @standing { all.has(kept) and stands(kept, all) }
+    and every lost in @superseded { all.has(lost.entry) and not stands(lost.entry, all) }
+    and every entry in all {
+      @standing.has(entry) or any lost in @superseded { lost.entry == entry }
+    }
 }
 
 data Subject { employee: Text, field: Field, effective: Day }
@@ -47,26 +82,8 @@ fn find_winners(all: [Entry]) -> Map<Subject, Int> {
 }
 
 pub fn resolve(all: [Entry]) -> Resolved {
-  // An entry stands only if nothing that conflicts with it was entered later.
-  claim every kept in result.standing {
-    all.has(kept) and every other in all {
-      not (conflict(other, kept) and was_entered_after(other, kept))
-    }
-  }
-
-  // An entry loses only to one that conflicts with it, and wasn't entered earlier.
-  claim every lost in result.superseded {
-    conflict(lost.entry, lost.winner) and not was_entered_after(lost.entry, lost.winner)
-  }
-
-  // The winner really stands, so a conflict never leaves both sides out.
-  claim every lost in result.superseded { result.standing.has(lost.winner) }
-
-  // No entry disappears, and none is counted twice.
-  claim every entry in all {
-    result.standing.has(entry) or any lost in result.superseded { lost.entry == entry }
-  }
-
+  proved require have_own_lines(all)
+  claim result.settles(all)
   claim result.standing.size + result.superseded.size == all.size
 
   winners = find_winners(all)
@@ -76,6 +93,17 @@ pub fn resolve(all: [Entry]) -> Resolved {
     invariant every lost in superseded {
       winners.get(subject_of(lost.entry)) is some(held) and lost.winner == all[held]
     }
+
+    invariant every kept in standing {
+      winners.get(subject_of(kept)) is some(held) and held < at and kept == all[held]
+    }
+
+    invariant every lost in superseded {
+      all[..at].has(lost.entry) and lost.entry.line != lost.winner.line
+    }
+
+    invariant have_no_conflicts(standing) and have_own_lines(standing)
+    invariant have_own_lines(superseded.map(lost => lost.entry))
 
     winner = winners.get(subject_of(entry)) else panic("every subject has a winner")
     if winner == at {

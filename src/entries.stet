@@ -17,6 +17,13 @@ pub type Change =
 
 pub data Entry { line: Int, employee: Text, effective: Day, change: Change, entered: Moment }
 
+// A line number names one entry, so it can break a tie and stand for the entry in the report.
+pub spec fn have_own_lines(all: [Entry]) -> Bool {
+  every j in 0..all.size {
+    every i in 0..j { all[i].line != all[j].line }
+  }
+}
+
 const void_mark = "(void)"
 const padding = ascii_set(" \t")
 
@@ -164,17 +171,30 @@ fn Rows.next(edit self) -> Bool {
 
 // Returns the entries in the order of their lines.
 pub fn read(text: Str) -> List<Entry> {
+  claim if succeeds { have_own_lines(result) }
+
   var rows = Rows(text)
   has_header = rows.next() catch problem { fail Problems { found: [problem] } }
   header = if has_header { Header(rows.reader.row, rows.reader.line) } else { Header([], 1) }
   var entries = List<Entry>(), found = List<Problem>()
   loop {
-    {
+    invariant every j in 0..entries.size {
+      every i in 0..j { entries[i].line < entries[j].line }
+    }
+
+    entry = {
       if not rows.next() { break }
-      entries.push(header.entry(rows.reader.row, rows.reader.line))
+      header.entry(rows.reader.row, rows.reader.line)
     } catch problem {
       found.push(problem)
+      continue
     }
+
+    if entries.last() is some(latest) and latest.line >= entry.line {
+      panic("each row begins on a later line")
+    }
+
+    entries.push(entry)
   }
 
   if not found.is_empty() { fail Problems { found } }

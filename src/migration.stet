@@ -1,7 +1,8 @@
 // Converts a whole export, an employee at a time.
 import ./calendar { Calendar }
 import ./conversion { Conversion }
-import ./entries
+import ./employees { are_entries_of }
+import ./entries { Entry, have_own_lines }
 import ./losses
 import ./problems { Problem, Problems }
 import ./proration { Rule }
@@ -19,11 +20,41 @@ pub type Migration {
 }
 
 pub fn migrate(export: Str, schedule: Calendar, rule: Rule) -> Migration {
-  var all = entries.read(export)
+  convert_all(entries.read(export), schedule, rule)
+}
+
+fn convert_all(take all: List<Entry>, schedule: Calendar, rule: Rule) -> Migration {
+  proved require have_own_lines(all)
+
+  // An employee is converted from all of their entries and no others, under the given options.
+  claim before conversion.convert(employee, own, used_schedule, used_rule) {
+    are_entries_of(own, employee, old all) and used_schedule == schedule and used_rule == rule
+  }
+
+  // Nobody is left out, and nobody is written twice.
+  claim if succeeds {
+    every entry in old all {
+      any Migration.add(_, added, _) returned _ { added.employee == entry.employee }
+    }
+  }
+
+  claim before Migration.add(_, next, _) {
+    every Migration.add(_, added, _) returned _ { added.employee < next.employee }
+  }
+
   all.sort_by(entry => entry.employee[..])
 
   var migration = Migration {}, found = List<Problem>()
-  for own in all.chunks_by(entry => entry.employee[..]) {
+  groups = employees.group(all)
+  for at, own in groups {
+    invariant every Migration.add(_, added, _) returned _ {
+      at > 0 and added.employee <= groups[at - 1][0].employee
+    }
+
+    invariant not found.is_empty() or every done in groups[..at] {
+      any Migration.add(_, added, _) returned _ { added.employee == done[0].employee }
+    }
+
     converted = conversion.convert(own[0].employee, own, schedule, rule) catch problem {
       found.push(problem)
       continue
@@ -52,11 +83,11 @@ fn Migration.add(edit self, converted: Conversion, rule: Rule) {
 }
 
 pub fn Migration.summary(self) -> Text {
-  employees = @employee_count.with_noun("employee", "employees")
+  people = @employee_count.with_noun("employee", "employees")
   records = @records.row_count.with_noun("record", "records")
   adjustments = @adjustments.row_count.with_noun("adjustment", "adjustments")
   reported = @report.row_count.with_noun("loss", "losses")
-  "{employees}: {records}, {adjustments}, {reported} reported"
+  "{people}: {records}, {adjustments}, {reported} reported"
 }
 
 // What someone should look at before the files are imported.
