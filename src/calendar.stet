@@ -5,11 +5,10 @@ pub type Day = time.DayNumber
 
 pub fn date(day: Day) -> Date { Date.from_day_number(day) }
 
-// Returns none in the years 0 and 9999, since the pay periods around such a day may have no dates.
-pub fn read_day(text: Str) -> Day? {
-  parsed = try Date.parse(text)
-  if 1 <= parsed.year <= 9998 { parsed.day_number() } else { none }
-}
+// The years 1 to 9998. The pay periods around a day outside them may have no dates.
+pub type EffectiveDay = Day where -719_162 <= it <= 2_932_531
+
+pub fn read_day(text: Str) -> EffectiveDay? { EffectiveDay.of((try Date.parse(text)).day_number()) }
 
 // A pay period includes both of these days.
 pub data Period { first: Day, last: Day } where first <= last <= first + 30

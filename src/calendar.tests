@@ -29,3 +29,4 @@ test "every day of 400 years is in the period that's listed for it" {
 expect read_day("2026-02-29") is none
 expect read_day("0000-12-31") is none
 expect read_day("9999-01-01") is none
+expect read_day("0001-01-01") is not none and read_day("9998-12-31") is not none

@@ -1,7 +1,7 @@
 // Reads the old system's export, which has a row for each dated change.
 import csv
 import time { Date, TimeOfDay }
-import ./calendar { Day }
+import ./calendar { EffectiveDay }
 import ./problems { Problem, Problems }
 import ./terms { Pay, WeeklyHours }
 
@@ -15,7 +15,13 @@ pub type Change =
   | termination  // Its effective date is the last day employed.
   | void(Field)  // Withdraws what was entered earlier for this field and date.
 
-pub data Entry { line: Int, employee: Text, effective: Day, change: Change, entered: Moment }
+pub data Entry {
+  line: Int,
+  employee: Text,
+  effective: EffectiveDay,
+  change: Change,
+  entered: Moment,
+}
 
 // A line number names one entry, so it can break a tie and stand for the entry in the report.
 pub spec fn have_own_lines(all: [Entry]) -> Bool {

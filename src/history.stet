@@ -1,8 +1,12 @@
 // What the old system says about one employee on each day, once corrections are resolved.
+part proofs/history
+
 import ./calendar { Day }
+import ./corrections { have_no_conflicts }
 import ./entries { Entry }
 import ./problems { Problem }
 import ./terms { Pay, Terms, WeeklyHours }
+import ./timeline { is_employed_on, is_out_of_turn }
 
 // The last day of a spell that hasn't ended. It's 9999-12-31, which no entry can have.
 pub const no_end: Day = 2_932_896
@@ -30,14 +34,29 @@ pub spec fn are_in_order(stages: [Stage]) -> Bool {
   }
 }
 
-pub spec fn History.employs(self, day: Int) -> Bool {
-  any spell in @spells { spell.first <= day <= spell.last }
+pub spec fn covers(spells: [Spell], day: Int) -> Bool {
+  any spell in spells { spell.first <= day <= spell.last }
+}
+
+pub spec fn History.employs(self, day: Int) -> Bool { covers(@spells, day) }
+
+pub spec fn are_spells_of(spells: [Spell], standing: [Entry]) -> Bool {
+  every day: Day { covers(spells, day) == is_employed_on(standing, day) }
 }
 
 // Takes the entries that stand for one employee, in any order.
 pub fn History.new(standing: [Entry]) -> History {
+  proved require have_no_conflicts(standing)
+  proved require every entry in standing { entry.employee == standing[0].employee }
+
+  // The days of employment are just those that the hires and terminations give.
+  claim if succeeds { are_spells_of(result.spells, standing) }
+  claim if any entry in standing { is_out_of_turn(standing, entry) } { fails }
+
   // On one day a hire sorts before a termination, so that a spell can be a single day.
   events = standing.sorted_by(entry => (entry.effective, Int(entry.change.field())))
+  prove is_chronological(events)
+  proof order_is_ignored(events, standing)
   stages = stages_of(events)
 
   // This comes before the spells, so that the earliest mistake is the one that's named.
@@ -58,7 +77,12 @@ pub fn History.new(standing: [Entry]) -> History {
 }
 
 fn spells_of(events: [Entry]) -> List<Spell> {
-  claim if succeeds { have_breaks_between(result) }
+  proved require is_chronological(events)
+  claim fails == any event in events { is_out_of_turn(events, event) }
+  claim if succeeds {
+    have_breaks_between(result) and are_spells_of(result, events)
+  }
+
   claim if succeeds and result.size > 0 {
     events.first_where(event => event.change is :hire | :termination) is some(first)
       and first.change is :hire
@@ -73,6 +97,16 @@ fn spells_of(events: [Entry]) -> List<Spell> {
       none => spells.is_empty()
     }
 
+    invariant have_breaks_between(spells) and are_spells_of(spells, events[..at])
+    invariant every done in events[..at] { not is_out_of_turn(events, done) }
+    invariant every spell in spells {
+      at > 0
+        and spell.first <= events[at - 1].effective
+        and (spell.last == no_end or spell.last <= events[at - 1].effective)
+    }
+
+    proof effect_of_event(events, at)
+    prove covers(spells, no_end) == (spells.last()?.last == no_end)
     day = event.effective
     latest = spells.last()
     if event.change is :hire {

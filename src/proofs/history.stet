@@ -1,0 +1,38 @@
+// Lemmas that tie a pass through the events in date order to what timeline.stet says they mean.
+part of history
+
+// In date order, with no field twice on one day, and a day's hire before its termination.
+spec fn is_chronological(events: [Entry]) -> Bool {
+  every j in 0..events.size {
+    every i in 0..j {
+      events[i].effective < events[j].effective
+        or (events[i].effective == events[j].effective
+          and Int(events[i].change.field()) < Int(events[j].change.field()))
+    }
+  }
+}
+
+proof fn order_is_ignored(a: [Entry], b: [Entry]) {
+  require every entry in a { b.has(entry) }, every entry in b { a.has(entry) }
+  claim every day: Day { is_employed_on(a, day) == is_employed_on(b, day) }
+  claim every entry in b { is_out_of_turn(a, entry) == is_out_of_turn(b, entry) }
+}
+
+proof fn effect_of_event(events: [Entry], at: Int) {
+  require is_chronological(events), 0 <= at < events.size
+
+  spec event = events[at]
+  spec is_open = is_employed_on(events[..at], no_end)
+  claim is_out_of_turn(events, event)
+    == ((event.change is :hire and is_open) or (event.change is :termination and not is_open))
+  claim every day: Day {
+    is_employed_on(events[..at + 1], day)
+      == if event.change is :hire {
+        is_employed_on(events[..at], day) or day >= event.effective
+      } else if event.change is :termination {
+        is_employed_on(events[..at], day) and day <= event.effective
+      } else {
+        is_employed_on(events[..at], day)
+      }
+  }
+}
