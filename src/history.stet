@@ -3,10 +3,12 @@ part proofs/history
 
 import ./calendar { Day }
 import ./corrections { have_no_conflicts }
-import ./entries { Entry }
+import ./entries { Change, Entry }
 import ./problems { Problem }
 import ./terms { Pay, Terms, WeeklyHours }
-import ./timeline { is_employed_on, is_out_of_turn }
+import ./timeline {
+  are_terms_on, has_all_terms, holds_on, is_employed_on, is_out_of_turn, is_set_by, must_be_refused,
+}
 
 // The last day of a spell that hasn't ended. It's 9999-12-31, which no entry can have.
 pub const no_end: Day = 2_932_896
@@ -44,14 +46,26 @@ pub spec fn are_spells_of(spells: [Spell], standing: [Entry]) -> Bool {
   every day: Day { covers(spells, day) == is_employed_on(standing, day) }
 }
 
+// On each day, the last stage that has begun has the values that hold, once all three are set.
+pub spec fn are_stages_of(stages: [Stage], standing: [Entry]) -> Bool {
+  every day: Day {
+    begun = stages.count(stage => stage.first <= day)
+    (begun > 0) == has_all_terms(standing, day)
+      and (begun == 0 or are_terms_on(standing, stages[begun - 1].terms, day))
+  }
+}
+
+pub spec fn History.follows(self, standing: [Entry]) -> Bool {
+  are_spells_of(@spells, standing) and are_stages_of(@stages, standing)
+}
+
 // Takes the entries that stand for one employee, in any order.
 pub fn History.new(standing: [Entry]) -> History {
   proved require have_no_conflicts(standing)
   proved require every entry in standing { entry.employee == standing[0].employee }
 
-  // The days of employment are just those that the hires and terminations give.
-  claim if succeeds { are_spells_of(result.spells, standing) }
-  claim if any entry in standing { is_out_of_turn(standing, entry) } { fails }
+  claim fails == must_be_refused(standing)
+  claim if succeeds { result.follows(standing) }
 
   // On one day a hire sorts before a termination, so that a spell can be a single day.
   events = standing.sorted_by(entry => (entry.effective, Int(entry.change.field())))
@@ -63,6 +77,8 @@ pub fn History.new(standing: [Entry]) -> History {
   if events.first_where(event => event.change is :hire | :termination) is some(first)
       and first.change is :hire
       and (stages.is_empty() or stages[0].first > first.effective) {
+    prove stages.count(stage => stage.first <= first.effective) == 0
+    prove standing.has(first) and not has_all_terms(standing, first.effective)
     fail missing_terms(events, first)
   }
 
@@ -136,17 +152,30 @@ fn spells_of(events: [Entry]) -> List<Spell> {
 
 // Begins a stage at each change, from the time that all three terms are known.
 fn stages_of(events: [Entry]) -> List<Stage> {
-  proved require every j in 0..events.size {
-    every i in 0..j { events[i].effective <= events[j].effective }
-  }
-
-  claim are_in_order(result)
+  proved require is_chronological(events)
+  claim are_in_order(result) and are_stages_of(result, events)
 
   var stages = List<Stage>()
   var pay: Pay? = none, hours: WeeklyHours? = none, department: Text? = none
   for at, event in events {
     invariant every stage in stages { at > 0 and stage.first <= events[at - 1].effective }
+    invariant are_stages_of(stages, events[..at])
+    invariant match pay {
+      some(value) => holds_on(events[..at], :pay(value), no_end)
+      none => not is_set_by(events[..at], :pay, no_end)
+    }
 
+    invariant match hours {
+      some(value) => holds_on(events[..at], :hours(value), no_end)
+      none => not is_set_by(events[..at], :hours, no_end)
+    }
+
+    invariant match department {
+      some(value) => holds_on(events[..at], :department(value), no_end)
+      none => not is_set_by(events[..at], :department, no_end)
+    }
+
+    proof effect_on_terms(events, at)
     match event.change {
       :pay(value) => pay = value
       :hours(value) => hours = value

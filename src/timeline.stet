@@ -1,6 +1,8 @@
 // What one employee's standing entries mean, for the claims. None of it depends on their order, or
 // on how the program builds its spells and stages.
-import ./entries { Entry }
+import ./corrections { have_no_conflicts }
+import ./entries { Change, Entry, Field }
+import ./terms { Terms }
 
 // Whether there's a termination on one of these days, not counting `until`.
 pub spec fn is_terminated_between(standing: [Entry], from: Int, until: Int) -> Bool {
@@ -24,4 +26,49 @@ pub spec fn is_out_of_turn(standing: [Entry], entry: Entry) -> Bool {
       and earlier.effective < entry.effective
       and not is_terminated_between(standing, earlier.effective, entry.effective)
   }
+}
+
+pub spec fn sets(entry: Entry, field: Field) -> Bool {
+  entry.change.field() == field and entry.change is not :void(_)
+}
+
+// A value holds from its own date until the next dated change of its field.
+pub spec fn holds_on(standing: [Entry], change: Change, day: Int) -> Bool {
+  any entry in standing {
+    entry.change == change and entry.effective <= day and every later in standing {
+      not (sets(later, change.field()) and entry.effective < later.effective <= day)
+    }
+  }
+}
+
+pub spec fn are_terms_on(standing: [Entry], terms: Terms, day: Int) -> Bool {
+  holds_on(standing, :pay(terms.pay), day)
+    and holds_on(standing, :hours(terms.hours), day)
+    and holds_on(standing, :department(terms.department), day)
+}
+
+// So saying that some terms hold on a day leaves no choice about what they are.
+pub proof fn terms_are_unambiguous(standing: [Entry], a: Terms, b: Terms, day: Int) {
+  require have_no_conflicts(standing),
+    every entry in standing { entry.employee == standing[0].employee }
+  require are_terms_on(standing, a, day), are_terms_on(standing, b, day)
+  claim a == b
+}
+
+pub spec fn is_set_by(standing: [Entry], field: Field, day: Int) -> Bool {
+  any entry in standing { sets(entry, field) and entry.effective <= day }
+}
+
+pub spec fn has_all_terms(standing: [Entry], day: Int) -> Bool {
+  is_set_by(standing, :pay, day)
+    and is_set_by(standing, :hours, day)
+    and is_set_by(standing, :department, day)
+}
+
+pub spec fn must_be_refused(standing: [Entry]) -> Bool {
+  any entry in standing { is_out_of_turn(standing, entry) }
+    or any entry in standing {
+      entry.change is :hire and not has_all_terms(standing, entry.effective)
+    }
+    or (standing.size > 0 and every entry in standing { entry.change.field() != :hire })
 }

@@ -16,6 +16,10 @@ proof fn order_is_ignored(a: [Entry], b: [Entry]) {
   require every entry in a { b.has(entry) }, every entry in b { a.has(entry) }
   claim every day: Day { is_employed_on(a, day) == is_employed_on(b, day) }
   claim every entry in b { is_out_of_turn(a, entry) == is_out_of_turn(b, entry) }
+  claim every day: Day { has_all_terms(a, day) == has_all_terms(b, day) }
+  claim every day: Day {
+    every terms: Terms { are_terms_on(a, terms, day) == are_terms_on(b, terms, day) }
+  }
 }
 
 proof fn effect_of_event(events: [Entry], at: Int) {
@@ -34,5 +38,22 @@ proof fn effect_of_event(events: [Entry], at: Int) {
       } else {
         is_employed_on(events[..at], day)
       }
+  }
+}
+
+// An event changes nothing before its own date, and nothing changes after it until the next.
+proof fn effect_on_terms(events: [Entry], at: Int) {
+  require is_chronological(events), 0 <= at < events.size
+
+  spec event = events[at]
+  claim every day: Day {
+    every change: Change {
+      holds_on(events[..at + 1], change, day)
+        == if day < event.effective {
+          holds_on(events[..at], change, day)
+        } else {
+          holds_on(events[..at + 1], change, no_end)
+        }
+    }
   }
 }
