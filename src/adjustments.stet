@@ -22,6 +22,21 @@ pub spec fn adjusted_cents_in(period: Period, all: [Adjustment]) -> Int {
   all.sum(adjustment => if adjustment.period == period { adjustment.amount.units } else { 0 })
 }
 
+// Whether every column of its row is true.
+pub spec fn Adjustment.is_true_to(self, history: History, all: [Record], rule: Rule) -> Bool {
+  @old_pay.units == rule.old_cents(history, @period)
+    and @base_pay.units == base_cents_in(@period, all, rule)
+    and @base_pay.units + @amount.units == @old_pay.units
+    and @has_record == any record in all { record.touches(@period) }
+}
+
+// So a period never has two.
+pub spec fn are_in_order(all: [Adjustment]) -> Bool {
+  every j in 0..all.size {
+    every i in 0..j { all[i].period.last < all[j].period.first }
+  }
+}
+
 fn record_in(period: Period, all: [Record]) -> read Record? {
   proved require are_apart(all)
   claim match result {
@@ -42,8 +57,7 @@ proof fn one_record_pays(period: Period, all: [Record], rule: Rule, found: Recor
 
 fn adjustment_for(period: Period, all: [Record], history: History, rule: Rule) -> Adjustment {
   proved require are_apart(all), all.count(record => record.touches(period)) <= 1
-  claim result.period == period
-  claim base_cents_in(period, all, rule) + result.amount.units == rule.old_cents(history, period)
+  claim result.period == period and result.is_true_to(history, all, rule)
 
   record = record_in(period, all)
   var base_pay: Money = 0
@@ -74,6 +88,9 @@ pub fn build(history: History, periods: [Period], all: [Record], rule: Rule) -> 
 
   // Nothing is paid or taken outside those periods.
   claim every adjustment in result { periods.has(adjustment.period) and adjustment.amount != 0 }
+
+  claim every adjustment in result { adjustment.is_true_to(history, all, rule) }
+  claim are_in_order(result)
 
   var adjustments = List<Adjustment>()
   for at, period in periods {
