@@ -1,64 +1,104 @@
 // Converts one employee's whole history.
 import ./adjustments { Adjustment, adjusted_cents_in, base_cents_in }
 import ./calendar { Calendar, Period, are_consecutive }
-import ./corrections { Resolved }
+import ./corrections { Resolved, stands }
 import ./entries { Entry, have_own_lines }
 import ./history { History, no_end }
 import ./proration { Rule }
-import ./records { Record, are_apart }
+import ./records { Record, are_apart, are_joined, has_right_record }
+import ./timeline { must_be_refused }
 
-pub data Conversion {
-  employee: Text,
-  resolved: Resolved,
-  history: History,
-  periods: List<Period>,
-  records: List<Record>,
-  adjustments: List<Adjustment>,
+// Everything that's written comes from one of these, so the rules are stated here.
+pub type Conversion {
+  pub readonly employee: Text,
+  pub readonly schedule: Calendar,
+  pub readonly rule: Rule,
+  pub readonly resolved: Resolved,
+  pub readonly history: History,
+  pub readonly periods: List<Period>,
+  pub readonly records: List<Record>,
+  pub readonly adjustments: List<Adjustment>,
+}
+  // The history is that of the entries that stand.
+  claim @history.follows(@resolved.standing)
+  // The periods are the calendar's, with none missing, and pay is shared between that many a year.
+  claim are_consecutive(@periods) and spans(@periods, @history)
+  claim every period in @periods { @schedule.has_period(period) }
+  claim @rule.periods_per_year == @schedule.periods_per_year()
+  // Records never overlap, and identical neighbors are joined.
+  claim are_apart(@records) and are_joined(@records)
+  claim every record in @records {
+    record.is_well_placed(@history, @periods) and record.last <= @periods[@periods.size - 1].last
+  }
+  claim every period in @periods { has_right_record(period, @records, @history) }
+  // Base pay plus the adjustment is the old pay, and an adjustment's row says so truly.
+  claim every period in @periods {
+    base_cents_in(period, @records, @rule) + adjusted_cents_in(period, @adjustments)
+      == @rule.old_cents(@history, period)
+  }
+  claim every adjustment in @adjustments {
+    @periods.has(adjustment.period)
+      and adjustment.amount != 0
+      and adjustment.is_true_to(@history, @records, @rule)
+  }
+  claim adjustments.are_in_order(@adjustments)
+
+// Whether the periods run from the first hire to the last termination. For someone who's still
+// employed, the last is wholly after the last change, so every later one is the same.
+spec fn spans(periods: [Period], history: History) -> Bool {
+  every spell in history.spells {
+    periods.size > 0
+      and periods[0].first <= spell.first
+      and if spell.last == no_end {
+        spell.first < periods[periods.size - 1].first
+          and every stage in history.stages { stage.first < periods[periods.size - 1].first }
+      } else {
+        spell.last <= periods[periods.size - 1].last
+      }
+  }
 }
 
-// The periods from the first hire to the last termination. For someone who's still employed, they
-// go on to the first period that's wholly after the last change, since every later one is the same.
 fn periods_of(history: History, schedule: Calendar) -> List<Period> {
-  claim are_consecutive(result)
-  claim every spell in history.spells {
-    result.size > 0
-      and result[0].first <= spell.first
-      and (if spell.last == no_end { spell.first } else { spell.last })
-        <= result[result.size - 1].last
-  }
-
-  claim if history.spells.last()?.last == no_end {
-    every stage in history.stages { stage.first < result[result.size - 1].last }
-  }
+  claim are_consecutive(result) and spans(result, history)
+  claim every period in result { schedule.has_period(period) }
 
   latest = history.spells.last() else return []
   hired = history.spells[0].first
   if latest.last != no_end { return schedule.periods(hired, latest.last) }
   last_change = max(latest.first, history.stages[history.stages.size - 1].first)
-  schedule.periods(hired, schedule.period_of(last_change).last + 1)
+  last_changed = schedule.period_of(last_change)
+  periods = schedule.periods(hired, last_changed.last + 1)
+  proof calendar.periods_never_overlap(schedule, last_changed, periods[periods.size - 1])
+  periods
 }
 
 pub fn convert(employee: Str, all: [Entry], schedule: Calendar, rule: Rule) -> Conversion {
   proved require have_own_lines(all), every entry in all { entry.employee == employee }
-  claim if succeeds { result.employee == employee and result.resolved.settles(all) }
-  claim if succeeds { are_apart(result.records) }
+  proved require rule.periods_per_year == schedule.periods_per_year()
+  claim if succeeds { result.resolved.settles(all) }
   claim if succeeds {
-    every record in result.records { record.keeps_breaks(result.history) }
+    result.employee == employee and result.schedule == schedule and result.rule == rule
   }
 
-  claim if succeeds {
-    every period in result.periods {
-      base_cents_in(period, result.records, rule) + adjusted_cents_in(period, result.adjustments)
-        == rule.old_cents(result.history, period)
-    }
-  }
+  // It's refused just when the entries that stand make no sense.
+  claim fails == must_be_refused(all.filter(entry => stands(entry, all)))
 
   resolved = corrections.resolve(all)
+  prove resolved.standing == all.filter(entry => stands(entry, all))
   history = History.new(resolved.standing)
   periods = periods_of(history, schedule)
   built = records.build(history, periods)
   adjusted = adjustments.build(history, periods, built, rule)
-  Conversion { employee, resolved, history, periods, records: built, adjustments: adjusted }
+  Conversion {
+    employee,
+    schedule,
+    rule,
+    resolved,
+    history,
+    periods,
+    records: built,
+    adjustments: adjusted,
+  }
 }
 
 // Why a record ends. One that's ongoing has no end date, and goes on past the converted periods.

@@ -84,6 +84,7 @@ fn find_winners(all: [Entry]) -> Map<Subject, Int> {
 pub fn resolve(all: [Entry]) -> Resolved {
   proved require have_own_lines(all)
   claim result.settles(all)
+  claim result.standing == all.filter(entry => stands(entry, all))
   claim result.standing.size + result.superseded.size == all.size
 
   winners = find_winners(all)
@@ -102,10 +103,12 @@ pub fn resolve(all: [Entry]) -> Resolved {
       all[..at].has(lost.entry) and lost.entry.line != lost.winner.line
     }
 
+    invariant standing == all[..at].filter(each => stands(each, all))
     invariant have_no_conflicts(standing) and have_own_lines(standing)
     invariant have_own_lines(superseded.map(lost => lost.entry))
 
     winner = winners.get(subject_of(entry)) else panic("every subject has a winner")
+    prove (winner == at) == stands(entry, all)
     if winner == at {
       standing.push(entry)
     } else {

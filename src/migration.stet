@@ -20,11 +20,13 @@ pub type Migration {
 }
 
 pub fn migrate(export: Str, schedule: Calendar, rule: Rule) -> Migration {
+  proved require rule.periods_per_year == schedule.periods_per_year()
+
   convert_all(entries.read(export), schedule, rule)
 }
 
 fn convert_all(take all: List<Entry>, schedule: Calendar, rule: Rule) -> Migration {
-  proved require have_own_lines(all)
+  proved require have_own_lines(all), rule.periods_per_year == schedule.periods_per_year()
 
   // An employee is converted from all of their entries and no others, under the given options.
   claim before conversion.convert(employee, own, used_schedule, used_rule) {
@@ -34,12 +36,12 @@ fn convert_all(take all: List<Entry>, schedule: Calendar, rule: Rule) -> Migrati
   // Nobody is left out, and nobody is written twice.
   claim if succeeds {
     every entry in old all {
-      any Migration.add(_, added, _) returned _ { added.employee == entry.employee }
+      any Migration.add(_, added) returned _ { added.employee == entry.employee }
     }
   }
 
-  claim before Migration.add(_, next, _) {
-    every Migration.add(_, added, _) returned _ { added.employee < next.employee }
+  claim before Migration.add(_, next) {
+    every Migration.add(_, added) returned _ { added.employee < next.employee }
   }
 
   all.sort_by(entry => entry.employee[..])
@@ -47,12 +49,12 @@ fn convert_all(take all: List<Entry>, schedule: Calendar, rule: Rule) -> Migrati
   var migration = Migration {}, found = List<Problem>()
   groups = employees.group(all)
   for at, own in groups {
-    invariant every Migration.add(_, added, _) returned _ {
+    invariant every Migration.add(_, added) returned _ {
       at > 0 and added.employee <= groups[at - 1][0].employee
     }
 
     invariant not found.is_empty() or every done in groups[..at] {
-      any Migration.add(_, added, _) returned _ { added.employee == done[0].employee }
+      any Migration.add(_, added) returned _ { added.employee == done[0].employee }
     }
 
     converted = conversion.convert(own[0].employee, own, schedule, rule) catch problem {
@@ -60,7 +62,7 @@ fn convert_all(take all: List<Entry>, schedule: Calendar, rule: Rule) -> Migrati
       continue
     }
 
-    migration.add(converted, rule)
+    migration.add(converted)
   }
 
   if not found.is_empty() {
@@ -70,9 +72,9 @@ fn convert_all(take all: List<Entry>, schedule: Calendar, rule: Rule) -> Migrati
   migration
 }
 
-fn Migration.add(edit self, converted: Conversion, rule: Rule) {
+fn Migration.add(edit self, converted: Conversion) {
   @employee_count += 1
-  @records.add_records(converted, rule)
+  @records.add_records(converted)
   @adjustments.add_adjustments(converted)
   @paid_without_record += converted.adjustments.count(adjustment => not adjustment.has_record)
   for loss in losses.find(converted) {

@@ -78,36 +78,31 @@ pub spec fn has_right_terms(record: Record, history: History, period: Period) ->
   }
 }
 
-pub fn build(history: History, periods: [Period]) -> List<Record> {
-  proved require are_consecutive(periods)
+// A record bridges no break, and begins on the first day of a period. It ends on a day of
+// employment, which is the last of a period or the last of a spell.
+pub spec fn Record.is_well_placed(self, history: History, periods: [Period]) -> Bool {
+  @keeps_breaks(history)
+    and any period in periods { period.first == @first }
+    and history.employs(@last)
+    and (begins_break(history, @last + 1) or any period in periods { period.last == @last })
+}
 
-  // Records never overlap, and identical neighbors are joined.
-  claim are_apart(result)
-  claim are_joined(result)
-
-  // No record bridges a break, and each begins on the first day of a period.
-  claim every record in result { record.keeps_breaks(history) }
-  claim every record in result {
-    any period in periods { period.first == record.first }
-  }
-
-  // A record ends on a day of employment, which is the last of a period or the last of a spell.
-  claim every record in result { history.employs(record.last) }
-  claim every record in result {
-    begins_break(history, record.last + 1) or any period in periods { period.last == record.last }
-  }
-
-  // Each period has the one record that it needs, with the terms of its first day of employment.
-  claim every period in periods {
-    result.count(record => record.touches(period))
-      == if needs_record(history, period) { 1 } else { 0 }
-  }
-
-  claim every period in periods {
-    every record in result {
+// A period has the one record that it needs, with the terms of its first day of employment.
+pub spec fn has_right_record(period: Period, records: [Record], history: History) -> Bool {
+  records.count(record => record.touches(period)) == Int(needs_record(history, period))
+    and every record in records {
       if record.touches(period) { has_right_terms(record, history, period) }
     }
-  }
+}
+
+pub fn build(history: History, periods: [Period]) -> List<Record> {
+  proved require are_consecutive(periods)
+  claim are_apart(result) and are_joined(result)
+  claim every record in result { record.is_well_placed(history, periods) }
+  claim every period in periods { has_right_record(period, result, history) }
+
+  // Nothing reaches outside those periods.
+  claim every record in result { record.last <= periods[periods.size - 1].last }
 
   var records = List<Record>()
   for at, period in periods {

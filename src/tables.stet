@@ -2,7 +2,6 @@
 import csv
 import ./calendar { date }
 import ./conversion { Conversion }
-import ./proration { Rule }
 
 pub type Table { name: Text, writer: csv.Writer, pub readonly row_count: Int = 0 }
 
@@ -24,7 +23,7 @@ pub fn records_table() -> Table {
   Table("records.csv", csv.Writer.for_programs(',', line_ending: :lf), columns)
 }
 
-pub fn Table.add_records(edit self, converted: Conversion, rule: Rule) {
+pub fn Table.add_records(edit self, converted: Conversion) {
   for record in converted.records {
     ending = converted.ending_of(record)
     @add([
@@ -36,7 +35,7 @@ pub fn Table.add_records(edit self, converted: Conversion, rule: Rule) {
       record.terms.pay.unit(),
       "{record.terms.hours}",
       record.terms.department,
-      "{rule.base_pay(record.terms)}",
+      "{converted.rule.base_pay(record.terms)}",
     ])
   }
 }
