@@ -1,11 +1,13 @@
 // Converts one employee's whole history.
+part proofs/conversion
+
 import ./adjustments { Adjustment, adjusted_cents_in, base_cents_in }
 import ./calendar { Calendar, Period, are_consecutive }
 import ./corrections { Resolved, stands }
 import ./entries { Entry, have_own_lines }
 import ./history { History, no_end }
 import ./proration { Rule }
-import ./records { Record, are_apart, are_joined, has_right_record }
+import ./records { Record, are_apart, are_joined, begins_break, has_right_record, has_terms_on }
 import ./timeline { must_be_refused }
 
 // Everything that's written comes from one of these, so the rules are stated here.
@@ -104,7 +106,20 @@ pub fn convert(employee: Str, all: [Entry], schedule: Calendar, rule: Rule) -> C
 // Why a record ends. One that's ongoing has no end date, and goes on past the converted periods.
 pub type Ending = change | termination | ongoing
 
+// Whether the employee goes on working after the record's last day, on its terms, for good.
+pub spec fn goes_on(record: Record, history: History) -> Bool {
+  history.employs(record.last + 1) and every day in record.last + 1..no_end + 1 {
+    history.employs(day) and has_terms_on(history, day, record.terms)
+  }
+}
+
 pub fn Conversion.ending_of(self, record: Record) -> Ending {
+  proved require @records.has(record)
+  claim (result is :termination) == begins_break(@history, record.last + 1)
+  claim (result is :change) == any next in @records { next.first == record.last + 1 }
+  claim (result is :ongoing) == goes_on(record, @history)
+
+  proof what_follows(self, record)
   if not @history.is_employed(record.last + 1) { return :termination }
   if record.last == @periods[@periods.size - 1].last { :ongoing } else { :change }
 }

@@ -1,0 +1,55 @@
+// Lemmas about where a conversion's records end, and what comes after its periods.
+part of conversion
+
+proof fn what_follows(converted: Conversion, record: Record) {
+  require converted.records.has(record)
+
+  spec periods = converted.periods
+  spec history = converted.history
+  spec is_last = record.last == periods[periods.size - 1].last
+  claim goes_on(record, history) == (history.employs(record.last + 1) and is_last)
+  claim (any next in converted.records { next.first == record.last + 1 })
+    == (history.employs(record.last + 1) and not is_last)
+
+  if not history.employs(record.last + 1) {
+    prove every next in converted.records { next.first != record.last + 1 }
+  } else if is_last {
+    last_record_goes_on(converted, record)
+  } else {
+    earlier_record_is_replaced(converted, record)
+  }
+}
+
+proof fn last_record_goes_on(converted: Conversion, record: Record) {
+  require converted.records.has(record), converted.history.employs(record.last + 1)
+  require record.last == converted.periods[converted.periods.size - 1].last
+  claim goes_on(record, converted.history)
+
+  history = converted.history
+  period = converted.periods[converted.periods.size - 1]
+  prove every day in period.first..no_end + 1 { history.employs(day) }
+  prove every day in period.first..no_end + 1 {
+    history.stage_number(day) == history.stages.size - 1
+  }
+
+  prove has_right_record(period, converted.records, history)
+  prove has_terms_on(history, period.first, record.terms)
+}
+
+proof fn earlier_record_is_replaced(converted: Conversion, record: Record) {
+  require converted.records.has(record), converted.history.employs(record.last + 1)
+  require record.last != converted.periods[converted.periods.size - 1].last
+  claim any next in converted.records { next.first == record.last + 1 }
+  claim not goes_on(record, converted.history)
+
+  history = converted.history
+  at = converted.periods.find_where(period => period.last == record.last) else 0
+  period = converted.periods[at + 1]
+  prove period.first == record.last + 1
+  prove records.needs_record(history, period)
+  prove has_right_record(period, converted.records, history)
+  next = converted.records.first_where(each => each.touches(period)) else record
+  prove next.touches(period) and next.first == period.first
+  prove has_terms_on(history, period.first, next.terms)
+  prove next.terms != record.terms
+}
