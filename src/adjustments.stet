@@ -48,7 +48,7 @@ fn record_in(period: Period, all: [Record]) -> read Record? {
   if record.first <= period.last { record } else { none }
 }
 
-proof fn one_record_pays(period: Period, all: [Record], rule: Rule, found: Record) {
+pub proof fn one_record_pays(period: Period, all: [Record], rule: Rule, found: Record) {
   require all.count(record => record.touches(period)) <= 1, all.has(found), found.touches(period)
   claim base_cents_in(period, all, rule) == rule.base_cents(found.terms)
 

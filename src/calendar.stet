@@ -93,3 +93,12 @@ pub proof fn periods_never_overlap(schedule: Calendar, a: Period, b: Period) {
   time.date_round_trip_from_day(a.first)
   time.date_round_trip_from_day(b.first)
 }
+
+pub proof fn none_is_skipped(periods: [Period], day: Int) {
+  require are_consecutive(periods)
+  claim if periods.size > 0 and periods[0].first <= day <= periods[periods.size - 1].last {
+    any period in periods { period.first <= day <= period.last }
+  }
+
+  if periods.size > 1 { none_is_skipped(periods[..periods.size - 1], day) }
+}

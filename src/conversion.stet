@@ -123,3 +123,51 @@ pub fn Conversion.ending_of(self, record: Record) -> Ending {
   if not @history.is_employed(record.last + 1) { return :termination }
   if record.last == @periods[@periods.size - 1].last { :ongoing } else { :change }
 }
+
+// The new system pays a record in each period that it has a day in, and an open one ever after.
+pub spec fn Conversion.paid_cents_in(self, period: Period) -> Int {
+  @records.sum(record => {
+    is_paid = record.touches(period) or (goes_on(record, @history) and record.last < period.first)
+    if is_paid { @rule.base_cents(record.terms) } else { 0 }
+  }) + adjusted_cents_in(period, @adjustments)
+}
+
+// This is about every period of the calendar, including those before and after the converted ones.
+pub proof fn nobody_gains_or_loses(converted: Conversion, period: Period) {
+  require converted.schedule.has_period(period)
+  claim converted.paid_cents_in(period) == converted.rule.old_cents(converted.history, period)
+
+  periods = converted.periods
+  prove every record in converted.records {
+    not goes_on(record, converted.history) or record.last == periods[periods.size - 1].last
+  } by {
+    what_follows(converted, record)
+  }
+
+  prove every listed in periods {
+    listed == period or listed.last < period.first or period.last < listed.first
+  } by {
+    calendar.periods_never_overlap(converted.schedule, listed, period)
+  }
+
+  if periods.has(period) {
+    prove converted.paid_cents_in(period)
+      == base_cents_in(period, converted.records, converted.rule)
+        + adjusted_cents_in(period, converted.adjustments)
+  } else {
+    calendar.none_is_skipped(periods, period.first)
+    prove adjusted_cents_in(period, converted.adjustments) == 0
+    if periods.size > 0
+        and period.first > periods[periods.size - 1].last
+        and converted.history.employs(no_end) {
+      open_record_pays(converted, period)
+    } else {
+      prove every day in period.first..period.last + 1 { not converted.history.employs(day) }
+      proration.no_employment_earns_nothing(converted.rule, converted.history, period)
+      prove every record in converted.records {
+        not record.touches(period)
+          and not (goes_on(record, converted.history) and record.last < period.first)
+      }
+    }
+  }
+}

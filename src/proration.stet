@@ -143,6 +143,26 @@ pub proof fn steady_pay_needs_no_adjustment(
   equal_fractions_round_alike(rule, terms.yearly_micros(), rule.periods_per_year, rates.size)
 }
 
+pub proof fn no_employment_earns_nothing(rule: Rule, history: History, period: Period) {
+  require every day in period.first..period.last + 1 { not history.employs(day) }
+  claim rule.old_cents(history, period) == 0
+
+  rates = rule.counted_days(period).map(day => yearly_micros_on(history, day))
+  prove every rate in rates { rate == 0 }
+  prove rates.sum() == 0
+  prove rates.size == 0 or rates.chunks_by(rate => rate) == [rates]
+}
+
+pub proof fn a_week_has_a_counted_day(rule: Rule, period: Period) {
+  require period.last - period.first >= 6
+  claim rule.counted_days(period).size > 0
+
+  prove rule.counts(period.first) or rule.counts(period.first + 2)
+
+  days = range_list(period.first, period.last + 1)
+  prove days[0] == period.first and days[2] == period.first + 2
+}
+
 proof fn equal_fractions_round_alike(rule: Rule, micros: Int, shares: Int, factor: Int) {
   require micros >= 0, shares > 0, factor > 0
   claim rule.share_in_cents(micros * factor, shares * factor) == rule.share_in_cents(micros, shares)

@@ -53,3 +53,32 @@ proof fn earlier_record_is_replaced(converted: Conversion, record: Record) {
   prove has_terms_on(history, period.first, next.terms)
   prove next.terms != record.terms
 }
+
+proof fn open_record_pays(converted: Conversion, period: Period) {
+  require converted.history.employs(no_end), converted.schedule.has_period(period)
+  require period.first > converted.periods[converted.periods.size - 1].last
+  claim converted.paid_cents_in(period) == converted.rule.old_cents(converted.history, period)
+
+  history = converted.history
+  all = converted.records
+  last = converted.periods[converted.periods.size - 1]
+  prove every day in last.first..no_end + 1 { history.employs(day) }
+  prove has_right_record(last, all, history) and records.needs_record(history, last)
+  prove any each in all { each.touches(last) }
+  if all.first_where(each => each.touches(last)) is some(open) {
+    prove open.last == last.last
+    last_record_goes_on(converted, open)
+    prove every record in all {
+      (goes_on(record, history) and record.last < period.first) == record.touches(last)
+    } by {
+      what_follows(converted, record)
+    }
+
+    prove every record in all { not record.touches(period) }
+    prove adjusted_cents_in(period, converted.adjustments) == 0
+    prove converted.paid_cents_in(period) == base_cents_in(last, all, converted.rule)
+    adjustments.one_record_pays(last, all, converted.rule, open)
+    proration.a_week_has_a_counted_day(converted.rule, period)
+    proration.steady_pay_needs_no_adjustment(converted.rule, history, period, open.terms)
+  }
+}
