@@ -1,10 +1,10 @@
 // Finds the dates and values in the export that the records don't show.
 import ./calendar { Day }
 import ./conversion { Conversion }
-import ./corrections { Superseded }
-import ./entries { Entry }
+import ./corrections { Superseded, conflict }
+import ./entries { Entry, have_own_lines }
 import ./history { no_end }
-import ./records { Record }
+import ./records { Record, are_apart }
 import ./terms { Terms }
 
 pub type Fate =
@@ -46,7 +46,57 @@ pub spec fn is_shown(entry: Entry, converted: Conversion) -> Bool {
   any record in converted.records { shows(record, entry, converted) }
 }
 
+pub spec fn withdraws_something(void: Entry, converted: Conversion) -> Bool {
+  any lost in converted.resolved.superseded {
+    conflict(lost.entry, void) and lost.entry.change is not :void(_)
+  }
+}
+
+// Whether an entry that stands belongs in the report.
+pub spec fn is_lost(entry: Entry, converted: Conversion) -> Bool {
+  if entry.change is :void(_) {
+    not withdraws_something(entry, converted)
+  } else {
+    not is_shown(entry, converted)
+  }
+}
+
+pub spec fn has_lost_to(entry: Entry, winner: Entry, converted: Conversion) -> Bool {
+  any lost in converted.resolved.superseded { lost.entry == entry and lost.winner == winner }
+}
+
+// Whether the entry is really lost, and if that's to a correction, to this one and in this way.
+pub spec fn Loss.is_true_to(self, converted: Conversion) -> Bool {
+  match @fate {
+    :duplicate(winner) => has_lost_to(@entry, winner, converted) and @entry.change == winner.change
+    :tie(winner) => has_lost_to(@entry, winner, converted)
+      and @entry.change != winner.change
+      and @entry.entered == winner.entered
+    :superseded(winner) => has_lost_to(@entry, winner, converted)
+      and @entry.change != winner.change
+      and @entry.entered < winner.entered
+    :unused_void | :moved(_) | :joined(_) | :repeated | :no_break | :dropped =>
+      converted.resolved.standing.has(@entry)
+        and is_lost(@entry, converted)
+        and (@fate is :unused_void) == (@entry.change is :void(_))
+  }
+}
+
+spec fn are_distinct(losses: [Loss]) -> Bool {
+  every j in 0..losses.size {
+    every i in 0..j { losses[i].entry.line != losses[j].entry.line }
+  }
+}
+
 fn record_on(day: Day, all: [Record]) -> read Record? {
+  proved require are_apart(all)
+  claim match result {
+    some(found) => all.has(found)
+      and found.first <= day <= found.last
+      and every other in all { other == found or day < other.first or other.last < day }
+    none => every record in all { day < record.first or record.last < day }
+  }
+
   record = try all.get(all.partition_point(each => each.last < day))
   if record.first <= day { record } else { none }
 }
@@ -73,6 +123,8 @@ fn fate_of_termination(day: Day, converted: Conversion) -> Fate? {
 
 // `changes` is in order of field and then date, and has no voids.
 fn fate_of_term(changes: [Entry], at: Int, all: [Record]) -> Fate? {
+  proved require are_apart(all)
+
   entry = changes[at]
   covering = record_on(entry.effective, all)
   if covering is some(record)
@@ -99,7 +151,10 @@ fn fate_of_term(changes: [Entry], at: Int, all: [Record]) -> Fate? {
 // Returns none if the records show the change just as it was entered.
 fn fate_of_change(changes: [Entry], at: Int, converted: Conversion) -> Fate? {
   require 0 <= at < changes.size
-  claim result is not none or is_shown(changes[at], converted)
+  claim (result is none) == is_shown(changes[at], converted)
+  claim if result is some(fate) {
+    fate is :moved(_) | :joined(_) | :repeated | :no_break | :dropped
+  }
 
   match changes[at].change {
     :hire => fate_of_hire(changes[at].effective, converted)
@@ -116,11 +171,22 @@ fn lost_changes(converted: Conversion) -> List<Loss> {
       or any loss in result { loss.entry == entry }
   }
 
+  claim every loss in result {
+    loss.is_true_to(converted)
+      and loss.entry.change is not :void(_)
+      and converted.resolved.standing.has(loss.entry)
+  }
+
+  claim are_distinct(result)
+
   changes = converted.resolved.standing
     .filter(entry => entry.change is not :void(_))
     .sorted_by(entry => (Int(entry.change.field()), entry.effective))
+  prove have_own_lines(changes)
   var losses = List<Loss>()
   for at, entry in changes {
+    invariant every loss in losses { loss.is_true_to(converted) and changes[..at].has(loss.entry) }
+    invariant are_distinct(losses)
     invariant every done in changes[..at] {
       is_shown(done, converted) or any loss in losses { loss.entry == done }
     }
@@ -145,27 +211,47 @@ fn loss_of(lost: Superseded) -> Loss {
 
 // A void that withdrew nothing may have the wrong date, and so have left a mistake standing.
 fn unused_voids(converted: Conversion) -> List<Loss> {
+  claim every entry in converted.resolved.standing {
+    if entry.change is :void(_) and is_lost(entry, converted) {
+      any loss in result { loss.entry == entry }
+    }
+  }
+
+  claim every loss in result { loss.is_true_to(converted) and loss.fate is :unused_void }
+  claim are_distinct(result)
+
   withdrawn = converted.resolved.superseded.filter(lost => lost.entry.change is not :void(_))
   used_lines = Set.of(withdrawn.map(lost => lost.winner.line))
+  prove every entry in converted.resolved.standing {
+    used_lines.has(entry.line) == withdraws_something(entry, converted)
+  }
+
   converted.resolved.standing
     .filter(entry => entry.change is :void(_) and not used_lines.has(entry.line))
     .map(entry => Loss { entry, fate: :unused_void })
 }
 
-// Returns the losses in the order of the export's lines.
 pub fn find(converted: Conversion) -> List<Loss> {
   // Every entry that lost to a correction is reported.
   claim every lost in converted.resolved.superseded {
     any loss in result { loss.entry == lost.entry }
   }
 
-  // So is every other change, unless a record shows its date and its value.
+  // So is every other change that no record shows, and every void that withdraws nothing.
   claim every entry in converted.resolved.standing {
-    entry.change is :void(_)
-      or is_shown(entry, converted)
-      or any loss in result { loss.entry == entry }
+    if is_lost(entry, converted) {
+      any loss in result { loss.entry == entry }
+    }
   }
 
+  // Nothing else is, and each line is there once, in the export's order.
+  claim every loss in result { loss.is_true_to(converted) }
+  claim every i in 1..result.size { result[i - 1].entry.line < result[i].entry.line }
+
   corrected = converted.resolved.superseded.map(lost => loss_of(lost))
-  (corrected + unused_voids(converted) + lost_changes(converted)).sorted_by(loss => loss.entry.line)
+  prove are_distinct(corrected)
+  prove every loss in corrected { loss.is_true_to(converted) }
+  all = corrected + unused_voids(converted) + lost_changes(converted)
+  prove are_distinct(all)
+  all.sorted_by(loss => loss.entry.line)
 }
