@@ -55,6 +55,12 @@ fn save(folder: Path, files: [(Text, Text)]) {
 fn tell(message: Str) { io.print_error("payperiods: {message}") }
 
 fn main() -> u8 {
+  // Nothing is written unless the whole export has converted, and then only by one save.
+  claim never uses files except [files.read, save]
+  claim before save(_, _) { migration.migrate returned _ }
+  claim save.calls.size <= 1
+  claim if migration.migrate returned _ { (result == 0) == (save returned _) }
+
   options = cli.read<Options>(program) catch e { return cli.report(e) }
   schedule = calendar_of(options.frequency, options.anchor) else return cli.report(
     cli.invalid(program, "--anchor is needed for weekly and biweekly periods, and only for those")

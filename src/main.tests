@@ -1,7 +1,8 @@
 // These tests run the real main on a simulated machine.
 import csv
 import server/scenarios {
-  CommandResult, check_all_or_nothing, check_concurrent, read_file, run_command, write_file,
+  CommandResult, check_all_or_nothing, check_concurrent, main_host, read_file, run_command,
+  write_file,
 }
 import ./helpers { changes, header, hired }
 
@@ -155,6 +156,43 @@ test "an earlier run's files are never replaced" with scenarios {
     expect run_command(monthly)
       == CommandResult { exit_code: 3, stderr: "payperiods: \"out\": it already exists\n" }
     expect saved("records.csv") == first
+  })
+}
+
+test "an empty folder is filled, and one with any other file is left alone" with scenarios {
+  with_export(example, () => {
+    main_host().edit_disk(disk => disk.folders["out"] = true)
+    expect run_command(monthly).exit_code == 0
+    write_file("other/notes.txt", "mine")
+    expect run_command(monthly.replace("-o out", "-o other")).exit_code == 3
+    expect read_file("other/notes.txt") == "mine"
+    expect read_file("other/records.csv") is none
+  })
+}
+
+test "every bad row is named, and nothing is written" with scenarios {
+  export = header + hired("2026-01-01", "52,000/year") + changes([("hours", "2026-02-30", "30")])
+  with_export(export, () => {
+    expect run_command(monthly) == CommandResult {
+      exit_code: 1,
+      stderr: "payperiods: line 3: a row has a different number of cells than the header\n"
+        + "payperiods: line 6: effective must be a date like 2026-01-31, in years 1 to 9998\n",
+    }
+
+    expect read_file("out/records.csv") is none
+  })
+}
+
+test "ids and departments with commas, quotes and line breaks are imported as they are"
+    with scenarios {
+  (id, department) = ("Lee, \"7\"", "Parts,\n\"East\"")
+  export = header + hired("2026-01-01", "36000/year")
+    .replace("7,", "\"Lee, \"\"7\"\"\",")
+    .replace("Parts", "\"Parts,\n\"\"East\"\"\"")
+  with_export(export, () => {
+    expect run_command(monthly).exit_code == 0
+    expect csv.rows(read_file("out/records.csv") else "", ',')[1..]
+      == [[id, "2026-01-01", "", "ongoing", "36000.00", "year", "40.00", department, "3000.00"]]
   })
 }
 

@@ -44,6 +44,9 @@ fn convert_all(take all: List<Entry>, schedule: Calendar, rule: Rule) -> Migrati
     every Migration.add(_, added) returned _ { added.employee < next.employee }
   }
 
+  // The export is refused just when one of its employees is.
+  claim fails == (conversion.convert failed)
+
   all.sort_by(entry => entry.employee[..])
 
   var migration = Migration {}, found = List<Problem>()

@@ -50,6 +50,10 @@ test "each rate can be rounded by itself, and a new department isn't a new rate"
 test "the largest pay is exact" {
   text = hired("2025-06-01", "100000000000/year")
   expect january_pay(monthly(:calendar_days), text) == 8_333_333_333.33
+
+  // 10 million an hour, for 168 hours in each of 52 weeks.
+  hourly = hired("2025-06-01", "10000000/hour") + changes([("hours", "2025-07-01", "168")])
+  expect january_pay(monthly(:calendar_days), hourly) == 7_280_000_000
 }
 
 test "workdays are Monday to Friday" (day: Day) {

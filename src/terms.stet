@@ -56,8 +56,18 @@ expect read_pay("21.1234/hour") == :hourly(21.1234)
 expect read_hours("37.5") == 37.5
 
 test "an amount is refused, and never rounded or guessed" {
-  text =
-    each("52000", "5/week", "-1/hour", "1.001/year", "52,000/year", "10000000.01/hour", "/year")
+  text = each(
+    "52000",
+    "5/week",
+    "-1/hour",
+    "1.001/year",
+    "52,000/year",
+    "10000000.01/hour",
+    "100000000000.01/year",
+    "1.00001/hour",
+    "-1/year",
+    "/year",
+  )
   expect read_pay(text) is none
   expect read_hours(each("", "-1", "168.01", "37.501")) is none
 }

@@ -40,6 +40,9 @@ def convert(name, rows, employees):
     subprocess.run([os.environ["PROGRAM"], f"{name}.csv", "-o", name, *options], check=True)
     print(f"{name}: {len(rows)} rows in {time.monotonic() - began:.1f} s")
 
+    for path in [name, *(f"{name}/{file}" for file in os.listdir(name))]:
+        assert os.stat(path).st_mode & 0o077 == 0, f"others can read {path}"
+
     ongoing, previous = 0, None
     with open(f"{name}/records.csv") as file:
         for record in csv.DictReader(file):
@@ -51,6 +54,7 @@ def convert(name, rows, employees):
     assert ongoing == employees
 
 
+os.umask(0)  # So it's the program that keeps the files private.
 rng = random.Random(0)
 convert("bureau", [row for n in range(EMPLOYEES) for row in history(rng, n, 40, 365)], EMPLOYEES)
 convert("long", list(history(rng, "one", 100_000, 20)), 1)
