@@ -86,7 +86,6 @@ pub fn convert(employee: Str, all: [Entry], schedule: Calendar, rule: Rule) -> C
   claim fails == must_be_refused(all.filter(entry => stands(entry, all)))
 
   resolved = corrections.resolve(all)
-  prove resolved.standing == all.filter(entry => stands(entry, all))
   history = History.new(resolved.standing)
   periods = periods_of(history, schedule)
   built = records.build(history, periods)
@@ -156,13 +155,11 @@ pub proof fn nobody_gains_or_loses(converted: Conversion, period: Period) {
         + adjusted_cents_in(period, converted.adjustments)
   } else {
     calendar.none_is_skipped(periods, period.first)
-    prove adjusted_cents_in(period, converted.adjustments) == 0
     if periods.size > 0
         and period.first > periods[periods.size - 1].last
         and converted.history.employs(no_end) {
       open_record_pays(converted, period)
     } else {
-      prove every day in period.first..period.last + 1 { not converted.history.employs(day) }
       proration.no_employment_earns_nothing(converted.rule, converted.history, period)
       prove every record in converted.records {
         not record.touches(period)

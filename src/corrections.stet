@@ -103,10 +103,6 @@ pub fn resolve(all: [Entry]) -> Resolved {
       all[..at].has(lost.entry) and lost.entry.line != lost.winner.line
     }
 
-    invariant standing == all[..at].filter(each => stands(each, all))
-    invariant have_no_conflicts(standing) and have_own_lines(standing)
-    invariant have_own_lines(superseded.map(lost => lost.entry))
-
     winner = winners.get(subject_of(entry)) else panic("every subject has a winner")
     prove (winner == at) == stands(entry, all)
     if winner == at {

@@ -42,7 +42,6 @@ proof fn runs_are_employees(all: [Entry]) {
     groups = all.chunks_by(entry => entry.employee)
     end = groups[0].size
     later = all[end..].chunks_by(entry => entry.employee)
-    prove groups == [all[..end]] + later
     prove every i in 0..end { all[i].employee == all[0].employee }
     prove end == all.size or all[end].employee != all[0].employee
     prove every i in end..all.size { all[0].employee < all[i].employee }

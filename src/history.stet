@@ -122,7 +122,6 @@ fn spells_of(events: [Entry]) -> List<Spell> {
     }
 
     proof effect_of_event(events, at)
-    prove covers(spells, no_end) == (spells.last()?.last == no_end)
     day = event.effective
     latest = spells.last()
     if event.change is :hire {

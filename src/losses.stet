@@ -186,7 +186,6 @@ fn lost_changes(converted: Conversion) -> List<Loss> {
   var losses = List<Loss>()
   for at, entry in changes {
     invariant every loss in losses { loss.is_true_to(converted) and changes[..at].has(loss.entry) }
-    invariant are_distinct(losses)
     invariant every done in changes[..at] {
       is_shown(done, converted) or any loss in losses { loss.entry == done }
     }
@@ -249,8 +248,6 @@ pub fn find(converted: Conversion) -> List<Loss> {
   claim every i in 1..result.size { result[i - 1].entry.line < result[i].entry.line }
 
   corrected = converted.resolved.superseded.map(lost => loss_of(lost))
-  prove are_distinct(corrected)
-  prove every loss in corrected { loss.is_true_to(converted) }
   all = corrected + unused_voids(converted) + lost_changes(converted)
   prove are_distinct(all)
   all.sorted_by(loss => loss.entry.line)

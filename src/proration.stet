@@ -157,6 +157,7 @@ pub proof fn a_week_has_a_counted_day(rule: Rule, period: Period) {
   require period.last - period.first >= 6
   claim rule.counted_days(period).size > 0
 
+  // Two days that are two apart aren't both in a weekend.
   prove rule.counts(period.first) or rule.counts(period.first + 2)
 
   days = range_list(period.first, period.last + 1)

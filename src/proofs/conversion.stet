@@ -11,12 +11,12 @@ proof fn what_follows(converted: Conversion, record: Record) {
   claim (any next in converted.records { next.first == record.last + 1 })
     == (history.employs(record.last + 1) and not is_last)
 
-  if not history.employs(record.last + 1) {
-    prove every next in converted.records { next.first != record.last + 1 }
-  } else if is_last {
-    last_record_goes_on(converted, record)
-  } else {
-    earlier_record_is_replaced(converted, record)
+  if history.employs(record.last + 1) {
+    if is_last {
+      last_record_goes_on(converted, record)
+    } else {
+      earlier_record_is_replaced(converted, record)
+    }
   }
 }
 
@@ -27,13 +27,11 @@ proof fn last_record_goes_on(converted: Conversion, record: Record) {
 
   history = converted.history
   period = converted.periods[converted.periods.size - 1]
-  prove every day in period.first..no_end + 1 { history.employs(day) }
   prove every day in period.first..no_end + 1 {
     history.stage_number(day) == history.stages.size - 1
   }
 
   prove has_right_record(period, converted.records, history)
-  prove has_terms_on(history, period.first, record.terms)
 }
 
 proof fn earlier_record_is_replaced(converted: Conversion, record: Record) {
@@ -51,7 +49,6 @@ proof fn earlier_record_is_replaced(converted: Conversion, record: Record) {
   next = converted.records.first_where(each => each.touches(period)) else record
   prove next.touches(period) and next.first == period.first
   prove has_terms_on(history, period.first, next.terms)
-  prove next.terms != record.terms
 }
 
 proof fn open_record_pays(converted: Conversion, period: Period) {
