@@ -43,6 +43,26 @@ test "a spreadsheet's headings, spaces, blank rows and extra columns are accepte
   ]
 }
 
+test "spaces and tabs around any cell are ignored" {
+  expect read(header + " 7\t, department ,\t2026-01-05 , Parts East , 2026-01-02 ")
+    == read(header + "7,department,2026-01-05,Parts East,2026-01-02")
+}
+
+test "a bad amount is named with its rule, and a termination takes no value" {
+  expect problems_in(
+    header + """
+      7,pay,2026-01-05,52000,2026-01-02
+      7,hours,2026-01-05,169,2026-01-02
+      7,termination,2026-01-05,quit,2026-01-02
+      """
+  )
+    == [
+      "2: pay must be like 52000.00/year (0 to 100 billion) or 21.5025/hour (0 to 10 million)",
+      "3: hours must be from 0 to 168 a week, with at most two decimals",
+      "4: a hire or a termination takes no value, except (void)",
+    ]
+}
+
 test "a time of entry has several spellings" {
   text = each("1970-01-01 01:30", "1970-01-01T01:30:00", "1970-01-01T03:30:00+02:00")
   expect read_entered(text) == Moment.epoch() + 90m
@@ -105,6 +125,24 @@ test "a bad row never hides another, and no good row is blamed" {
       }
     }
   }
+}
+
+table Piece       | text: Str {
+  row             | "7,hire,2026-01-05,,2026-01-02\n"
+  quote           | "\""
+  comma           | ","
+  line_feed       | "\n"
+  carriage_return | "\r"
+  word            | "x"
+}
+
+test "however the quotes and line breaks fall, no line is named twice or out of order" (
+  pieces: List<Piece>,
+) {
+  text = header + pieces.map(piece => piece.text).join("")
+  lines = read(text).map(entry => entry.line) catch e { e.found.map(problem => problem.line) }
+  expect lines.is_sorted() and Set.of(lines).size == lines.size
+  expect lines.all(line => 2 <= line <= text.count("\n") + 1)
 }
 
 test "an unquoted thousands separator doesn't end the reading" {

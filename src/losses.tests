@@ -77,6 +77,15 @@ test "a second spell inside one period has no record" {
   ])) == ["7 dropped", "8 dropped"]
 }
 
+test "a hire with no record isn't said to have moved to a later spell's" {
+  expect losses_in(changes([
+    ("termination", "2026-02-03", ""),
+    ("hire", "2026-02-10", ""),
+    ("termination", "2026-02-12", ""),
+    ("hire", "2026-04-01", ""),
+  ])) == ["7 dropped", "8 dropped"]
+}
+
 test "a rehire on the next day loses both dates" {
   expect losses_in(changes([("termination", "2026-01-31", ""), ("hire", "2026-02-01", "")]))
     == ["6 no break", "7 no break"]

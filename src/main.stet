@@ -60,6 +60,7 @@ fn main() -> u8 {
   claim before save(_, _) { migration.migrate returned _ }
   claim save.calls.size <= 1
   claim if migration.migrate returned _ { (result == 0) == (save returned _) }
+  claim if result == 0 { save returned _ or cli.report called }
 
   options = cli.read<Options>(program) catch e { return cli.report(e) }
   schedule = calendar_of(options.frequency, options.anchor) else return cli.report(
