@@ -66,22 +66,44 @@ counts earns an equal share of a period's pay at that day's terms, or nothing ou
 | `unused_void` | It withdraws nothing, so its date may be wrong. |
 
 ## What's proved and what's tested
-Proved, for any employee's dated terms and spells of employment:
-- Records never overlap, and none covers the first day of a break, so none bridges or closes one.
-- Each record begins on a period's first day and has the terms of the first day employed in each of
-  its periods. Identical neighbors are joined. A period with a day of employment has exactly one
-  record, unless a break begins on its first day.
-- Base pay plus the adjustment is the old pay to the cent, in each period from the first hire to the
-  final termination, or to the last change for someone who's still employed. A whole period at one
-  rate needs no adjustment.
+The proofs begin with the entries that were read, and end with the values that go into the rows.
+For any entries, calendar and rule, they show that:
 
-Proved, for any employee's entries:
-- Of conflicting entries, the one entered last stands, and the others are listed as losses.
-- Every other change is listed as a loss too, unless a record shows its date and value.
+- **Employees.** Each is converted once, from all of their own entries and nobody else's.
+- **Corrections.** Of conflicting entries, the one entered last stands, and a tie goes to the later
+  line. The days of employment, and each day's pay, hours and department, are just those that the
+  standing entries give.
+- **Refusals.** A history is refused just when it hires someone who's employed, terminates someone
+  who isn't, lacks a term on the day of a hire, or has no hire row.
+- **Records** never overlap, and none covers the first day of a break, so none bridges or closes
+  one. Each begins on the first day of one of the calendar's periods, and has the terms of the first
+  day employed in each of its periods. Identical neighbors are joined. Each converted period with a
+  day of employment has exactly one record, unless a break begins on its first day.
+- **Endings.** A record ends in a `termination` just when a break begins the next day, and in a
+  `change` just when another record does. It's `ongoing` just when the employee stays on its terms
+  for good.
+- **Pay.** Base pay plus the adjustment is the old pay to the cent, in every period of the calendar.
+  That includes those after the last change, in which an ongoing record goes on being paid. No
+  period has two adjustments, and each one's `base_pay`, `old_pay` and `has_record` are true.
+- **The report** has each entry that lost to a correction, each other change whose date and value no
+  record shows, and each void that withdraws nothing. It has nothing else, and no line twice.
+  `superseded`, `tie`, `duplicate` and `unused_void` are used rightly, with the true winner.
+- **Saving.** Nothing is written unless every employee has converted.
 
-Only tested, mostly against a day-by-day model: reading the export, turning its entries into dated
-terms and spells, where the periods fall, the formula for a year's pay, which kind of loss is
-reported, unused voids, and writing the rows. That the files appear all together or not at all is
-tested by simulated crashes and disk failures.
+The main claims are in src/conversion.stet, and src/timeline.stet says what the entries mean. They
+take it that the new software pays as described above, and don't show that a run never panics. They
+rely on each entry having its own line number, which is checked on every run.
+
+These are only tested:
+
+- **Against a day-by-day model** of up to three employees, with corrections, voids and histories
+  that must be refused: the formula for a year's pay, the number of periods in a year, the choice
+  among `moved`, `joined`, `repeated`, `no_break` and `dropped`, `record_start`, which mistake in a
+  history is named, the counts in the summary and the warnings, and turning the values into rows.
+- **By examples and generated rows:** reading the export, and naming every bad row.
+- **By examples:** the options, the exit codes, the report's notes, and keeping formulas out of it.
+- **By simulated crashes, disk failures and simultaneous runs:** that the files appear all together
+  or not at all. That they replace nothing is tested too, and test/large.py checks that only their
+  owner can read them.
 
 An export of 100,000 employees over 20 years (5 million rows) takes about 30 seconds and 1.6 GB.
