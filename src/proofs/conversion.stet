@@ -27,6 +27,8 @@ proof fn last_record_goes_on(converted: Conversion, record: Record) {
 
   history = converted.history
   period = converted.periods[converted.periods.size - 1]
+
+  // The last period is wholly after the last change, so its terms are the final ones.
   prove every day in period.first..no_end + 1 {
     history.stage_number(day) == history.stages.size - 1
   }
