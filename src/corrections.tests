@@ -16,6 +16,14 @@ test "the correction entered last wins, wherever it is in the file" {
     == ([3], [(2, 3), (4, 3)])
 }
 
+test "the correction entered last wins, even within one millisecond" {
+  expect outcome("""
+    7,pay,2026-01-05,22/hour,2026-01-02 14:05:00.000900
+    7,pay,2026-01-05,20/hour,2026-01-02 14:05:00.000100
+    """)
+    == ([2], [(3, 2)])
+}
+
 test "a tie goes to the later line" {
   expect outcome("""
     7,hours,2026-01-05,20,2026-01-02 12:00
