@@ -37,7 +37,8 @@ SPEC.md leaves these open. Each is followed by what the program does today.
   row at all, or lacks pay, hours or a department on the day of the first hire.
 - A rehire keeps whichever terms aren't restated, including changes dated during the break.
 - A hire and a termination on the same date are one day of employment.
-- An `entered` with no time of day is midnight, and one with no offset is UTC.
+- An `entered` with no time of day is midnight, and one with no offset is UTC. Times are compared
+  to the nanosecond.
 - Spaces around cells, the case of headings, blank rows and extra columns are ignored, but none of
   the five columns may be repeated. Ids and departments are otherwise compared exactly, so `7` and
   `007` are two people.

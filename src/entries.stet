@@ -1,6 +1,6 @@
 // Reads the old system's export, which has a row for each dated change.
 import csv
-import time { Date, TimeOfDay }
+import time { Timestamp }
 import ./calendar { EffectiveDay }
 import ./problems { Problem, Problems }
 import ./terms { Pay, WeeklyHours }
@@ -20,7 +20,7 @@ pub data Entry {
   employee: Text,
   effective: EffectiveDay,
   change: Change,
-  entered: Moment,
+  entered: Timestamp,
 }
 
 // A line number names one entry, so it can break a tie and stand for the entry in the report.
@@ -62,13 +62,16 @@ const column_names: List<Text> = ["employee", "field", "effective", "value", "en
 // `positions` says where each of `column_names` is.
 data Header { cell_count: Int, positions: List<Int> }
 
-// Reads a date, a date with a time of day in UTC, or an RFC 3339 timestamp.
-fn read_entered(text: Str) -> Moment? {
-  if time.parse(text) is some(moment) { return moment }
-  (date_text, rest) = if text.has('T') { text.cut('T') } else { text.cut(' ') }
-  date = try Date.parse(date_text)
-  time_text = rest else return date.start_of_day()
-  date.at(try TimeOfDay.parse(time_text))
+// Reads an RFC 3339 timestamp, which may stop after its date, its minutes or its seconds, and is
+// then in UTC.
+fn read_entered(text: Str) -> Timestamp? {
+  if text.size == "2026-01-31".size { return read_timestamp("{text}T00:00:00Z") }
+  if text.size == "2026-01-31 14:05".size { return read_timestamp("{text}:00Z") }
+  read_timestamp(text) else read_timestamp("{text}Z")
+}
+
+fn read_timestamp(text: Str) -> Timestamp? {
+  Timestamp.parse(text) catch _ { return none }
 }
 
 fn read_change(field: Field, value: Str) -> Change? {

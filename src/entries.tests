@@ -38,7 +38,7 @@ test "a spreadsheet's headings, spaces, blank rows and extra columns are accepte
       employee: "007",
       effective: day("2026-01-05"),
       change: :hire,
-      entered: Moment.epoch(),
+      entered: Timestamp.of(Moment.epoch()),
     },
   ]
 }
@@ -65,7 +65,12 @@ test "a bad amount is named with its rule, and a termination takes no value" {
 
 test "a time of entry has several spellings" {
   text = each("1970-01-01 01:30", "1970-01-01T01:30:00", "1970-01-01T03:30:00+02:00")
-  expect read_entered(text) == Moment.epoch() + 90m
+  expect read_entered(text) == Timestamp.of(Moment.epoch() + 90m)
+}
+
+test "a time that's cut short or ambiguous is refused" {
+  text = each("2026-01", "2026-01-02 14", "2026-01-02 14:05:", "2026-01-02 2:05 PM", "01/02/2026")
+  expect read_entered(text) is none
 }
 
 test "every bad row is named" {
