@@ -48,6 +48,11 @@ test "spaces and tabs around any cell are ignored" {
     == read(header + "7,department,2026-01-05,Parts East,2026-01-02")
 }
 
+test "so are those around a quoted cell" {
+  expect read(header + `7, department, 2026-01-05, "Parts, East" , 2026-01-02`)
+    == read(header + `7,department,2026-01-05,"Parts, East",2026-01-02`)
+}
+
 test "a bad amount is named with its rule, and a termination takes no value" {
   expect problems_in(
     header + """
