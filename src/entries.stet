@@ -142,38 +142,60 @@ fn bad_row(line: Int, kind: csv.ErrorKind) -> Problem {
   Problem { line, message: "{kind.message()}" }
 }
 
+// `count` is the number of lines that have been read.
+data Lines { unread: Str, count: Int = 0 }
+
+// Returns the next line, with its line break.
+fn Lines.next(edit self) -> Str? {
+  if @unread.is_empty() { return none }
+  end = (@unread.find('\n') else @unread.size - 1) + 1
+  line = @unread[..end]
+  @unread = @unread[end..]
+  @count += 1
+  line
+}
+
 // The export's rows that aren't blank. Unlike a csv.Reader, this goes on after one that isn't CSV.
-type Rows { unread: Str, reader: csv.LineReader }
+// `line` is where the current row begins.
+type Rows { lines: Lines, reader: csv.LineReader, line: Int = 0 }
 
 fn Rows.new(text: Str) -> Rows {
-  var reader = csv.line_reader(',')
+  options = csv.Options {
+    leniency: csv.Leniency { trim_around_quotes: true },
+    max_row_bytes: Size.largest(),
+  }
 
-  // Otherwise a quote that isn't closed would hide the rows after it.
-  reader.reread_after_error = true
-  reader.max_row_bytes = Size.largest()
-  Rows { unread: text, reader }
+  Rows { lines: Lines { unread: text }, reader: csv.line_reader_with(options) }
 }
 
 // Moves `reader` to the next row, or returns false at the end. It fails for a row that isn't CSV.
 fn Rows.next(edit self) -> Bool {
   loop {
-    step = if @reader.reread_next() is some(again) {
-      again
-    } else if not @unread.is_empty() {
-      end = (@unread.find('\n') else @unread.size - 1) + 1
-      line = @unread[..end]
-      @unread = @unread[end..]
-      @reader.add_line(line)
-    } else if @reader.is_mid_row() {
-      @reader.end()
-    } else {
-      return false
+    first = @lines.next() else return false
+    @line = @lines.count
+    after_first_line = @lines
+    var step = @reader.add_line(first), quotes = first.count("\"")
+
+    // A good row ends once its quotes pair up. A bad one ends there too, so that no line is read
+    // more than twice.
+    while @reader.is_mid_row() {
+      step = if quotes % 2 == 1 and @lines.next() is some(more) {
+        quotes += more.count("\"")
+        @reader.add_line(more)
+      } else {
+        @reader.end()
+      }
     }
 
     match step {
       :row => if not @reader.row.all(cell => cell.is_blank()) { return true }
       :need_input => {}
-      :invalid(kind) => fail bad_row(@reader.line, kind)
+      :invalid(kind) => {
+        // Otherwise a quote that isn't closed would hide the rows after it. The reader's own
+        // `reread_after_error` does nothing once it allows spaces around quotes.
+        @lines = after_first_line
+        fail bad_row(@line, kind)
+      }
     }
   }
 }
@@ -184,7 +206,7 @@ pub fn read(text: Str) -> List<Entry> {
 
   var rows = Rows(text)
   has_header = rows.next() catch problem { fail Problems { found: [problem] } }
-  header = if has_header { Header(rows.reader.row, rows.reader.line) } else { Header([], 1) }
+  header = if has_header { Header(rows.reader.row, rows.line) } else { Header([], 1) }
   var entries = List<Entry>(), found = List<Problem>()
   loop {
     invariant every j in 0..entries.size {
@@ -193,7 +215,7 @@ pub fn read(text: Str) -> List<Entry> {
 
     entry = {
       if not rows.next() { break }
-      header.entry(rows.reader.row, rows.reader.line)
+      header.entry(rows.reader.row, rows.line)
     } catch problem {
       found.push(problem)
       continue

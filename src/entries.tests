@@ -105,6 +105,7 @@ test "every bad row is named" {
 table Sample      | text: Str                                 | problem: Str {
   good            | `7,hours,2026-01-05,40,2026-01-02`        | ""
   quoted          | `7,department,2026-01-05,"Parts, East",2026-01-02` | ""
+  padded          | `7,department,2026-01-05, "Parts, East" ,2026-01-02` | ""
   two_lines       | "7,department,2026-01-05,\"Parts\nEast\",2026-01-02" | ""
   empty           | ""                                        | ""
   blank_and_short | " , "                                     | ""
@@ -114,6 +115,7 @@ table Sample      | text: Str                                 | problem: Str {
   stray_quote     | `7,department,2026-01-05,5" Pipe,2026-01-02` | "quote"
   after_quote     | `7,department,2026-01-05,"Big" Parts,2026-01-02` | "quote"
   open_quote      | `7,department,2026-01-05,"Parts,2026-01-02` | "quote"
+  padded_and_open | `7,department,2026-01-05, "Parts,2026-01-02` | "quote"
 }
 
 test "a bad row never hides another, and no good row is blamed" {
@@ -143,6 +145,7 @@ table Piece       | text: Str {
   comma           | ","
   line_feed       | "\n"
   carriage_return | "\r"
+  space           | " "
   word            | "x"
 }
 

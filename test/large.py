@@ -1,5 +1,5 @@
 #!/usr/bin/env python3
-"""Converts a large bureau's export, and one very long history, with the built program."""
+"""Runs the built program on a large bureau's export, a very long history and a damaged export."""
 import csv
 import datetime
 import os
@@ -10,6 +10,8 @@ import time
 
 EMPLOYEES = int(sys.argv[1]) if len(sys.argv) > 1 else 10_000
 START = datetime.date(2006, 1, 2)
+COLUMNS = ["employee", "field", "effective", "value", "entered"]
+OPTIONS = "--frequency biweekly --anchor 2026-01-05 --prorate-by workdays".split()
 
 
 def history(rng, employee, changes, longest_gap):
@@ -32,12 +34,11 @@ def convert(name, rows, employees):
     random.Random(1).shuffle(rows)
     with open(f"{name}.csv", "w", newline="") as file:
         writer = csv.writer(file)
-        writer.writerow(["employee", "field", "effective", "value", "entered"])
+        writer.writerow(COLUMNS)
         writer.writerows(rows)
 
     began = time.monotonic()
-    options = "--frequency biweekly --anchor 2026-01-05 --prorate-by workdays".split()
-    subprocess.run([os.environ["PROGRAM"], f"{name}.csv", "-o", name, *options], check=True)
+    subprocess.run([os.environ["PROGRAM"], f"{name}.csv", "-o", name, *OPTIONS], check=True)
     print(f"{name}: {len(rows)} rows in {time.monotonic() - began:.1f} s")
 
     for path in [name, *(f"{name}/{file}" for file in os.listdir(name))]:
@@ -54,7 +55,17 @@ def convert(name, rows, employees):
     assert ongoing == employees
 
 
+def refuse(name, row, count):
+    with open(f"{name}.csv", "w") as file:
+        file.write(",".join(COLUMNS) + "\n" + row * count)
+
+    command = [os.environ["PROGRAM"], f"{name}.csv", "-o", name, *OPTIONS]
+    run = subprocess.run(command, capture_output=True, timeout=60)
+    assert (run.returncode, len(run.stderr.splitlines())) == (1, count)
+
+
 os.umask(0)  # So it's the program that keeps the files private.
 rng = random.Random(0)
 convert("bureau", [row for n in range(EMPLOYEES) for row in history(rng, n, 40, 365)], EMPLOYEES)
 convert("long", list(history(rng, "one", 100_000, 20)), 1)
+refuse("unclosed", '"7","hire","2026-01-05","","2026-01-02\n', 100_000)
