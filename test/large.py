@@ -30,7 +30,7 @@ def history(rng, employee, changes, longest_gap):
         day += datetime.timedelta(rng.randrange(1, longest_gap))
 
 
-def convert(name, rows, employees):
+def convert(name, rows, still_employed):
     random.Random(1).shuffle(rows)
     with open(f"{name}.csv", "w", newline="") as file:
         writer = csv.writer(file)
@@ -38,7 +38,8 @@ def convert(name, rows, employees):
         writer.writerows(rows)
 
     began = time.monotonic()
-    subprocess.run([os.environ["PROGRAM"], f"{name}.csv", "-o", name, *OPTIONS], check=True)
+    command = [os.environ["PROGRAM"], f"{name}.csv", "-o", name, *OPTIONS]
+    subprocess.run(command, check=True, timeout=120)
     print(f"{name}: {len(rows)} rows in {time.monotonic() - began:.1f} s")
 
     for path in [name, *(f"{name}/{file}" for file in os.listdir(name))]:
@@ -52,7 +53,7 @@ def convert(name, rows, employees):
                 assert "" < previous["end"] < record["start"], record
             ongoing += record["end_reason"] == "ongoing"
             previous = record
-    assert ongoing == employees
+    assert ongoing == still_employed
 
 
 def refuse(name, row, count):
@@ -68,4 +69,10 @@ os.umask(0)  # So it's the program that keeps the files private.
 rng = random.Random(0)
 convert("bureau", [row for n in range(EMPLOYEES) for row in history(rng, n, 40, 365)], EMPLOYEES)
 convert("long", list(history(rng, "one", 100_000, 20)), 1)
+
+# Some systems give everyone who's still employed a termination at the end of time.
+placeholders = [(n, "termination", "9998-12-31", "", START) for n in range(EMPLOYEES)]
+hires = [row for n in range(EMPLOYEES) for row in history(rng, n, 1, 365)]
+convert("placeholders", hires + placeholders, 0)
+
 refuse("unclosed", '"7","hire","2026-01-05","","2026-01-02\n', 100_000)
