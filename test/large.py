@@ -1,12 +1,12 @@
 #!/usr/bin/env python3
-"""Runs the built program on a large bureau's export, a very long history and a damaged export."""
+"""Runs the built program on a large bureau's export, and on others that could be slow."""
 import csv
 import datetime
 import os
 import random
+import resource
 import subprocess
 import sys
-import time
 
 EMPLOYEES = int(sys.argv[1]) if len(sys.argv) > 1 else 10_000
 START = datetime.date(2006, 1, 2)
@@ -14,7 +14,7 @@ COLUMNS = ["employee", "field", "effective", "value", "entered"]
 OPTIONS = "--frequency biweekly --anchor 2026-01-05 --prorate-by workdays".split()
 
 
-def history(rng, employee, changes, longest_gap):
+def history(rng, employee, changes, longest_gap, longest_break=60):
     day = START + datetime.timedelta(rng.randrange(365))
     yield employee, "hire", day, "", day
     yield employee, "hours", day, 40, day
@@ -25,23 +25,29 @@ def history(rng, employee, changes, longest_gap):
             yield employee, "pay", day, "50000/year", day + datetime.timedelta(40)
         if rng.random() < 0.05:
             yield employee, "termination", day, "", day
-            day += datetime.timedelta(rng.randrange(2, 60))
+            day += datetime.timedelta(rng.randrange(2, longest_break))
             yield employee, "hire", day, "", day
         day += datetime.timedelta(rng.randrange(1, longest_gap))
 
 
-def convert(name, rows, still_employed):
+def seconds_to_convert(name, rows, options=OPTIONS):
+    """Returns the processor time, which a busy machine disturbs less than the clock's."""
     random.Random(1).shuffle(rows)
     with open(f"{name}.csv", "w", newline="") as file:
         writer = csv.writer(file)
         writer.writerow(COLUMNS)
         writer.writerows(rows)
 
-    began = time.monotonic()
-    command = [os.environ["PROGRAM"], f"{name}.csv", "-o", name, *OPTIONS]
+    before = resource.getrusage(resource.RUSAGE_CHILDREN).ru_utime
+    command = [os.environ["PROGRAM"], f"{name}.csv", "-o", name, *options]
     subprocess.run(command, check=True, timeout=120)
-    print(f"{name}: {len(rows)} rows in {time.monotonic() - began:.1f} s")
+    seconds = resource.getrusage(resource.RUSAGE_CHILDREN).ru_utime - before
+    print(f"{name}: {len(rows)} rows in {seconds:.1f} s")
+    return seconds
 
+
+def convert(name, rows, still_employed):
+    seconds_to_convert(name, rows)
     for path in [name, *(f"{name}/{file}" for file in os.listdir(name))]:
         assert os.stat(path).st_mode & 0o077 == 0, f"others can read {path}"
 
@@ -54,6 +60,19 @@ def convert(name, rows, still_employed):
             ongoing += record["end_reason"] == "ongoing"
             previous = record
     assert ongoing == still_employed
+
+
+def check_distance_costs_nothing(frequency, *anchor):
+    """The time depends on how many rows there are, and not on how far apart their dates are."""
+    options = ["--frequency", frequency, *anchor, "--prorate-by", "workdays"]
+    seconds = []
+    for gap in [100, 250_000]:
+        rng = random.Random(2)
+        rows = [row for n in range(2000) for row in history(rng, n, 5, gap, gap)]
+        rows += [(n, "hours", START - datetime.timedelta(gap), 20, START) for n in range(2000)]
+        seconds.append(seconds_to_convert(f"{frequency}-{gap}", rows, options))
+    near, far = seconds
+    assert far < 3 * near + 0.5, f"{frequency}: {far:.1f} s when far apart, {near:.1f} s when near"
 
 
 def refuse(name, row, count):
@@ -69,6 +88,11 @@ os.umask(0)  # So it's the program that keeps the files private.
 rng = random.Random(0)
 convert("bureau", [row for n in range(EMPLOYEES) for row in history(rng, n, 40, 365)], EMPLOYEES)
 convert("long", list(history(rng, "one", 100_000, 20)), 1)
+
+check_distance_costs_nothing("weekly", "--anchor", "2026-01-05")
+check_distance_costs_nothing("biweekly", "--anchor", "2026-01-05")
+check_distance_costs_nothing("semimonthly")
+check_distance_costs_nothing("monthly")
 
 # Some systems give everyone who's still employed a termination at the end of time.
 placeholders = [(n, "termination", "9998-12-31", "", START) for n in range(EMPLOYEES)]
