@@ -10,8 +10,10 @@ pub type EffectiveDay = Day where -719_162 <= it <= 2_932_531
 
 pub fn read_day(text: Str) -> EffectiveDay? { EffectiveDay.of((try Date.parse(text)).day_number()) }
 
-// A pay period includes both of these days.
-pub data Period { first: Day, last: Day } where first <= last <= first + 30
+// A run of days, including both of these.
+pub data Span { first: Day, last: Day } where first <= last
+
+pub type Period = Span where it.last <= it.first + 30
 
 // An anchor is the first day of any one period.
 pub type Calendar = weekly(anchor: Day) | biweekly(anchor: Day) | semimonthly | monthly
@@ -40,6 +42,15 @@ pub spec fn Calendar.has_period(self, period: Period) -> Bool {
   }
 }
 
+pub spec fn Calendar.begins_period(self, day: Int) -> Bool {
+  match self {
+    :weekly(anchor) => (day - anchor).floor_mod(7) == 0
+    :biweekly(anchor) => (day - anchor).floor_mod(14) == 0
+    :semimonthly => time.date_of_epoch_day(day).day is 1 | 16
+    :monthly => time.date_of_epoch_day(day).day == 1
+  }
+}
+
 pub fn Calendar.period_of(self, day: Day) -> Period {
   claim @has_period(result) and result.first <= day <= result.last
 
@@ -53,37 +64,23 @@ pub fn Calendar.period_of(self, day: Day) -> Period {
 
 fn fixed_period(day: Day, anchor: Day, length: Int) -> Period {
   first = day - (day - anchor).floor_mod(length)
-  Period { first, last: first + length - 1 }
+  Span { first, last: first + length - 1 }
 }
 
 // The part of this day's month between two days of the month. A short month ends it early.
 fn month_part(day: Day, first: Int, last: Int = 31) -> Period {
   within = date(day)
-  Period { first: within.with_day(first).day_number(), last: within.with_day(last).day_number() }
+  Span { first: within.with_day(first).day_number(), last: within.with_day(last).day_number() }
 }
 
-pub spec fn are_consecutive(periods: [Period]) -> Bool {
-  every i in 1..periods.size { periods[i].first == periods[i - 1].last + 1 }
-    and every j in 0..periods.size {
-      every i in 0..j { periods[i].last < periods[j].first }
-    }
-}
-
-// The periods from the one that holds `first` to the one that holds `last`.
-pub fn Calendar.periods(self, first: Day, last: Day) -> List<Period> {
-  claim are_consecutive(result)
-  claim every period in result { @has_period(period) }
-  claim result.size > 0 and result[0].first <= first and last <= result[result.size - 1].last
-
-  var periods: List<Period> = [@period_of(first)]
-  while periods[periods.size - 1].last < last {
-    latest = periods[periods.size - 1]
-    next = @period_of(latest.last + 1)
-    proof periods_never_overlap(self, latest, next)
-    periods.push(next)
+pub spec fn are_in_order(spans: [Span]) -> Bool {
+  every j in 0..spans.size {
+    every i in 0..j { spans[i].last < spans[j].first }
   }
+}
 
-  periods
+pub spec fn are_consecutive(spans: [Span]) -> Bool {
+  every i in 1..spans.size { spans[i].first == spans[i - 1].last + 1 } and are_in_order(spans)
 }
 
 pub proof fn periods_never_overlap(schedule: Calendar, a: Period, b: Period) {
@@ -94,11 +91,24 @@ pub proof fn periods_never_overlap(schedule: Calendar, a: Period, b: Period) {
   time.date_round_trip_from_day(b.first)
 }
 
-pub proof fn none_is_skipped(periods: [Period], day: Int) {
-  require are_consecutive(periods)
-  claim if periods.size > 0 and periods[0].first <= day <= periods[periods.size - 1].last {
-    any period in periods { period.first <= day <= period.last }
+pub proof fn only_first_day_begins(schedule: Calendar, period: Period, day: Int) {
+  require schedule.has_period(period)
+  claim if period.first <= day <= period.last {
+    schedule.begins_period(day) == (day == period.first)
   }
 
-  if periods.size > 1 { none_is_skipped(periods[..periods.size - 1], day) }
+  if schedule is :semimonthly | :monthly and period.first <= day <= period.last {
+    start = time.date_of_epoch_day(period.first)
+    time.date_round_trip_from_day(period.first)
+    time.epoch_day_round_trip(Date { ..start, day: start.day + day - period.first })
+  }
+}
+
+pub proof fn none_is_skipped(spans: [Span], day: Int) {
+  require are_consecutive(spans)
+  claim if spans.size > 0 and spans[0].first <= day <= spans[spans.size - 1].last {
+    any span in spans { span.first <= day <= span.last }
+  }
+
+  if spans.size > 1 { none_is_skipped(spans[..spans.size - 1], day) }
 }

@@ -11,7 +11,7 @@ test "weeks are counted from the anchor, in both directions" {
 
 test "months and their halves follow leap years" {
   expect Calendar.monthly.period_of(day("2026-02-10")) == period("2026-02-01", "2026-02-28")
-  expect Calendar.semimonthly.periods(day("2024-02-15"), day("2024-03-01")) == [
+  expect helpers.periods(:semimonthly, "2024-02-15", "2024-03-01") == [
     period("2024-02-01", "2024-02-15"),
     period("2024-02-16", "2024-02-29"),
     period("2024-03-01", "2024-03-15"),
@@ -21,7 +21,7 @@ test "months and their halves follow leap years" {
 test "every day of 400 years is in the period that's listed for it" {
   anchor = day("2026-01-05")
   schedule: Calendar = each(:weekly(anchor), :biweekly(anchor), :semimonthly, :monthly)
-  for listed in schedule.periods(day("1800-01-01"), day("2199-12-31")) {
+  for listed in helpers.periods(schedule, "1800-01-01", "2199-12-31") {
     for within in listed.first..=listed.last { expect schedule.period_of(within) == listed }
   }
 }

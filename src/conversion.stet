@@ -2,12 +2,13 @@
 part proofs/conversion
 
 import ./adjustments { Adjustment, adjusted_cents_in, base_cents_in }
-import ./calendar { Calendar, Period, are_consecutive }
+import ./calendar { Calendar, Period, Span }
 import ./corrections { Resolved, stands }
 import ./entries { Entry, have_own_lines }
 import ./history { History, no_end }
 import ./proration { Rule }
 import ./records { Record, are_apart, are_joined, begins_break, has_right_record, has_terms_on }
+import ./stretches { Stretches, is_steady_around }
 import ./timeline { must_be_refused }
 
 // Everything that's written comes from one of these, so the rules are stated here.
@@ -17,61 +18,69 @@ pub type Conversion {
   pub readonly rule: Rule,
   pub readonly resolved: Resolved,
   pub readonly history: History,
-  pub readonly periods: List<Period>,
+  pub readonly stretches: Stretches,
   pub readonly records: List<Record>,
   pub readonly adjustments: List<Adjustment>,
 }
   // The history is that of the entries that stand.
   claim @history.follows(@resolved.standing)
-  // The periods are the calendar's, with none missing, and pay is shared between that many a year.
-  claim are_consecutive(@periods) and spans(@periods, @history)
-  claim every period in @periods { @schedule.has_period(period) }
+  // The stretches are of the calendar's periods, and pay is shared between that many a year.
+  claim @stretches.fit(@history, @schedule) and reach_over(@stretches.all, @history)
   claim @rule.periods_per_year == @schedule.periods_per_year()
   // Records never overlap, and identical neighbors are joined.
   claim are_apart(@records) and are_joined(@records)
   claim every record in @records {
-    record.is_well_placed(@history, @periods) and record.last <= @periods[@periods.size - 1].last
+    record.is_well_placed(@history, @stretches.all)
+      and record.last <= @stretches.all[@stretches.all.size - 1].last
   }
-  claim every period in @periods { has_right_record(period, @records, @history) }
-  // Base pay plus the adjustment is the old pay, and an adjustment's row says so truly.
-  claim every period in @periods {
+  claim every span in @stretches.all { has_right_record(span, @records, @history) }
+  // Base pay plus the adjustment is the old pay, and an adjustment's row says so truly. For the
+  // periods of a steady stretch, see `nobody_gains_or_loses`.
+  claim every period in @stretches.periods {
     base_cents_in(period, @records, @rule) + adjusted_cents_in(period, @adjustments)
       == @rule.old_cents(@history, period)
   }
   claim every adjustment in @adjustments {
-    @periods.has(adjustment.period)
+    @stretches.periods.has(adjustment.period)
       and adjustment.amount != 0
       and adjustment.is_true_to(@history, @records, @rule)
   }
   claim adjustments.are_in_order(@adjustments)
 
-// Whether the periods run from the first hire to the last termination. For someone who's still
-// employed, the last is wholly after the last change, so every later one is the same.
-spec fn spans(periods: [Period], history: History) -> Bool {
+// Whether they run from the first hire to the last termination. For someone who's still employed,
+// the last is wholly after the last change, so every later period is the same.
+spec fn reach_over(spans: [Span], history: History) -> Bool {
   every spell in history.spells {
-    periods.size > 0
-      and periods[0].first <= spell.first
+    spans.size > 0
+      and spans[0].first <= spell.first
       and if spell.last == no_end {
-        spell.first < periods[periods.size - 1].first
-          and every stage in history.stages { stage.first < periods[periods.size - 1].first }
+        spell.first < spans[spans.size - 1].first
+          and every stage in history.stages { stage.first < spans[spans.size - 1].first }
       } else {
-        spell.last <= periods[periods.size - 1].last
+        spell.last <= spans[spans.size - 1].last
       }
   }
 }
 
-fn periods_of(history: History, schedule: Calendar) -> List<Period> {
-  claim are_consecutive(result) and spans(result, history)
-  claim every period in result { schedule.has_period(period) }
+fn stretches_of(history: History, schedule: Calendar) -> Stretches {
+  claim result.fit(history, schedule) and reach_over(result.all, history)
 
-  latest = history.spells.last() else return []
+  latest = history.spells.last() else return Stretches {}
   hired = history.spells[0].first
-  if latest.last != no_end { return schedule.periods(hired, latest.last) }
+  if latest.last != no_end {
+    return stretches.divide(history, schedule, hired, latest.last)
+  }
+
   last_change = max(latest.first, history.stages[history.stages.size - 1].first)
   last_changed = schedule.period_of(last_change)
-  periods = schedule.periods(hired, last_changed.last + 1)
-  proof calendar.periods_never_overlap(schedule, last_changed, periods[periods.size - 1])
-  periods
+  divided = stretches.divide(history, schedule, hired, last_changed.last + 1)
+  prove every one in divided.periods {
+    one == last_changed or one.last < last_changed.first or last_changed.last < one.first
+  } by {
+    calendar.periods_never_overlap(schedule, one, last_changed)
+  }
+
+  divided
 }
 
 pub fn convert(employee: Str, all: [Entry], schedule: Calendar, rule: Rule) -> Conversion {
@@ -87,16 +96,16 @@ pub fn convert(employee: Str, all: [Entry], schedule: Calendar, rule: Rule) -> C
 
   resolved = corrections.resolve(all)
   history = History.new(resolved.standing)
-  periods = periods_of(history, schedule)
-  built = records.build(history, periods)
-  adjusted = adjustments.build(history, periods, built, rule)
+  divided = stretches_of(history, schedule)
+  built = records.build(history, divided.all)
+  adjusted = adjustments.build(history, divided.periods, built, rule)
   Conversion {
     employee,
     schedule,
     rule,
     resolved,
     history,
-    periods,
+    stretches: divided,
     records: built,
     adjustments: adjusted,
   }
@@ -120,7 +129,7 @@ pub fn Conversion.ending_of(self, record: Record) -> Ending {
 
   proof what_follows(self, record)
   if not @history.is_employed(record.last + 1) { return :termination }
-  if record.last == @periods[@periods.size - 1].last { :ongoing } else { :change }
+  if record.last == @stretches.all[@stretches.all.size - 1].last { :ongoing } else { :change }
 }
 
 // The new system pays a record in each period that it has a day in, and an open one ever after.
@@ -131,40 +140,54 @@ pub spec fn Conversion.paid_cents_in(self, period: Period) -> Int {
   }) + adjusted_cents_in(period, @adjustments)
 }
 
+// The type's claim is about stretches, and this is about each period up to the end of the last.
+pub proof fn each_period_has_its_record(converted: Conversion, period: Period) {
+  require converted.schedule.has_period(period)
+  require any span in converted.stretches.all { period.first <= span.last }
+  claim has_right_record(period, converted.records, converted.history)
+
+  history = converted.history
+  all = converted.stretches.all
+  stretches.place_of(converted.stretches, history, converted.schedule, period)
+  if all.first_where(span => is_steady_around(period, span, history)) is some(span) {
+    steady_period_shares_a_record(converted, span, period)
+  } else if not converted.stretches.periods.has(period) {
+    prove period.last < all[0].first
+    prove every record in converted.records { not record.touches(period) }
+  }
+}
+
 // This is about every period of the calendar, including those before and after the converted ones.
 pub proof fn nobody_gains_or_loses(converted: Conversion, period: Period) {
   require converted.schedule.has_period(period)
   claim converted.paid_cents_in(period) == converted.rule.old_cents(converted.history, period)
 
-  periods = converted.periods
+  history = converted.history
+  all = converted.stretches.all
   prove every record in converted.records {
-    not goes_on(record, converted.history) or record.last == periods[periods.size - 1].last
+    not goes_on(record, history) or record.last == all[all.size - 1].last
   } by {
     what_follows(converted, record)
   }
 
-  prove every listed in periods {
-    listed == period or listed.last < period.first or period.last < listed.first
-  } by {
-    calendar.periods_never_overlap(converted.schedule, listed, period)
-  }
-
-  if periods.has(period) {
+  stretches.place_of(converted.stretches, history, converted.schedule, period)
+  if converted.stretches.periods.has(period) {
     prove converted.paid_cents_in(period)
       == base_cents_in(period, converted.records, converted.rule)
         + adjusted_cents_in(period, converted.adjustments)
+  } else if all.first_where(span => is_steady_around(period, span, history)) is some(span) {
+    steady_period_shares_a_record(converted, span, period)
+    steady_period_is_paid(converted, period)
+    prove adjusted_cents_in(period, converted.adjustments) == 0
+    prove converted.paid_cents_in(period)
+      == base_cents_in(period, converted.records, converted.rule)
+  } else if all.size > 0 and period.first > all[all.size - 1].last and history.employs(no_end) {
+    open_record_pays(converted, period)
   } else {
-    calendar.none_is_skipped(periods, period.first)
-    if periods.size > 0
-        and period.first > periods[periods.size - 1].last
-        and converted.history.employs(no_end) {
-      open_record_pays(converted, period)
-    } else {
-      proration.no_employment_earns_nothing(converted.rule, converted.history, period)
-      prove every record in converted.records {
-        not record.touches(period)
-          and not (goes_on(record, converted.history) and record.last < period.first)
-      }
+    proration.no_employment_earns_nothing(converted.rule, history, period)
+    prove adjusted_cents_in(period, converted.adjustments) == 0
+    prove every record in converted.records {
+      not record.touches(period) and not (goes_on(record, history) and record.last < period.first)
     }
   }
 }

@@ -1,11 +1,21 @@
-import ./calendar { Day, Period }
+import ./calendar { Calendar, Day, Period, Span }
 import ./corrections
 import ./entries { Entry }
 import ./history { History }
 
 pub fn day(text: Str) -> Day { calendar.read_day(text) else panic("a test has a bad date") }
 
-pub fn period(first: Str, last: Str) -> Period { Period { first: day(first), last: day(last) } }
+pub fn period(first: Str, last: Str) -> Period { Span { first: day(first), last: day(last) } }
+
+// Every period from the one that holds `first` to the one that holds `last`.
+pub fn periods(schedule: Calendar, first: Str, last: Str) -> List<Period> {
+  var listed: List<Period> = [schedule.period_of(day(first))]
+  while listed[listed.size - 1].last < day(last) {
+    listed.push(schedule.period_of(listed[listed.size - 1].last + 1))
+  }
+
+  listed
+}
 
 pub const header = "employee,field,effective,value,entered\n"
 

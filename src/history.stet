@@ -232,3 +232,22 @@ pub fn History.terms_on(self, day: Day) -> read Terms {
 
   @stages[@stages.partition_point(stage => stage.first <= day) - 1].terms
 }
+
+// Whether each of these days is just like the day before the first.
+pub spec fn History.is_steady(self, first: Int, last: Int) -> Bool {
+  every day in first..last + 1 {
+    @employs(day) == @employs(first - 1) and @stage_number(day) == @stage_number(first - 1)
+  }
+}
+
+// The first day, from this one on, that begins a stage, a spell or a break. If none does, it's a
+// day after any that an entry can have.
+pub fn History.next_change(self, day: Day) -> Int {
+  claim day <= result
+  claim @is_steady(day, result - 1)
+
+  stage = @stages.get(@stages.partition_point(each => each.first < day))
+  next_stage = stage?.first else no_end
+  spell = @spell_from(day - 1) else return next_stage
+  min(next_stage, if spell.first >= day { spell.first } else { spell.last + 1 })
+}

@@ -121,6 +121,16 @@ test "the earliest and latest dates convert" with scenarios {
   })
 }
 
+test "a placeholder in the distant future is converted like any other termination" with scenarios {
+  export = header + hired("2026-01-01", "36000/year") + changes([("termination", "2999-12-30", "")])
+  with_export(export, () => {
+    expect run_command(monthly).exit_code == 0
+    expect saved("records.csv")
+      == ["7,2026-01-01,2999-12-30,termination,36000.00,year,40.00,Parts,3000.00"]
+    expect saved("adjustments.csv") == ["7,2999-12-01,2999-12-31,3000.00,-136.36,2863.64,yes"]
+  })
+}
+
 test "each employee's problem is named, and nothing is written" with scenarios {
   export = header
     + hired("2026-01-01", "20/hour")

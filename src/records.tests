@@ -1,10 +1,10 @@
-import ./calendar { Calendar, date }
-import ./helpers { changes, day, hired, history_of }
+import ./calendar { date }
+import ./helpers { changes, hired, history_of }
 
 // The monthly records for January to April 2026, of someone hired on January 12.
 fn records_with(cells: [(Str, Str, Str)]) -> List<Text> {
   history = history_of(hired("2026-01-12", "20/hour") + changes(cells))
-  periods = Calendar.monthly.periods(day("2026-01-01"), day("2026-04-30"))
+  periods = helpers.periods(:monthly, "2026-01-01", "2026-04-30")
   build(history, periods)
     .map(record => "{date(record.first)} {date(record.last)} {record.terms.department}")
 }

@@ -1,10 +1,10 @@
-// Lemmas about where a conversion's records end, and what comes after its periods.
+// Lemmas about where a conversion's records end, and about the periods that it doesn't list.
 part of conversion
 
 proof fn what_follows(converted: Conversion, record: Record) {
   require converted.records.has(record)
 
-  spec periods = converted.periods
+  spec periods = converted.stretches.all
   spec history = converted.history
   spec is_last = record.last == periods[periods.size - 1].last
   claim goes_on(record, history) == (history.employs(record.last + 1) and is_last)
@@ -22,11 +22,11 @@ proof fn what_follows(converted: Conversion, record: Record) {
 
 proof fn last_record_goes_on(converted: Conversion, record: Record) {
   require converted.records.has(record), converted.history.employs(record.last + 1)
-  require record.last == converted.periods[converted.periods.size - 1].last
+  require record.last == converted.stretches.all[converted.stretches.all.size - 1].last
   claim goes_on(record, converted.history)
 
   history = converted.history
-  period = converted.periods[converted.periods.size - 1]
+  period = converted.stretches.all[converted.stretches.all.size - 1]
 
   // The last period is wholly after the last change, so its terms are the final ones.
   prove every day in period.first..no_end + 1 {
@@ -38,13 +38,13 @@ proof fn last_record_goes_on(converted: Conversion, record: Record) {
 
 proof fn earlier_record_is_replaced(converted: Conversion, record: Record) {
   require converted.records.has(record), converted.history.employs(record.last + 1)
-  require record.last != converted.periods[converted.periods.size - 1].last
+  require record.last != converted.stretches.all[converted.stretches.all.size - 1].last
   claim any next in converted.records { next.first == record.last + 1 }
   claim not goes_on(record, converted.history)
 
   history = converted.history
-  at = converted.periods.find_where(period => period.last == record.last) else 0
-  period = converted.periods[at + 1]
+  at = converted.stretches.all.find_where(period => period.last == record.last) else 0
+  period = converted.stretches.all[at + 1]
   prove period.first == record.last + 1
   prove records.needs_record(history, period)
   prove has_right_record(period, converted.records, history)
@@ -53,14 +53,54 @@ proof fn earlier_record_is_replaced(converted: Conversion, record: Record) {
   prove has_terms_on(history, period.first, next.terms)
 }
 
+proof fn steady_period_shares_a_record(converted: Conversion, span: Span, period: Period) {
+  require converted.stretches.all.has(span), is_steady_around(period, span, converted.history)
+  claim has_right_record(period, converted.records, converted.history)
+  claim converted.history.is_steady(period.first, period.last)
+
+  history = converted.history
+  prove has_right_record(span, converted.records, history)
+  prove every day in span.first..span.last + 1 { not begins_break(history, day) }
+  prove every record in converted.records { record.touches(period) == record.touches(span) }
+  prove converted.records.count(record => record.touches(period))
+    == converted.records.count(record => record.touches(span))
+  prove history.employs(period.first) == history.employs(span.first)
+  prove records.needs_record(history, period) == history.employs(period.first)
+  prove records.needs_record(history, span) == history.employs(span.first)
+  prove every record in converted.records {
+    not record.touches(span)
+      or (records.is_first_day_employed(history, period, period.first)
+        and has_terms_on(history, period.first, record.terms))
+  }
+}
+
+proof fn steady_period_is_paid(converted: Conversion, period: Period) {
+  require converted.schedule.has_period(period),
+    converted.history.is_steady(period.first, period.last)
+  require has_right_record(period, converted.records, converted.history)
+  claim base_cents_in(period, converted.records, converted.rule)
+    == converted.rule.old_cents(converted.history, period)
+
+  history = converted.history
+  if converted.records.first_where(each => each.touches(period)) is some(record) {
+    adjustments.one_record_pays(period, converted.records, converted.rule, record)
+    proration.a_week_has_a_counted_day(converted.rule, period)
+    proration.steady_pay_needs_no_adjustment(converted.rule, history, period, record.terms)
+  } else {
+    prove not records.needs_record(history, period)
+    prove not history.employs(period.first)
+    proration.no_employment_earns_nothing(converted.rule, history, period)
+  }
+}
+
 proof fn open_record_pays(converted: Conversion, period: Period) {
   require converted.history.employs(no_end), converted.schedule.has_period(period)
-  require period.first > converted.periods[converted.periods.size - 1].last
+  require period.first > converted.stretches.all[converted.stretches.all.size - 1].last
   claim converted.paid_cents_in(period) == converted.rule.old_cents(converted.history, period)
 
   history = converted.history
   all = converted.records
-  last = converted.periods[converted.periods.size - 1]
+  last = converted.stretches.all[converted.stretches.all.size - 1]
   prove every day in last.first..no_end + 1 { history.employs(day) }
   prove has_right_record(last, all, history) and records.needs_record(history, last)
   prove any each in all { each.touches(last) }
