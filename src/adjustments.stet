@@ -1,5 +1,5 @@
 // One-time payments that make up the difference between the records and the old pay.
-import ./calendar { Period, Span }
+import ./calendar { Period }
 import ./history { History }
 import ./proration { Rule }
 import ./records { Record, are_apart }
@@ -14,8 +14,8 @@ pub data Adjustment {
 }
 
 // The new system pays a whole period for each record that has a day in it.
-pub spec fn base_cents_in(span: Span, all: [Record], rule: Rule) -> Int {
-  all.sum(record => if record.touches(span) { rule.base_cents(record.terms) } else { 0 })
+pub spec fn base_cents_in(period: Period, all: [Record], rule: Rule) -> Int {
+  all.sum(record => if record.touches(period) { rule.base_cents(record.terms) } else { 0 })
 }
 
 pub spec fn adjusted_cents_in(period: Period, all: [Adjustment]) -> Int {
@@ -48,11 +48,11 @@ fn record_in(period: Period, all: [Record]) -> read Record? {
   if record.first <= period.last { record } else { none }
 }
 
-pub proof fn one_record_pays(span: Span, all: [Record], rule: Rule, found: Record) {
-  require all.count(record => record.touches(span)) <= 1, all.has(found), found.touches(span)
-  claim base_cents_in(span, all, rule) == rule.base_cents(found.terms)
+pub proof fn one_record_pays(period: Period, all: [Record], rule: Rule, found: Record) {
+  require all.count(record => record.touches(period)) <= 1, all.has(found), found.touches(period)
+  claim base_cents_in(period, all, rule) == rule.base_cents(found.terms)
 
-  if all[all.size - 1] != found { one_record_pays(span, all[..all.size - 1], rule, found) }
+  if all[all.size - 1] != found { one_record_pays(period, all[..all.size - 1], rule, found) }
 }
 
 fn adjustment_for(period: Period, all: [Record], history: History, rule: Rule) -> Adjustment {

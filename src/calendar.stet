@@ -99,16 +99,6 @@ pub proof fn only_first_day_begins(schedule: Calendar, period: Period, day: Int)
 
   if schedule is :semimonthly | :monthly and period.first <= day <= period.last {
     start = time.date_of_epoch_day(period.first)
-    time.date_round_trip_from_day(period.first)
     time.epoch_day_round_trip(Date { ..start, day: start.day + day - period.first })
   }
-}
-
-pub proof fn none_is_skipped(spans: [Span], day: Int) {
-  require are_consecutive(spans)
-  claim if spans.size > 0 and spans[0].first <= day <= spans[spans.size - 1].last {
-    any span in spans { span.first <= day <= span.last }
-  }
-
-  if spans.size > 1 { none_is_skipped(spans[..spans.size - 1], day) }
 }

@@ -152,7 +152,6 @@ pub proof fn each_period_has_its_record(converted: Conversion, period: Period) {
   if all.first_where(span => is_steady_around(period, span, history)) is some(span) {
     steady_period_shares_a_record(converted, span, period)
   } else if not converted.stretches.periods.has(period) {
-    prove period.last < all[0].first
     prove every record in converted.records { not record.touches(period) }
   }
 }
@@ -170,22 +169,15 @@ pub proof fn nobody_gains_or_loses(converted: Conversion, period: Period) {
     what_follows(converted, record)
   }
 
+  if converted.stretches.periods.has(period) { return }  // The type's claim covers these.
   stretches.place_of(converted.stretches, history, converted.schedule, period)
-  if converted.stretches.periods.has(period) {
-    prove converted.paid_cents_in(period)
-      == base_cents_in(period, converted.records, converted.rule)
-        + adjusted_cents_in(period, converted.adjustments)
-  } else if all.first_where(span => is_steady_around(period, span, history)) is some(span) {
+  if all.first_where(span => is_steady_around(period, span, history)) is some(span) {
     steady_period_shares_a_record(converted, span, period)
     steady_period_is_paid(converted, period)
-    prove adjusted_cents_in(period, converted.adjustments) == 0
-    prove converted.paid_cents_in(period)
-      == base_cents_in(period, converted.records, converted.rule)
   } else if all.size > 0 and period.first > all[all.size - 1].last and history.employs(no_end) {
     open_record_pays(converted, period)
   } else {
     proration.no_employment_earns_nothing(converted.rule, history, period)
-    prove adjusted_cents_in(period, converted.adjustments) == 0
     prove every record in converted.records {
       not record.touches(period) and not (goes_on(record, history) and record.last < period.first)
     }

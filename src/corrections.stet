@@ -64,11 +64,6 @@ fn find_winners(all: [Entry]) -> Map<Subject, Int> {
 
   var winners = Map<Subject, Int>()
   for at, entry in all {
-    invariant every subject, held in winners { 0 <= held < at and subject_of(all[held]) == subject }
-    invariant every earlier in all[..at] {
-      winners.get(subject_of(earlier)) is some(held) and not was_entered_after(earlier, all[held])
-    }
-
     subject = subject_of(entry)
     if winners.get(subject) is some(held)
         and (all[held].entered, all[held].line) > (entry.entered, entry.line) {

@@ -32,7 +32,6 @@ pub fn divide(history: History, schedule: Calendar, first: Day, last: Day) -> St
   var all = List<Span>(), periods = List<Period>()
   var period = schedule.period_of(first)
   while period.last < last {
-    invariant schedule.has_period(period) and period.first <= last
     invariant if all.is_empty() {
       period.first <= first
     } else {
@@ -44,14 +43,8 @@ pub fn divide(history: History, schedule: Calendar, first: Day, last: Day) -> St
     }
 
     invariant are_consecutive(all) and are_in_order(periods)
-    invariant every span in all {
-      history.is_steady(span.first, span.last)
-        or any one in periods { one.first == span.first and one.last == span.last }
-    }
-
     invariant every one in periods { schedule.has_period(one) and all.has(one) }
 
-    proof calendar.only_first_day_begins(schedule, period, period.first)
     changed = schedule.period_of(min(history.next_change(period.first), last))
     proof calendar.periods_never_overlap(schedule, period, changed)
     if changed == period {
@@ -65,7 +58,6 @@ pub fn divide(history: History, schedule: Calendar, first: Day, last: Day) -> St
     }
   }
 
-  proof calendar.only_first_day_begins(schedule, period, period.first)
   all.push(period)
   periods.push(period)
   Stretches { all, periods }
@@ -95,14 +87,8 @@ pub proof fn place_of(divided: Stretches, history: History, schedule: Calendar, 
     calendar.periods_never_overlap(schedule, one, period)
   }
 
+  // No stretch begins partway through the period, so the one that holds its first day holds it all.
   prove every span in all { span.first <= period.first or period.last < span.first } by {
     calendar.only_first_day_begins(schedule, period, span.first)
-  }
-
-  calendar.none_is_skipped(all, period.first)
-  if all.find_where(span => span.first <= period.first <= span.last) is some(at)
-      and at + 1 < all.size {
-    prove all[at + 1].first == all[at].last + 1
-    prove period.last <= all[at].last
   }
 }

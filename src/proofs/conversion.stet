@@ -32,8 +32,6 @@ proof fn last_record_goes_on(converted: Conversion, record: Record) {
   prove every day in period.first..no_end + 1 {
     history.stage_number(day) == history.stages.size - 1
   }
-
-  prove has_right_record(period, converted.records, history)
 }
 
 proof fn earlier_record_is_replaced(converted: Conversion, record: Record) {
@@ -60,18 +58,8 @@ proof fn steady_period_shares_a_record(converted: Conversion, span: Span, period
 
   history = converted.history
   prove has_right_record(span, converted.records, history)
-  prove every day in span.first..span.last + 1 { not begins_break(history, day) }
   prove every record in converted.records { record.touches(period) == record.touches(span) }
-  prove converted.records.count(record => record.touches(period))
-    == converted.records.count(record => record.touches(span))
-  prove history.employs(period.first) == history.employs(span.first)
   prove records.needs_record(history, period) == history.employs(period.first)
-  prove records.needs_record(history, span) == history.employs(span.first)
-  prove every record in converted.records {
-    not record.touches(span)
-      or (records.is_first_day_employed(history, period, period.first)
-        and has_terms_on(history, period.first, record.terms))
-  }
 }
 
 proof fn steady_period_is_paid(converted: Conversion, period: Period) {
@@ -87,8 +75,6 @@ proof fn steady_period_is_paid(converted: Conversion, period: Period) {
     proration.a_week_has_a_counted_day(converted.rule, period)
     proration.steady_pay_needs_no_adjustment(converted.rule, history, period, record.terms)
   } else {
-    prove not records.needs_record(history, period)
-    prove not history.employs(period.first)
     proration.no_employment_earns_nothing(converted.rule, history, period)
   }
 }
@@ -103,7 +89,6 @@ proof fn open_record_pays(converted: Conversion, period: Period) {
   last = converted.stretches.all[converted.stretches.all.size - 1]
   prove every day in last.first..no_end + 1 { history.employs(day) }
   prove has_right_record(last, all, history) and records.needs_record(history, last)
-  prove any each in all { each.touches(last) }
   if all.first_where(each => each.touches(last)) is some(open) {
     prove open.last == last.last
     last_record_goes_on(converted, open)
@@ -113,10 +98,7 @@ proof fn open_record_pays(converted: Conversion, period: Period) {
       what_follows(converted, record)
     }
 
-    prove every record in all { not record.touches(period) }
     prove adjusted_cents_in(period, converted.adjustments) == 0
-    prove converted.paid_cents_in(period) == base_cents_in(last, all, converted.rule)
-    adjustments.one_record_pays(last, all, converted.rule, open)
     proration.a_week_has_a_counted_day(converted.rule, period)
     proration.steady_pay_needs_no_adjustment(converted.rule, history, period, open.terms)
   }
