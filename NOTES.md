@@ -17,6 +17,22 @@ SPEC.md leaves these open. Each is followed by what the program does today.
 6. **Which correction wins if two were entered at the same time?** The one on the later line. The
    report calls it a tie, and the run warns about it.
 7. **Does a salary shrink with the hours?** No. A salary is the amount that's really paid.
+8. **May a rehire's record shorten the break?** It goes back to the start of its period if one day of
+   the break remains. Someone who's paid monthly, leaves on February 27 and returns on March 31 is
+   shown as away for a day. The pay is right, but a rule about length of service could be misled.
+   The alternative is to wait for the next period, and pay the days worked by an adjustment.
+9. **Can a date alone be ordered against a time on that day?** It counts as midnight, so a void
+   entered `2026-03-11` loses to an entry made at `2026-03-11 09:00`. It's reported as superseded,
+   with no warning. The alternative is to warn, or to refuse the pair.
+10. **Should someone who ends up with no record get a warning?** If their only hire is withdrawn,
+    their lines are in the report, and the run says nothing more.
+11. **Can a cell hold a line break?** It can, as in any CSV. So if two rows each have a lone `"` in
+    the same column, such as a ditto mark, all that's between the two is one cell, and the later
+    rows are lost unreported. Refusing line breaks would stop that, and notes of several lines too.
+12. **Which values are placeholders?** None but `(void)`, in lower case. A termination on 2999-12-31
+    ends a record on that day, and `(VOID)` is a department's name.
+13. **Is report.csv opened in Excel?** It has no byte-order mark and doesn't mark ids as text, so
+    Excel may garble accents and show `007` as `7`. Mending that would get in a script's way.
 
 ## Rules that must always hold
 1. Nobody gains or loses a cent: in every period, base pay plus the adjustment is the old pay.
@@ -39,14 +55,16 @@ SPEC.md leaves these open. Each is followed by what the program does today.
 - A hire and a termination on the same date are one day of employment.
 - An `entered` with no time of day is midnight, and one with no offset is UTC. Times are compared
   to the nanosecond.
-- Spaces around cells, the case of headings, blank rows and extra columns are ignored, but none of
-  the five columns may be repeated. Ids and departments are otherwise compared exactly, so `7` and
-  `007` are two people.
+- Spaces and tabs around cells, even quoted ones, the case of headings, blank rows and extra columns
+  are ignored, but none of the five columns may be repeated. Ids and departments are otherwise
+  compared exactly, so `7` and `007` are two people.
 - Effective dates are in the years 1 to 9998, so a placeholder such as 9999-12-31 is refused.
 - A salary has up to two decimals and is at most 100 billion. An hourly rate has up to four and is
   at most 10 million. Hours have up to two and are at most 168. None is negative or gets rounded.
 - Holidays count as workdays.
 - Employees are written in the order of their ids as text, and only the files' owner can read them.
+- `--out` can't be `.` or a link, and the folder that holds it has to exist.
+- If the summary can't be printed, the run exits with 101, though the files are saved.
 - In report.csv, a value that a spreadsheet could run as a formula gets a `'` before it. The other
   two files are for importing, and keep every value as it is.
 - A tie, an unused void and an adjustment with no record get a warning, and the run still succeeds.

@@ -77,8 +77,9 @@ For any entries, calendar and rule, they show that:
   who isn't, lacks a term on the day of a hire, or has no hire row.
 - **Records** never overlap, and none covers the first day of a break, so none bridges or closes
   one. Each begins on the first day of one of the calendar's periods, and has the terms of the first
-  day employed in each of its periods. Identical neighbors are joined. Each converted period with a
-  day of employment has exactly one record, unless a break begins on its first day.
+  day employed in each of its periods. Identical neighbors are joined. A period with a day of
+  employment has exactly one record, unless a break begins on its first day, and no other has any.
+  A rehire's record may cover the later days of a break.
 - **Endings.** A record ends in a `termination` just when a break begins the next day, and in a
   `change` just when another record does. It's `ongoing` just when the employee stays on its terms
   for good.
@@ -100,10 +101,12 @@ These are only tested:
   that must be refused: the formula for a year's pay, the number of periods in a year, the choice
   among `moved`, `joined`, `repeated`, `no_break` and `dropped`, `record_start`, which mistake in a
   history is named, the counts in the summary and the warnings, and turning the values into rows.
-- **By examples and generated rows:** reading the export, and naming every bad row.
+- **By examples and generated rows:** reading the export, including the times that decide which
+  correction was entered last, and naming every bad row.
 - **By examples:** the options, the exit codes, the report's notes, and keeping formulas out of it.
 - **By simulated crashes, disk failures and simultaneous runs:** that the files appear all together
   or not at all. That they replace nothing is tested too, and test/large.py checks that only their
   owner can read them.
+- **By timing, in test/large.py:** that dates centuries apart take about as long as near ones.
 
-An export of 100,000 employees over 20 years (5 million rows) takes about 30 seconds and 1.6 GB.
+An export of 100,000 employees over 20 years (5 million rows) takes about 15 seconds and 1.7 GB.
