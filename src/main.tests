@@ -193,6 +193,47 @@ test "every bad row is named, and nothing is written" with scenarios {
   })
 }
 
+test "each line with a ditto mark is named, and nothing is written" with scenarios {
+  export = header + hired("2026-01-01", "36000/year") + changes([
+    ("department", "2026-02-01", "\""),
+    ("pay", "2026-03-01", "48000/year"),
+    ("department", "2026-04-01", "\""),
+  ])
+  with_export(export, () => {
+    expect run_command(monthly) == CommandResult {
+      exit_code: 1,
+      stderr: "payperiods: line 6: a quote isn't closed\npayperiods: line 8: a quote isn't closed\n",
+    }
+
+    expect read_file("out/records.csv") is none
+  })
+}
+
+test "so is each with a ditto mark in a column that's ignored" with scenarios {
+  export = header.replace("\n", ",note\n")
+    + hired("2026-01-01", "36000/year").replace("\n", ",new starter\n")
+    + changes([("department", "2026-02-01", "Sales"), ("pay", "2026-03-01", "48000/year")])
+      .replace("\n", ",\"\n")
+  with_export(export, () => {
+    expect run_command(monthly) == CommandResult {
+      exit_code: 1,
+      stderr: "payperiods: line 6: a quote isn't closed\npayperiods: line 7: a quote isn't closed\n",
+    }
+  })
+}
+
+test "a quoted comma, a doubled quote and CR LF endings convert" with scenarios {
+  export = header + hired("2026-01-01", "36000/year") + changes([
+    ("department", "2026-02-01", `"Pipe 12"", East"`),
+    ("pay", "2026-03-01", "48000/year"),
+  ])
+  with_export(export.replace("\n", "\r\n"), () => {
+    expect run_command(monthly)
+      == CommandResult { stdout: "1 employee: 3 records, 0 adjustments, 0 losses reported\n" }
+    expect saved("records.csv")[2].contains(`,48000.00,year,40.00,"Pipe 12"", East",`)
+  })
+}
+
 test "ids and departments with commas, quotes and line breaks are imported as they are"
     with scenarios {
   (id, department) = ("Lee, \"7\"", "Parts,\n\"East\"")
