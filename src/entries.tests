@@ -158,6 +158,55 @@ test "however the quotes and line breaks fall, no line is named twice or out of 
   expect lines.all(line => 2 <= line <= text.count("\n") + 1)
 }
 
+test "however they fall, each line is read as it would be alone" (pieces: List<Piece>) {
+  text = pieces.map(piece => piece.text).join("")
+  var expected = List<Text>(), line = 1
+  for row in text.replace("\n", "\n|").split('|') {
+    line += 1
+    expected += problems_in(header + row).map(problem => "{line}:{problem.trim_prefix("2:")}")
+  }
+
+  expect problems_in(header + text) == expected
+}
+
+table Cell    | text: Str           | is_good: Bool {
+  plain       | "Parts"             | true
+  quoted      | `"Pipe 12"", East"` | true
+  ditto       | `"`                 | false
+  padded      | ` " `               | false
+  opens       | `"Parts`            | false
+  closes      | `East"`             | false
+  split_by_cr | "\"Parts\rEast\""   | false
+}
+
+type Cells = List<(Cell, Cell)> where it.size <= 4
+
+test "every line is one entry or is named, whatever its value and its note hold" (
+  cells: Cells,
+  ends_in_crlf: Bool,
+) {
+  var text = header.replace("\n", ",note\n"), bad_lines = List<Int>()
+  for at, (value, note) in cells {
+    text += "7,department,2026-01-05,{value.text},2026-01-02,{note.text}\n"
+    if not (value.is_good and note.is_good) { bad_lines.push(at + 2) }
+  }
+
+  entries = read(if ends_in_crlf { text.replace("\n", "\r\n") } else { text }) catch e {
+    expect e.found.map(problem => problem.line) == bad_lines
+    return
+  }
+
+  expect bad_lines == []
+  expect entries.map(entry => entry.line) == List.filled_by(cells.size, at => at + 2)
+}
+
+test "no kind of line break is let into a heading or a blank row" {
+  line_break = each("\n", "\r\n", "\r")
+  expect problems_in("\"my{line_break}note\",{header}").map(problem => problem[..2]) == ["1:"]
+  expect problems_in("{header},\"{line_break}\",\n").map(problem => problem[..2])
+    == if line_break == "\r" { ["2:"] } else { ["2:", "3:"] }
+}
+
 test "an unquoted thousands separator doesn't end the reading" {
   expect problems_in(
     header + "7,pay,2026-01-05,52,000/year,2026-01-02\n,hire,2026-01-05,,2026-01-02"
