@@ -26,9 +26,6 @@ SPEC.md leaves these open. Each is followed by what the program does today.
    with no warning. The alternative is to warn, or to refuse the pair.
 10. **Should someone who ends up with no record get a warning?** If their only hire is withdrawn,
     their lines are in the report, and the run says nothing more.
-11. **Can a cell hold a line break?** It can, as in any CSV. So if two rows each have a lone `"` in
-    the same column, such as a ditto mark, all that's between the two is one cell, and the later
-    rows are lost unreported. Refusing line breaks would stop that, and notes of several lines too.
 12. **Which values are placeholders?** None but `(void)`, in lower case. A termination on 2999-12-31
     ends a record on that day, and `(VOID)` is a department's name.
 13. **Is report.csv opened in Excel?** It has no byte-order mark and doesn't mark ids as text, so
@@ -43,12 +40,15 @@ SPEC.md leaves these open. Each is followed by what the program does today.
 5. Of conflicting corrections, the one entered last wins.
 6. Nothing is lost silently: every superseded value and every lost date is in the report.
 7. A run writes all of its files or none, and never replaces an earlier run's.
+8. Every line of an export that converts, apart from the header and blank rows, is one entry, which
+   either shows in the records or is in the report. A void that withdraws something is there as a
+   `winning_line`.
 
 ## Other rules
 - One mistake in the export stops the whole run. Bad rows are all named first, and once there are
   none, the first mistake in each employee's history is. A bad header is named by itself.
-- A row is bad if it has more or fewer cells than the header, or a misplaced quote. One that spans
-  several lines is named by its first, and after a misplaced quote the rest are read as rows.
+- A row is bad if it has more or fewer cells than the header, or a misplaced quote. LF and CR both
+  count as line breaks in a cell, but only LF and CR LF end a line.
 - A history is refused if it hires someone who's employed, terminates someone who isn't, has no hire
   row at all, or lacks pay, hours or a department on the day of the first hire.
 - A rehire keeps whichever terms aren't restated, including changes dated during the break.

@@ -25,6 +25,10 @@ written), 2 for a wrong command line or an unreadable export, and 3 if the files
 ## The export
 A UTF-8 CSV file with a row for each change, in any order. See [the example](example/export.csv).
 
+A row is one line. No cell may hold a line break, even in the header or in a column that's ignored,
+so notes of several lines have to be flattened or removed first. A line whose quote isn't closed on
+that line, such as one with a ditto mark, is a bad row.
+
 | Column | Holds |
 |-|-|
 | `employee` | Any id |
@@ -102,7 +106,7 @@ These are only tested:
   among `moved`, `joined`, `repeated`, `no_break` and `dropped`, `record_start`, which mistake in a
   history is named, the counts in the summary and the warnings, and turning the values into rows.
 - **By examples and generated rows:** reading the export, including the times that decide which
-  correction was entered last, and naming every bad row.
+  correction was entered last, that each line is one entry, and naming every bad row.
 - **By examples:** the options, the exit codes, the report's notes, and keeping formulas out of it.
 - **By simulated crashes, disk failures and simultaneous runs:** that the files appear all together
   or not at all. That they replace nothing is tested too, and test/large.py checks that only their

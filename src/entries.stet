@@ -142,22 +142,9 @@ fn bad_row(line: Int, kind: csv.ErrorKind) -> Problem {
   Problem { line, message: "{kind.message()}" }
 }
 
-// `count` is the number of lines that have been read.
-data Lines { unread: Str, count: Int = 0 }
-
-// Returns the next line, with its line break.
-fn Lines.next(edit self) -> Str? {
-  if @unread.is_empty() { return none }
-  end = (@unread.find('\n') else @unread.size - 1) + 1
-  line = @unread[..end]
-  @unread = @unread[end..]
-  @count += 1
-  line
-}
-
-// The export's rows that aren't blank. Unlike a csv.Reader, this goes on after one that isn't CSV.
-// `line` is where the current row begins.
-type Rows { lines: Lines, reader: csv.LineReader, line: Int = 0 }
+// The export's rows that aren't blank. A row is one line, so that a stray quote can't swallow those
+// after it. `line` is the number of the last line that was read.
+type Rows { unread: Str, reader: csv.LineReader, line: Int = 0 }
 
 fn Rows.new(text: Str) -> Rows {
   options = csv.Options {
@@ -165,37 +152,34 @@ fn Rows.new(text: Str) -> Rows {
     max_row_bytes: Size.largest(),
   }
 
-  Rows { lines: Lines { unread: text }, reader: csv.line_reader_with(options) }
+  Rows { unread: text, reader: csv.line_reader_with(options) }
 }
 
-// Moves `reader` to the next row, or returns false at the end. It fails for a row that isn't CSV.
+// Returns the next line, with its line break.
+fn Rows.next_line(edit self) -> Str? {
+  if @unread.is_empty() { return none }
+  end = (@unread.find('\n') else @unread.size - 1) + 1
+  line = @unread[..end]
+  @unread = @unread[end..]
+  @line += 1
+  line
+}
+
+// Moves `reader` to the next row, or returns false at the end. It fails for a line that isn't a
+// whole row of CSV, and can then go on with the next.
 fn Rows.next(edit self) -> Bool {
   loop {
-    first = @lines.next() else return false
-    @line = @lines.count
-    after_first_line = @lines
-    var step = @reader.add_line(first), quotes = first.count("\"")
-
-    // A good row ends once its quotes pair up. A bad one ends there too, so that no line is read
-    // more than twice.
-    while @reader.is_mid_row() {
-      step = if quotes % 2 == 1 and @lines.next() is some(more) {
-        quotes += more.count("\"")
-        @reader.add_line(more)
-      } else {
-        @reader.end()
-      }
-    }
-
+    text = @next_line() else return false
+    var step = @reader.add_line(text)
+    if @reader.is_mid_row() { step = @reader.end() }
     match step {
+      :row if @reader.row.any(cell => cell.has('\r')) => fail Problem {
+        line: @line,
+        message: "a cell has a line break",
+      }
       :row => if not @reader.row.all(cell => cell.is_blank()) { return true }
       :need_input => {}
-      :invalid(kind) => {
-        // Otherwise a quote that isn't closed would hide the rows after it. The reader's own
-        // `reread_after_error` does nothing once it allows spaces around quotes.
-        @lines = after_first_line
-        fail bad_row(@line, kind)
-      }
+      :invalid(kind) => fail bad_row(@line, kind)
     }
   }
 }
@@ -222,7 +206,7 @@ pub fn read(text: Str) -> List<Entry> {
     }
 
     if entries.last() is some(latest) and latest.line >= entry.line {
-      panic("each row begins on a later line")
+      panic("each row is on a later line")
     }
 
     entries.push(entry)

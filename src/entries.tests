@@ -106,7 +106,6 @@ table Sample      | text: Str                                 | problem: Str {
   good            | `7,hours,2026-01-05,40,2026-01-02`        | ""
   quoted          | `7,department,2026-01-05,"Parts, East",2026-01-02` | ""
   padded          | `7,department,2026-01-05, "Parts, East" ,2026-01-02` | ""
-  two_lines       | "7,department,2026-01-05,\"Parts\nEast\",2026-01-02" | ""
   empty           | ""                                        | ""
   blank_and_short | " , "                                     | ""
   bad_value       | `7,department,2026-01-05,,2026-01-02`     | "the department is blank"
@@ -115,6 +114,8 @@ table Sample      | text: Str                                 | problem: Str {
   stray_quote     | `7,department,2026-01-05,5" Pipe,2026-01-02` | "quote"
   after_quote     | `7,department,2026-01-05,"Big" Parts,2026-01-02` | "quote"
   open_quote      | `7,department,2026-01-05,"Parts,2026-01-02` | "quote"
+  ditto           | `7,department,2026-01-05,",2026-01-02`    | "quote"
+  cr_in_cell      | "7,department,2026-01-05,\"Parts\rEast\",2026-01-02" | "line break"
   padded_and_open | `7,department,2026-01-05, "Parts,2026-01-02` | "quote"
 }
 
@@ -213,11 +214,13 @@ test "an unquoted thousands separator doesn't end the reading" {
   ) == ["2: a row has a different number of cells than the header", "3: the employee is blank"]
 }
 
-test "a cell keeps its line breaks, and the rows after it keep their lines" {
-  entries =
-    read(header + "7,department,2026-01-05,\"A\r\nB\",2026-01-02\n\n7,hire,2026-01-05,,2026-01-02")
-  expect entries.map(entry => (entry.line, entry.change))
-    == [(2, :department("A\r\nB")), (5, :hire)]
+test "both lines of a cell with a line break are named, and the rows after it keep their lines" {
+  text = header + "7,department,2026-01-05,\"A\r\nB\",2026-01-02\n\n,hire,2026-01-05,,2026-01-02"
+  expect problems_in(text) == [
+    "2: a quote isn't closed",
+    "3: an unquoted cell contains a quote",
+    "5: the employee is blank",
+  ]
 }
 
 test "an extra column may be repeated, and one that's needed may not" {
