@@ -29,6 +29,17 @@ test "each kind of change is read" {
   ]
 }
 
+test "(void) in any mix of cases withdraws an entry of any field" {
+  field = each(Field.all)
+  value = "({each("v", "V")}{each("o", "O")}{each("i", "I")}{each("d", "D")})"
+  expect read(header + "7,{field.name},2026-01-05,{value},2026-01-02")[0].change == :void(field)
+}
+
+test "a department that only resembles it is a department" {
+  name = each("VOID", "(VOID", "(Voids)", "(void) East")
+  expect read(header + "7,department,2026-01-05,{name},2026-01-02")[0].change == :department(name)
+}
+
 test "a spreadsheet's headings, spaces, blank rows and extra columns are accepted" {
   text = "\u{feff}Entered,Name, Employee,Field,Value,Effective\r\n,,,,,\r\n"
     + "1970-01-01,Ann, 007 ,hire,,2026-01-05\r\n"

@@ -100,6 +100,20 @@ test "a tie and a void that withdraws nothing get warnings" with scenarios {
   })
 }
 
+test "a void with capitals withdraws its entry, and is reported as (void)" with scenarios {
+  export = header + hired("2026-01-01", "36000/year") + """
+    7,department,2026-02-01,Sales,2026-01-20
+    7,department,2026-02-01,(VOID),2026-01-21
+    7,pay,2026-03-16,48000/year,2026-02-20
+    7,pay,2026-03-16,(Void),2026-02-21
+    """
+  with_export(export, () => {
+    expect run_command(monthly)
+      == CommandResult { stdout: "1 employee: 1 record, 0 adjustments, 2 losses reported\n" }
+    expect saved("report.csv").all(row => row.contains("(void)"))
+  })
+}
+
 test "a department is imported as it is, and can't run as a formula in the report" with scenarios {
   export =
     header + hired("2026-01-01", "36000/year") + changes([("department", "2026-01-05", "=A1")])
