@@ -26,8 +26,8 @@ SPEC.md leaves these open. Each is followed by what the program does today.
    with no warning. The alternative is to warn, or to refuse the pair.
 10. **Should someone who ends up with no record get a warning?** If their only hire is withdrawn,
     their lines are in the report, and the run says nothing more.
-12. **Which values are placeholders?** None but `(void)`, in lower case. A termination on 2999-12-31
-    ends a record on that day, and `(VOID)` is a department's name.
+12. **Which values are placeholders?** None but `(void)`. A termination on 2999-12-31 ends a record
+    on that day.
 13. **Is report.csv opened in Excel?** It has no byte-order mark and doesn't mark ids as text, so
     Excel may garble accents and show `007` as `7`. Mending that would get in a script's way.
 

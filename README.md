@@ -39,6 +39,7 @@ that line, such as one with a ditto mark, is a bad row.
 
 A correction is another row with the same employee, field and effective date, and the one entered
 last wins. The value `(void)` withdraws an entry, so to correct a date, void the old and add the new.
+It may be written in any mix of upper and lower case, and the report shows it as `(void)`.
 
 ## The output
 **records.csv** has the terms of each period's first day of employment, with identical neighbors

@@ -75,7 +75,7 @@ fn read_timestamp(text: Str) -> Timestamp? {
 }
 
 fn read_change(field: Field, value: Str) -> Change? {
-  if value == void_mark { return :void(field) }
+  if value.equals_no_case_ascii(void_mark) { return :void(field) }
   match field {
     :hire => if value.is_empty() { :hire } else { none }
     :pay => :pay(try terms.read_pay(value))
