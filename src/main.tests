@@ -100,6 +100,26 @@ test "a tie and a void that withdraws nothing get warnings" with scenarios {
   })
 }
 
+test "a date alone and a time on that date are unordered, and get a warning" with scenarios {
+  (entered, records, loser, winner) = each(
+    ("2026-03-11 09:00", "2 records", ["7", "(void)"], ["6", "48000.00/year"]),
+    ("2026-03-11T08:00:00+10:00", "1 record", ["6", "48000.00/year"], ["7", "(void)"]),
+  )
+  export = header
+    + hired("2026-01-01", "36000/year")
+    + "7,pay,2026-04-01,48000/year,{entered}\n7,pay,2026-04-01,(void),2026-03-11\n"
+  with_export(export, () => {
+    expect run_command(monthly) == CommandResult {
+      stdout: "1 employee: {records}, 0 adjustments, 1 loss reported\n",
+      stderr: "payperiods: warning: 1 conflict was between a date alone and a time on that date (see unordered in report.csv)\n",
+    }
+
+    row = "7,{loser[0]},pay,2026-04-01,{loser[1]},unordered,,{winner[0]},{winner[1]},"
+      + "the export doesn't tell which was entered last"
+    expect csv.rows(saved("report.csv")[0], ',') == csv.rows(row, ',')
+  })
+}
+
 test "a void with capitals withdraws its entry, and is reported as (void)" with scenarios {
   export = header + hired("2026-01-01", "36000/year") + """
     7,department,2026-02-01,Sales,2026-01-20
