@@ -24,7 +24,8 @@ pub spec fn conflict(a: Entry, b: Entry) -> Bool {
 
 // Of two entries made at the same moment, the one on the later line counts as the later.
 pub spec fn was_entered_after(a: Entry, b: Entry) -> Bool {
-  a.entered > b.entered or (a.entered == b.entered and a.line > b.line)
+  a.entered.instant > b.entered.instant
+    or (a.entered.instant == b.entered.instant and a.line > b.line)
 }
 
 // An entry stands if nothing that conflicts with it was entered later.
@@ -66,7 +67,7 @@ fn find_winners(all: [Entry]) -> Map<Subject, Int> {
   for at, entry in all {
     subject = subject_of(entry)
     if winners.get(subject) is some(held)
-        and (all[held].entered, all[held].line) > (entry.entered, entry.line) {
+        and (all[held].entered.instant, all[held].line) > (entry.entered.instant, entry.line) {
       continue
     }
 

@@ -1,7 +1,7 @@
 // Reads the old system's export, which has a row for each dated change.
 import csv
-import time { Timestamp }
-import ./calendar { EffectiveDay }
+import time { Date, Timestamp }
+import ./calendar { Day, EffectiveDay }
 import ./problems { Problem, Problems }
 import ./terms { Pay, WeeklyHours }
 
@@ -15,12 +15,22 @@ pub type Change =
   | termination  // Its effective date is the last day employed.
   | void(Field)  // Withdraws what was entered earlier for this field and date.
 
+// When a row was entered. `written_day` is its date as written, which an offset can put a day away
+// from its date in UTC. A date alone has the `instant` of midnight UTC.
+pub data Entered { instant: Timestamp, written_day: Day, has_time: Bool }
+  where -1 <= written_day - utc_day(instant) <= 1,
+    has_time or instant.to_parts() == (written_day * seconds_per_day, 0)
+
+const seconds_per_day = 86_400
+
+pub fn utc_day(instant: Timestamp) -> Int { instant.to_parts().0.floor_div(seconds_per_day) }
+
 pub data Entry {
   line: Int,
   employee: Text,
   effective: EffectiveDay,
   change: Change,
-  entered: Timestamp,
+  entered: Entered,
 }
 
 // A line number names one entry, so it can break a tie and stand for the entry in the report.
@@ -64,10 +74,18 @@ data Header { cell_count: Int, positions: List<Int> }
 
 // Reads an RFC 3339 timestamp, which may stop after its date, its minutes or its seconds, and is
 // then in UTC.
-fn read_entered(text: Str) -> Timestamp? {
-  if text.size == "2026-01-31".size { return read_timestamp("{text}T00:00:00Z") }
-  if text.size == "2026-01-31 14:05".size { return read_timestamp("{text}:00Z") }
-  read_timestamp(text) else read_timestamp("{text}Z")
+fn read_entered(text: Str) -> Entered? {
+  date_size = "2026-01-31".size
+  instant = try if text.size == date_size {
+    read_timestamp("{text}T00:00:00Z")
+  } else if text.size == "2026-01-31 14:05".size {
+    read_timestamp("{text}:00Z")
+  } else {
+    read_timestamp(text) else read_timestamp("{text}Z")
+  }
+
+  written = try Date.parse(text.first_bytes(date_size))
+  Entered { instant, written_day: written.day_number(), has_time: text.size > date_size }
 }
 
 fn read_timestamp(text: Str) -> Timestamp? {

@@ -49,7 +49,7 @@ test "a spreadsheet's headings, spaces, blank rows and extra columns are accepte
       employee: "007",
       effective: day("2026-01-05"),
       change: :hire,
-      entered: Timestamp.of(Moment.epoch()),
+      entered: Entered { instant: Timestamp.of(Moment.epoch()), written_day: 0, has_time: false },
     },
   ]
 }
@@ -81,7 +81,8 @@ test "a bad amount is named with its rule, and a termination takes no value" {
 
 test "a time of entry has several spellings" {
   text = each("1970-01-01 01:30", "1970-01-01T01:30:00", "1970-01-01T03:30:00+02:00")
-  expect read_entered(text) == Timestamp.of(Moment.epoch() + 90m)
+  expect read_entered(text)
+    == Entered { instant: Timestamp.of(Moment.epoch() + 90m), written_day: 0, has_time: true }
 }
 
 test "a time that's cut short or ambiguous is refused" {

@@ -2,7 +2,7 @@
 import ./calendar { Day }
 import ./conversion { Conversion }
 import ./corrections { Superseded, conflict }
-import ./entries { Entry, have_own_lines }
+import ./entries { Entered, Entry, have_own_lines, utc_day }
 import ./history { no_end }
 import ./records { Record, are_apart }
 import ./terms { Terms }
@@ -65,16 +65,24 @@ pub spec fn has_lost_to(entry: Entry, winner: Entry, converted: Conversion) -> B
   any lost in converted.resolved.superseded { lost.entry == entry and lost.winner == winner }
 }
 
+// Whether the export shows that `a` came after `b`. A date alone may stand for any time of its day,
+// in UTC or on the other entry's clock.
+pub spec fn is_surely_after(a: Entered, b: Entered) -> Bool {
+  if a.has_time and b.has_time { return a.instant > b.instant }
+  a.written_day > b.written_day and utc_day(a.instant) > utc_day(b.instant)
+}
+
 // Whether the entry is really lost, and if that's to a correction, to this one and in this way.
 pub spec fn Loss.is_true_to(self, converted: Conversion) -> Bool {
   match @fate {
     :duplicate(winner) => has_lost_to(@entry, winner, converted) and @entry.change == winner.change
     :tie(winner) => has_lost_to(@entry, winner, converted)
       and @entry.change != winner.change
-      and @entry.entered == winner.entered
+      and @entry.entered.instant == winner.entered.instant
     :superseded(winner) => has_lost_to(@entry, winner, converted)
       and @entry.change != winner.change
-      and @entry.entered < winner.entered
+      and @entry.entered.instant < winner.entered.instant
+      and is_surely_after(winner.entered, @entry.entered)
     :unused_void | :moved(_) | :joined(_) | :repeated | :no_break | :dropped =>
       converted.resolved.standing.has(@entry)
         and is_lost(@entry, converted)
@@ -199,7 +207,7 @@ fn lost_changes(converted: Conversion) -> List<Loss> {
 fn loss_of(lost: Superseded) -> Loss {
   fate: Fate = if lost.entry.change == lost.winner.change {
     :duplicate(lost.winner)
-  } else if lost.entry.entered == lost.winner.entered {
+  } else if lost.entry.entered.instant == lost.winner.entered.instant {
     :tie(lost.winner)
   } else {
     :superseded(lost.winner)

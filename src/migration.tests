@@ -25,9 +25,19 @@ table Frequency | per_year: Int {
   monthly       | 12
 }
 
+// `hour` counts from the first, in UTC. `time_on` has a time's dates, as written and in UTC.
+table Entered | text: Str                   | hour: Int | time_on: Str {
+  first       | "2025-01-01"                | 0         | ""
+  second      | "2025-01-02"                | 24        | ""
+  third       | "2025-01-03"                | 48        | ""
+  midnight    | "2025-01-02 00:00"          | 24        | "2025-01-02"
+  morning     | "2025-01-02 09:00"          | 33        | "2025-01-02"
+  east        | "2025-01-02T08:00:00+10:00" | 22        | "2025-01-02 2025-01-01"
+  west        | "2025-01-02T20:00:00-08:00" | 52        | "2025-01-02 2025-01-03"
+}
+
 // Changes are five days apart, so that they often conflict, and fall on every weekday.
 type Slot = Int where 0 <= it <= 24
-type Entered = Int where 1 <= it <= 3
 type Length = Int where 0 <= it <= 40
 type Term = Value where it is not :hire | :termination
 data Draft { slot: Slot, value: Term, is_void: Bool, entered: Entered }
@@ -51,7 +61,7 @@ data Line {
   day: Int,
   value: Value,
   is_void: Bool = false,
-  entered: Int = 1,
+  entered: Entered = :first,
 }
 
 // One employee's lines, and those of them that stand and aren't voids.
@@ -69,7 +79,7 @@ fn Line.value_text(self) -> Str {
 }
 
 fn Line.text(self) -> Text {
-  "{@employee},{@value.field},{date_of(@day)},{@value_text()},2025-01-0{@entered}\n"
+  "{@employee},{@value.field},{date_of(@day)},{@value_text()},{@entered.text}\n"
 }
 
 // The lines that are about the same thing as this one, including itself.
@@ -78,7 +88,8 @@ fn Line.rivals(self, lines: [Line]) -> List<Line> {
 }
 
 fn Line.winner(self, lines: [Line]) -> Line {
-  @rivals(lines).max_by(rival => (rival.entered, rival.number)) else panic("it's its own rival")
+  @rivals(lines).max_by(rival => (rival.entered.hour, rival.number))
+    else panic("it's its own rival")
 }
 
 fn Model.new(lines: [Line], frequency: Frequency, rule: Rule) -> Model {
@@ -296,8 +307,11 @@ fn Model.report_rows(self) -> List<Text> {
     loss: Text = if winner != line {
       kind = if winner.value_text() == line.value_text() {
         "duplicate"
-      } else if winner.entered == line.entered {
+      } else if winner.entered.hour == line.entered.hour {
         "tie"
+      } else if winner.entered.time_on.contains(line.entered.text)
+          or line.entered.time_on.contains(winner.entered.text) {
+        "unordered"
       } else {
         "superseded"
       }
@@ -370,7 +384,12 @@ fn Person.lines(self, employee: Str = "7") -> List<Line> {
   var events = List<Line>(), day = 0
   for at, length in @lengths {
     day += length
-    events.push(Line { day, value: if at % 2 == 0 { :hire } else { :termination }, entered: 2 })
+    events.push(Line {
+      day,
+      value: if at % 2 == 0 { :hire } else { :termination },
+      entered: :second,
+    })
+
     if at % 2 == 1 { day += 1 }  // A rehire is on the day after a termination, at the earliest.
   }
 
@@ -408,7 +427,7 @@ test "the three files match the model" (
 
 test "they match for every short break around a boundary" {
   set_time_limit(120s)
-  raise = Draft { slot: 2, value: :wage, is_void: false, entered: 1 }
+  raise = Draft { slot: 2, value: :wage, is_void: false, entered: :first }
   lengths: List<Length> = [each(0, 3), each(0..9), each(0..10), each(0, 2, 30)]
   check(Person { drafts: [raise], lengths }.lines(), :weekly, by_workdays)
 }
@@ -437,6 +456,13 @@ test "they match for every run of changes to one field around a hire, a break an
   }
 
   check(lines, :weekly, by_workdays)
+}
+
+test "they match for every two times at which a raise and its rival can be entered" {
+  set_time_limit(120s)
+  raise = Draft { slot: 2, value: :wage, is_void: false, entered: each(Entered.all) }
+  rival = Draft { ..raise, is_void: each(false, true), entered: each(Entered.all) }
+  check(Person { drafts: [raise, rival], lengths: [0] }.lines(), :weekly, by_workdays)
 }
 
 test "employees are kept apart, and come out in order" {
