@@ -21,9 +21,6 @@ SPEC.md leaves these open. Each is followed by what the program does today.
    the break remains. Someone who's paid monthly, leaves on February 27 and returns on March 31 is
    shown as away for a day. The pay is right, but a rule about length of service could be misled.
    The alternative is to wait for the next period, and pay the days worked by an adjustment.
-9. **Can a date alone be ordered against a time on that day?** It counts as midnight, so a void
-   entered `2026-03-11` loses to an entry made at `2026-03-11 09:00`. It's reported as superseded,
-   with no warning. The alternative is to warn, or to refuse the pair.
 10. **Should someone who ends up with no record get a warning?** If their only hire is withdrawn,
     their lines are in the report, and the run says nothing more.
 12. **Which values are placeholders?** None but `(void)`. A termination on 2999-12-31 ends a record
@@ -43,6 +40,7 @@ SPEC.md leaves these open. Each is followed by what the program does today.
 8. Every line of an export that converts, apart from the header and blank rows, is one entry, which
    either shows in the records or is in the report. A void that withdraws something is there as a
    `winning_line`.
+9. A loss is called `superseded` only when the export shows that the winner was entered later.
 
 ## Other rules
 - One mistake in the export stops the whole run. Bad rows are all named first, and once there are
@@ -53,8 +51,9 @@ SPEC.md leaves these open. Each is followed by what the program does today.
   row at all, or lacks pay, hours or a department on the day of the first hire.
 - A rehire keeps whichever terms aren't restated, including changes dated during the break.
 - A hire and a termination on the same date are one day of employment.
-- An `entered` with no time of day is midnight, and one with no offset is UTC. Times are compared
-  to the nanosecond.
+- In choosing a winner, an `entered` with no time of day is midnight. One with no offset is UTC.
+  Times are exact and compared to the nanosecond, so `09:00` is before `09:00:30`, and a leap second
+  counts as the second after it.
 - Spaces and tabs around cells, even quoted ones, the case of headings, blank rows and extra columns
   are ignored, but none of the five columns may be repeated. Ids and departments are otherwise
   compared exactly, so `7` and `007` are two people.
@@ -67,4 +66,5 @@ SPEC.md leaves these open. Each is followed by what the program does today.
 - If the summary can't be printed, the run exits with 101, though the files are saved.
 - In report.csv, a value that a spreadsheet could run as a formula gets a `'` before it. The other
   two files are for importing, and keep every value as it is.
-- A tie, an unused void and an adjustment with no record get a warning, and the run still succeeds.
+- Ties, unordered losses, unused voids and adjustments with no record each get one warning that
+  counts them, and the run still succeeds.

@@ -64,6 +64,7 @@ counts earns an equal share of a period's pay at that day's terms, or nothing ou
 | `loss` | Meaning |
 |-|-|
 | `superseded`, `tie`, `duplicate` | It lost to the entry on `winning_line`, which was entered later, was entered at the same time, or says the same. |
+| `unordered` | It lost to the entry on `winning_line`, but the export doesn't tell which came last. One has a date alone in `entered`, which counted as midnight UTC, and the other has a time on that date, as written or in UTC. |
 | `moved` | It takes effect on `record_start`, and not on its own date. |
 | `joined`, `repeated` | Its date is gone, since the record or the field already had this value. |
 | `dropped` | It's in no record. The adjustments still pay for any days that it held. |
@@ -93,7 +94,9 @@ For any entries, calendar and rule, they show that:
   period has two adjustments, and each one's `base_pay`, `old_pay` and `has_record` are true.
 - **The report** has each entry that lost to a correction, each other change whose date and value no
   record shows, and each void that withdraws nothing. It has nothing else, and no line twice.
-  `superseded`, `tie`, `duplicate` and `unused_void` are used rightly, with the true winner.
+  `superseded`, `unordered`, `tie`, `duplicate` and `unused_void` are used rightly, with the true
+  winner. A loss is `superseded` only if the winner has the later time, or where either has a date
+  alone, the later date, both as written and in UTC.
 - **Saving.** Nothing is written unless every employee has converted.
 
 The main claims are in src/conversion.stet, and src/timeline.stet says what the entries mean. They

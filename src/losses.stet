@@ -9,6 +9,7 @@ import ./terms { Terms }
 
 pub type Fate =
   | superseded(winner: Entry)
+  | unordered(winner: Entry)  // The winner was decided by counting a date alone as midnight.
   | tie(winner: Entry)  // The winner was entered at the same moment, and only its line decided.
   | duplicate(winner: Entry)
   | unused_void  // There was nothing for it to withdraw.
@@ -83,6 +84,10 @@ pub spec fn Loss.is_true_to(self, converted: Conversion) -> Bool {
       and @entry.change != winner.change
       and @entry.entered.instant < winner.entered.instant
       and is_surely_after(winner.entered, @entry.entered)
+    :unordered(winner) => has_lost_to(@entry, winner, converted)
+      and @entry.change != winner.change
+      and @entry.entered.instant < winner.entered.instant
+      and not is_surely_after(winner.entered, @entry.entered)
     :unused_void | :moved(_) | :joined(_) | :repeated | :no_break | :dropped =>
       converted.resolved.standing.has(@entry)
         and is_lost(@entry, converted)
@@ -204,11 +209,19 @@ fn lost_changes(converted: Conversion) -> List<Loss> {
   losses
 }
 
+// Whether one is a date alone, and the other a time on that date, as written or in UTC.
+fn are_unordered(a: Entered, b: Entered) -> Bool {
+  a.has_time != b.has_time
+    and (a.written_day == b.written_day or utc_day(a.instant) == utc_day(b.instant))
+}
+
 fn loss_of(lost: Superseded) -> Loss {
   fate: Fate = if lost.entry.change == lost.winner.change {
     :duplicate(lost.winner)
   } else if lost.entry.entered.instant == lost.winner.entered.instant {
     :tie(lost.winner)
+  } else if are_unordered(lost.entry.entered, lost.winner.entered) {
+    :unordered(lost.winner)
   } else {
     :superseded(lost.winner)
   }

@@ -9,6 +9,7 @@ fn losses_in(text: Str) -> List<Text> {
   find(conversion.convert("7", all, :monthly, rule)).map(loss => {
     fate: Text = match loss.fate {
       :superseded(winner) => "superseded by {winner.line}"
+      :unordered(winner) => "unordered with {winner.line}"
       :tie(winner) => "tie with {winner.line}"
       :duplicate(winner) => "duplicate of {winner.line}"
       :moved(start) => "moved to {date(start)}"
@@ -36,6 +37,29 @@ test "each loser is reported with the entry that won" {
     7,hours,2026-02-01,30,2026-01-03
     """)
     == ["6 superseded by 9", "7 duplicate of 9", "8 tie with 9"]
+}
+
+test "a date alone is unordered against just the times on that date, as written or in UTC" {
+  (time, expected) = each(
+    ("2026-06-29 23:59:59.999999999", "7 superseded by 6"),
+    ("2026-06-30T00:00:00+23:59", "7 unordered with 6"),
+    ("2026-06-30 00:00", "6 tie with 7"),
+    ("2026-06-29T16:00:00-08:00", "6 tie with 7"),
+    ("2026-06-30 00:00:00.000000001", "6 unordered with 7"),
+    ("2026-06-29T20:00:00-08:00", "6 unordered with 7"),
+    ("2026-07-01T08:00:00+10:00", "6 unordered with 7"),
+    ("2026-06-30 23:59:60", "6 unordered with 7"),
+    ("2026-06-30T23:59:59-23:59", "6 unordered with 7"),
+    ("2026-07-01 00:00", "6 superseded by 7"),
+    ("2026-07-01", "6 superseded by 7"),
+  )
+  expect losses_in("7,hours,2026-02-01,10,2026-06-30\n7,hours,2026-02-01,20,{time}") == [expected]
+}
+
+test "so it is in the earliest and latest years, and before 1970" {
+  day = each("0000-01-01", "1969-12-31", "9999-12-31")
+  expect losses_in("7,hours,2026-02-01,10,{day}\n7,hours,2026-02-01,20,{day} 23:59")
+    == ["6 unordered with 7"]
 }
 
 test "a void is reported only if it withdraws nothing" {

@@ -16,6 +16,7 @@ pub type Migration {
   report: Table = report.new_table(),
   paid_without_record: Int = 0,
   ties: Int = 0,
+  unordered: Int = 0,
   unused_voids: Int = 0,
 }
 
@@ -83,6 +84,7 @@ fn Migration.add(edit self, converted: Conversion) {
   for loss in losses.find(converted) {
     @report.add(report.row(loss))
     if loss.fate is :tie(_) { @ties += 1 }
+    if loss.fate is :unordered(_) { @unordered += 1 }
     if loss.fate is :unused_void { @unused_voids += 1 }
   }
 }
@@ -106,6 +108,13 @@ pub fn Migration.warnings(self) -> List<Text> {
   if @ties > 0 {
     count = @ties.with_noun("conflict was", "conflicts were")
     warnings.push("{count} decided by the order of the lines (see tie in report.csv)")
+  }
+
+  if @unordered > 0 {
+    count = @unordered.with_noun("conflict was", "conflicts were")
+    warnings.push(
+      "{count} between a date alone and a time on that date (see unordered in report.csv)"
+    )
   }
 
   if @unused_voids > 0 {

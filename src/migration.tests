@@ -365,6 +365,7 @@ fn check(unnumbered: [Line], frequency: Frequency, options: Rule) {
     == [files[0].size, files[1].size, files[2].size]
   expect migrated.paid_without_record == files[1].count(cells => cells[6] == "no")
   expect migrated.ties == files[2].count(cells => cells[5] == "tie")
+  expect migrated.unordered == files[2].count(cells => cells[5] == "unordered")
   expect migrated.unused_voids == files[2].count(cells => cells[5] == "unused_void")
 
   // A record that the report points to exists, and has the value.

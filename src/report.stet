@@ -12,6 +12,7 @@ pub fn new_table() -> Table {
 
 table wording(fate: Fate) -> (Str, Str) {
   :superseded(_) => ("superseded", "a correction was entered later")
+  :unordered(_)  => ("unordered", "the export doesn't tell which was entered last")
   :tie(_)        => ("tie", "a conflicting entry has the same time and won by its later line")
   :duplicate(_)  => ("duplicate", "the same thing was entered again")
   :unused_void   => ("unused_void", "there is no entry for this field and date to withdraw")
@@ -27,7 +28,7 @@ pub fn row(loss: Loss) -> List<Text> {
   (kind, note) = wording(fate)
   record_start = if fate is :moved(start) | :joined(start) { "{date(start)}" } else { "" }
   (winning_line, winning_value): (Text, Text) = match fate {
-    :superseded(winner) | :tie(winner) | :duplicate(winner) =>
+    :superseded(winner) | :unordered(winner) | :tie(winner) | :duplicate(winner) =>
       ("{winner.line}", winner.change.value_text())
     :unused_void | :moved(_) | :joined(_) | :repeated | :no_break | :dropped => ("", "")
   }
