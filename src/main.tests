@@ -120,6 +120,19 @@ test "a date alone and a time on that date are unordered, and get a warning" wit
   })
 }
 
+test "an employee whose only hire is withdrawn gets a warning" with scenarios {
+  export = header
+    + hired("2026-01-01", "36000/year")
+    + hired("2026-01-01", "36000/year").replace("7,", "8,")
+    + "8,hire,2026-01-01,(void),2026-01-05\n"
+  with_export(export, () => {
+    expect run_command(monthly) == CommandResult {
+      stdout: "2 employees: 1 record, 0 adjustments, 4 losses reported\n",
+      stderr: "payperiods: warning: line 6: this employee has no record (see report.csv)\n",
+    }
+  })
+}
+
 test "a void with capitals withdraws its entry, and is reported as (void)" with scenarios {
   export = header + hired("2026-01-01", "36000/year") + """
     7,department,2026-02-01,Sales,2026-01-20
