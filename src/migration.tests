@@ -368,6 +368,12 @@ fn check(unnumbered: [Line], frequency: Frequency, options: Rule) {
   expect migrated.unordered == files[2].count(cells => cells[5] == "unordered")
   expect migrated.unused_voids == files[2].count(cells => cells[5] == "unused_void")
 
+  // Everyone is in records.csv, or else a warning names their first line, in the export's order.
+  first_lines = models.map(model => model.lines[0]).sorted_by(line => line.number)
+  missing = first_lines.filter(line => not files[0].any(cells => cells[0] == line.employee))
+  expect migrated.warnings().filter(warning => warning.starts_with("line "))
+    == missing.map(line => "line {line.number}: this employee has no record (see report.csv)")
+
   // A record that the report points to exists, and has the value.
   for cells in files[2].filter(cells => cells[5] is "moved" | "joined") {
     record = files[0].first_where(record => record[..2] == [cells[0], cells[6]])
@@ -464,6 +470,23 @@ test "they match for every two times at which a raise and its rival can be enter
   raise = Draft { slot: 2, value: :wage, is_void: false, entered: each(Entered.all) }
   rival = Draft { ..raise, is_void: each(false, true), entered: each(Entered.all) }
   check(Person { drafts: [raise, rival], lengths: [0] }.lines(), :weekly, by_workdays)
+}
+
+test "they match whoever's hire is withdrawn, however the lines are ordered" (seed: u64) {
+  set_time_limit(120s)
+  var lines = List<Line>(), rng = random.new(seed)
+  for id in ["7", "07", "10"] {
+    void = Revision {
+      event: 0,
+      action: :void,
+      entered: if rng.below(3) == 0 { :first } else { :third },
+    }
+
+    lines.extend(Person { drafts: [], lengths: [3], revisions: [void] }.lines(id))
+  }
+
+  rng.shuffle(edit lines)
+  check(lines, :monthly, by_workdays)
 }
 
 test "employees are kept apart, and come out in order" {
