@@ -21,8 +21,6 @@ SPEC.md leaves these open. Each is followed by what the program does today.
    the break remains. Someone who's paid monthly, leaves on February 27 and returns on March 31 is
    shown as away for a day. The pay is right, but a rule about length of service could be misled.
    The alternative is to wait for the next period, and pay the days worked by an adjustment.
-10. **Should someone who ends up with no record get a warning?** If their only hire is withdrawn,
-    their lines are in the report, and the run says nothing more.
 12. **Which values are placeholders?** None but `(void)`. A termination on 2999-12-31 ends a record
     on that day.
 13. **Is report.csv opened in Excel?** It has no byte-order mark and doesn't mark ids as text, so
@@ -68,3 +66,5 @@ SPEC.md leaves these open. Each is followed by what the program does today.
   two files are for importing, and keep every value as it is.
 - Ties, unordered losses, unused voids and adjustments with no record each get one warning that
   counts them, and the run still succeeds.
+- After those, each employee who ends up with no record gets a warning that names their first line,
+  in the order of those lines.

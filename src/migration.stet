@@ -18,6 +18,7 @@ pub type Migration {
   ties: Int = 0,
   unordered: Int = 0,
   unused_voids: Int = 0,
+  lines_without_record: List<Int> = [],  // The first line of each employee who has no record.
 }
 
 pub fn migrate(export: Str, schedule: Calendar, rule: Rule) -> Migration {
@@ -48,6 +49,7 @@ fn convert_all(take all: List<Entry>, schedule: Calendar, rule: Rule) -> Migrati
   // The export is refused just when one of its employees is.
   claim fails == (conversion.convert failed)
 
+  // The sort is stable, so each employee's entries stay in the order of their lines.
   all.sort_by(entry => entry.employee[..])
 
   var migration = Migration {}, found = List<Problem>()
@@ -67,6 +69,7 @@ fn convert_all(take all: List<Entry>, schedule: Calendar, rule: Rule) -> Migrati
     }
 
     migration.add(converted)
+    if converted.records.is_empty() { migration.lines_without_record.push(own[0].line) }
   }
 
   if not found.is_empty() {
@@ -120,6 +123,10 @@ pub fn Migration.warnings(self) -> List<Text> {
   if @unused_voids > 0 {
     count = @unused_voids.with_noun("void withdraws", "voids withdraw")
     warnings.push("{count} nothing (see unused_void in report.csv)")
+  }
+
+  for line in @lines_without_record.sorted() {
+    warnings.push("line {line}: this employee has no record (see report.csv)")
   }
 
   warnings
