@@ -94,6 +94,7 @@ For any entries, calendar and rule, they show that:
   period has two adjustments, and each one's `base_pay`, `old_pay` and `has_record` are true.
 - **The report** has each entry that lost to a correction, each other change whose date and value no
   record shows, and each void that withdraws nothing. It has nothing else, and no line twice.
+  So every entry shows in a record, has a row in the report, or is the winner named in one.
   `superseded`, `unordered`, `tie`, `duplicate` and `unused_void` are used rightly, with the true
   winner. A loss is `superseded` only if the winner has the later time, or where either has a date
   alone, the later date, both as written and in UTC.

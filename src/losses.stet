@@ -95,6 +95,12 @@ pub spec fn Loss.is_true_to(self, converted: Conversion) -> Bool {
   }
 }
 
+pub spec fn Loss.mentions(self, entry: Entry) -> Bool {
+  @entry == entry
+    or (@fate is :superseded(winner) | :unordered(winner) | :tie(winner) | :duplicate(winner)
+      and winner == entry)
+}
+
 spec fn are_distinct(losses: [Loss]) -> Bool {
   every j in 0..losses.size {
     every i in 0..j { losses[i].entry.line != losses[j].entry.line }
@@ -262,6 +268,11 @@ pub fn find(converted: Conversion) -> List<Loss> {
     if is_lost(entry, converted) {
       any loss in result { loss.entry == entry }
     }
+  }
+
+  // So no line goes missing: each shows in a record, has a loss, or is named as a loss's winner.
+  claim every entry in converted.resolved.standing {
+    is_shown(entry, converted) or any loss in result { loss.mentions(entry) }
   }
 
   // Nothing else is, and each line is there once, in the export's order.
