@@ -1,30 +1,7 @@
 # Notes
 
 ## Open questions
-SPEC.md leaves these open. Each is followed by what the program does today.
-
-1. **Does the new software prorate a record that ends in the middle of a period?** We assume not:
-   it pays the whole period, and a negative adjustment takes back the days that weren't worked. If
-   it prorates by itself, leavers would be docked twice.
-2. **Can it pay an adjustment in a period that has no record?** If someone leaves on the last day of
-   a period and is rehired during the next, a record for that period would close the break. So it
-   has none, the days worked are paid by an adjustment, and the run warns about it.
-3. **Which proration rules do the clients use?** The days that count and the rounding are supplied
-   as options. A fixed daily rate, such as 1/260 of a year, and a 27th payday aren't supported.
-4. **What does the old export look like?** No sample was given, so README.md defines a format.
-5. **Does a retroactive change override those dated after it?** No. Entries conflict only if they
-   have the same employee, field and effective date, and a value lasts until the next dated change.
-6. **Which correction wins if two were entered at the same time?** The one on the later line. The
-   report calls it a tie, and the run warns about it.
-7. **Does a salary shrink with the hours?** No. A salary is the amount that's really paid.
-8. **May a rehire's record shorten the break?** It goes back to the start of its period if one day of
-   the break remains. Someone who's paid monthly, leaves on February 27 and returns on March 31 is
-   shown as away for a day. The pay is right, but a rule about length of service could be misled.
-   The alternative is to wait for the next period, and pay the days worked by an adjustment.
-12. **Which values are placeholders?** None but `(void)`. A termination on 2999-12-31 ends a record
-    on that day.
-13. **Is report.csv opened in Excel?** It has no byte-order mark and doesn't mark ids as text, so
-    Excel may garble accents and show `007` as `7`. Mending that would get in a script's way.
+None.
 
 ## Rules that must always hold
 1. Nobody gains or loses a cent: in every period, base pay plus the adjustment is the old pay.
@@ -47,6 +24,10 @@ SPEC.md leaves these open. Each is followed by what the program does today.
   count as line breaks in a cell, but only LF and CR LF end a line.
 - A history is refused if it hires someone who's employed, terminates someone who isn't, has no hire
   row at all, or lacks pay, hours or a department on the day of the first hire.
+- A retroactive change doesn't override those dated after it. Entries conflict only if they have the
+  same employee, field and effective date, and a value lasts until the next dated change.
+- Of two corrections entered at the same time, the one on the later line wins.
+- A salary is the amount that's really paid, so it doesn't shrink with the hours.
 - A rehire keeps whichever terms aren't restated, including changes dated during the break.
 - A hire and a termination on the same date are one day of employment.
 - In choosing a winner, an `entered` with no time of day is midnight. One with no offset is UTC.
@@ -55,15 +36,21 @@ SPEC.md leaves these open. Each is followed by what the program does today.
 - Spaces and tabs around cells, even quoted ones, the case of headings, blank rows and extra columns
   are ignored, but none of the five columns may be repeated. Ids and departments are otherwise
   compared exactly, so `7` and `007` are two people.
-- Effective dates are in the years 1 to 9998, so a placeholder such as 9999-12-31 is refused.
+- Effective dates are in the years 1 to 9998, so a placeholder such as 9999-12-31 is refused. Any
+  other is taken literally: a termination on 2999-12-31 ends a record on that day.
 - A salary has up to two decimals and is at most 100 billion. An hourly rate has up to four and is
   at most 10 million. Hours have up to two and are at most 168. None is negative or gets rounded.
 - Holidays count as workdays.
+- The only proration rules are those that the options give. A fixed daily rate, such as 1/260 of a
+  year, and a 27th payday aren't supported.
+- The only format of export is the one that README.md defines.
 - Employees are written in the order of their ids as text, and only the files' owner can read them.
 - `--out` can't be `.` or a link, and the folder that holds it has to exist.
 - If the summary can't be printed, the run exits with 101, though the files are saved.
 - In report.csv, a value that a spreadsheet could run as a formula gets a `'` before it. The other
   two files are for importing, and keep every value as it is.
+- report.csv has no byte-order mark and doesn't mark ids as text, so that scripts can read it. Excel
+  may garble its accents, and show `007` as `7`.
 - Ties, unordered losses, unused voids and adjustments with no record each get one warning that
   counts them, and the run still succeeds.
 - After those, each employee who ends up with no record gets a warning that names their first line,

@@ -53,11 +53,20 @@ ends with a `change`, or on the real day of a `termination`, or is `ongoing` and
 `base_pay` is due in full for each period that the record has a day in. It's a year's pay divided
 by 52, 26, 24 or 12, where a year of hourly pay is the rate × the weekly hours × 52.
 
+A rehire's record may shorten a break, so long as one day of it remains. Someone who's paid monthly,
+leaves on February 27 and returns on March 31 is shown as away for a day. So work out length of
+service from the true dates in report.csv, which has each hire and termination that no record shows.
+
 **adjustments.csv** has each period whose base pay isn't the old pay. In the old pay, each day that
 counts earns an equal share of a period's pay at that day's terms, or nothing outside employment.
 
     employee,period_start,period_end,base_pay,adjustment,old_pay,has_record
     E1,2026-04-01,2026-04-30,3000.00,272.73,3272.73,yes
+
+The new software doesn't prorate by itself. It pays a leaver's last period in full, and a negative
+adjustment takes back the days that weren't worked. It can also pay an adjustment in a period with
+no record. That happens when someone leaves on the last day of a period and is rehired during the
+next, where a record would close the break.
 
 **report.csv** has each line of the export that can't be read back from the records, and why:
 
