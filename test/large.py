@@ -100,3 +100,4 @@ hires = [row for n in range(EMPLOYEES) for row in history(rng, n, 1, 365)]
 convert("placeholders", hires + placeholders, 0)
 
 refuse("unclosed", '"7","hire","2026-01-05","","2026-01-02\n', 100_000)
+refuse("dittos", '7,department,2026-01-05,",2026-01-02\n', 100_000)
