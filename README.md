@@ -39,7 +39,7 @@ that line, such as one with a ditto mark, is a bad row.
 
 A correction is another row with the same employee, field and effective date, and the one entered
 last wins. The value `(void)` withdraws an entry, so to correct a date, void the old and add the new.
-It may be written in any mix of upper and lower case, and the report shows it as `(void)`.
+`(void)` may be written in any mix of upper and lower case, and the report shows it in lower case.
 
 ## The output
 **records.csv** has the terms of each period's first day of employment, with identical neighbors
@@ -118,9 +118,11 @@ These are only tested:
 - **Against a day-by-day model** of up to three employees, with corrections, voids and histories
   that must be refused: the formula for a year's pay, the number of periods in a year, the choice
   among `moved`, `joined`, `repeated`, `no_break` and `dropped`, `record_start`, which mistake in a
-  history is named, the counts in the summary and the warnings, and turning the values into rows.
+  history is named, the counts in the summary and the warnings, the warning for each employee with
+  no record, and turning the values into rows.
 - **By examples and generated rows:** reading the export, including the times that decide which
-  correction was entered last, that each line is one entry, and naming every bad row.
+  correction was entered last and their dates as written and in UTC, that each line is one entry,
+  and naming every bad row.
 - **By examples:** the options, the exit codes, the report's notes, and keeping formulas out of it.
 - **By simulated crashes, disk failures and simultaneous runs:** that the files appear all together
   or not at all. That they replace nothing is tested too, and test/large.py checks that only their
