@@ -16,6 +16,10 @@ None.
    either shows in the records or is in the report. A void that withdraws something is there as a
    `winning_line`.
 9. A loss is called `superseded` only when the export shows that the winner was entered later.
+10. Nobody is paid twice or short. Up to the end of any period a year or more after go-live, what
+    the old system paid, plus base pay and payments from go-live on, is each employee's old pay plus
+    what's unrecovered, to the cent.
+11. No period recovers more than its limit, and nobody's pay for a period is negative.
 
 ## Other rules
 - One mistake in the export stops the whole run. Bad rows are all named first, and once there are
@@ -48,10 +52,20 @@ None.
 - `--out` can't be `.` or a link, and the folder that holds it has to exist.
 - If the summary can't be printed, the run exits with 101, though the files are saved.
 - In report.csv, a value that a spreadsheet could run as a formula gets a `'` before it. The other
-  two files are for importing, and keep every value as it is.
+  files keep every value as it is.
 - report.csv has no byte-order mark and doesn't mark ids as text, so that scripts can read it. Excel
   may garble its accents, and show `007` as `7`.
 - Ties, unordered losses, unused voids and adjustments with no record each get one warning that
   counts them, and the run still succeeds.
 - After those, each employee who ends up with no record gets a warning that names their first line,
   in the order of those lines.
+- The warning that counts the employees with something unrecovered comes last.
+- The cutoff may be any time before or after go-live. As a date alone, it's midnight UTC.
+- In what the old system paid, a department is never needed, and even a salary waits for hours. If
+  someone who's employed has a hire and a termination on one date, it's the hire that's ignored.
+- Underpaid and overpaid periods are netted, so someone whose balance is 0.00 is still in arrears.csv
+  and balances.csv, and has nothing to settle.
+- The year of recovery begins with the go-live period, and a break doesn't extend it.
+- A payment whose adjustment and settlement cancel out is still written, with an amount of 0.00.
+- Back pay in a period with no record gets no warning. Its `has_record` is `no`.
+- The summary's counts have commas between thousands, and its totals don't.
