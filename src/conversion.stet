@@ -23,7 +23,7 @@ pub type Conversion {
   pub readonly adjustments: List<Adjustment>,
 }
   // The history is that of the entries that stand.
-  claim @history.follows(@resolved.standing)
+  claim @history.follows(@resolved.standing) and @history.has_terms_while_employed()
   // The stretches are of the calendar's periods, and pay is shared between that many a year.
   claim @stretches.fit(@history, @schedule) and reach_over(@stretches.all, @history)
   claim @rule.periods_per_year == @schedule.periods_per_year()

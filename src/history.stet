@@ -7,7 +7,8 @@ import ./entries { Change, Entry }
 import ./problems { Problem }
 import ./terms { Pay, Terms, WeeklyHours }
 import ./timeline {
-  are_terms_on, has_all_terms, holds_on, is_employed_on, is_out_of_turn, is_set_by, must_be_refused,
+  are_terms_on, has_all_terms, has_pay_and_hours, holds_on, is_employed_on, is_out_of_turn,
+  is_set_by, must_be_refused,
 }
 
 // The last day of a spell that hasn't ended. It's 9999-12-31, which no entry can have.
@@ -22,7 +23,6 @@ pub data Stage { first: Day, terms: Terms }
 pub type History { pub readonly spells: List<Spell>, pub readonly stages: List<Stage> }
   claim have_breaks_between(@spells)
   claim are_in_order(@stages)
-  claim every spell in @spells { @stages.size > 0 and @stages[0].first <= spell.first }
 
 pub spec fn have_breaks_between(spells: [Spell]) -> Bool {
   every j in 0..spells.size {
@@ -59,19 +59,39 @@ pub spec fn History.follows(self, standing: [Entry]) -> Bool {
   are_spells_of(@spells, standing) and are_stages_of(@stages, standing)
 }
 
+// Like `are_stages_of`, but for just the pay and the hours.
+pub spec fn are_wages_of(stages: [Stage], standing: [Entry]) -> Bool {
+  every day: Day {
+    begun = stages.count(stage => stage.first <= day)
+    (begun > 0) == has_pay_and_hours(standing, day)
+      and (begun == 0
+        or (holds_on(standing, :pay(stages[begun - 1].terms.pay), day)
+          and holds_on(standing, :hours(stages[begun - 1].terms.hours), day)))
+  }
+}
+
+pub spec fn History.follows_for_pay(self, standing: [Entry]) -> Bool {
+  are_spells_of(@spells, standing) and are_wages_of(@stages, standing)
+}
+
+pub spec fn History.has_terms_while_employed(self) -> Bool {
+  every spell in @spells { @stages.size > 0 and @stages[0].first <= spell.first }
+}
+
 // Takes the entries that stand for one employee, in any order.
 pub fn History.new(standing: [Entry]) -> History {
   proved require have_no_conflicts(standing)
   proved require every entry in standing { entry.employee == standing[0].employee }
 
   claim fails == must_be_refused(standing)
-  claim if succeeds { result.follows(standing) }
+  claim if succeeds {
+    result.follows(standing) and result.has_terms_while_employed()
+  }
 
-  // On one day a hire sorts before a termination, so that a spell can be a single day.
-  events = standing.sorted_by(entry => (entry.effective, Int(entry.change.field())))
+  events = in_date_order(standing)
   prove is_chronological(events)
   proof order_is_ignored(events, standing)
-  stages = stages_of(events)
+  stages = stages_of(events, needs_department: true)
 
   // This comes before the spells, so that the earliest mistake is the one that's named.
   if events.first_where(event => event.change is :hire | :termination) is some(first)
@@ -82,7 +102,8 @@ pub fn History.new(standing: [Entry]) -> History {
     fail missing_terms(events, first)
   }
 
-  spells = spells_of(events)
+  (spells, mistake) = spells_of(events)
+  if mistake is some(problem) { fail problem }
 
   // Without this, a mistyped employee would pass for someone whose hire was withdrawn.
   if standing.first() is some(entry) and not standing.any(each => each.change.field() == :hire) {
@@ -92,29 +113,48 @@ pub fn History.new(standing: [Entry]) -> History {
   History { spells, stages }
 }
 
-fn spells_of(events: [Entry]) -> List<Spell> {
-  proved require is_chronological(events)
-  claim fails == any event in events { is_out_of_turn(events, event) }
-  claim if succeeds {
-    have_breaks_between(result) and are_spells_of(result, events)
-  }
+// What the old system went by when it had only these entries. They needn't make sense by
+// themselves, so nothing is refused, and someone may be employed before they have terms.
+pub fn History.as_paid(standing: [Entry]) -> History {
+  proved require have_no_conflicts(standing)
+  proved require every entry in standing { entry.employee == standing[0].employee }
+  claim result.follows_for_pay(standing)
 
-  claim if succeeds and result.size > 0 {
+  events = in_date_order(standing)
+  prove is_chronological(events)
+  proof order_is_ignored(events, standing)
+  (spells, _) = spells_of(events)
+  History { spells, stages: stages_of(events, needs_department: false) }
+}
+
+// On one day a hire sorts before a termination, so that a spell can be a single day.
+fn in_date_order(standing: [Entry]) -> List<Entry> {
+  standing.sorted_by(entry => (entry.effective, Int(entry.change.field())))
+}
+
+// Ignores each hire or termination that's out of turn, and returns the first such mistake too.
+fn spells_of(events: [Entry]) -> (List<Spell>, Problem?) {
+  proved require is_chronological(events)
+  claim (result.1 is not none) == any event in events { is_out_of_turn(events, event) }
+  claim have_breaks_between(result.0) and are_spells_of(result.0, events)
+
+  claim if result.1 is none and result.0.size > 0 {
     events.first_where(event => event.change is :hire | :termination) is some(first)
       and first.change is :hire
-      and first.effective == result[0].first
+      and first.effective == result.0[0].first
   }
 
-  var spells = List<Spell>()
+  var spells = List<Spell>(), mistake: Problem? = none
   for at, event in events {
-    invariant match events[..at].first_where(done => done.change is :hire | :termination) {
-      some(first) =>
-        first.change is :hire and spells.size > 0 and first.effective == spells[0].first
-      none => spells.is_empty()
-    }
+    invariant mistake is not none
+      or match events[..at].first_where(done => done.change is :hire | :termination) {
+        some(first) =>
+          first.change is :hire and spells.size > 0 and first.effective == spells[0].first
+        none => spells.is_empty()
+      }
 
     invariant have_breaks_between(spells) and are_spells_of(spells, events[..at])
-    invariant every done in events[..at] { not is_out_of_turn(events, done) }
+    invariant (mistake is not none) == any done in events[..at] { is_out_of_turn(events, done) }
     invariant every spell in spells {
       at > 0
         and spell.first <= events[at - 1].effective
@@ -126,39 +166,42 @@ fn spells_of(events: [Entry]) -> List<Spell> {
     latest = spells.last()
     if event.change is :hire {
       if latest?.last == no_end {
-        fail Problem { line: event.line, message: "this hire is of someone who's still employed" }
-      }
-
-      if latest is some(spell) and day <= spell.last + 1 {
+        mistake = mistake
+          else Problem { line: event.line, message: "this hire is of someone who's still employed" }
+      } else if latest is some(spell) and day <= spell.last + 1 {
         spells[spells.size - 1].last = no_end  // No day was missed, so there's no break.
       } else {
         spells.push(Spell { first: day, last: no_end })
       }
     } else if event.change is :termination {
       if latest?.last != no_end {
-        fail Problem {
+        mistake = mistake else Problem {
           line: event.line,
           message: "this termination is of someone who isn't employed",
         }
+      } else {
+        spells[spells.size - 1].last = day
       }
-
-      spells[spells.size - 1].last = day
     }
   }
 
-  spells
+  (spells, mistake)
 }
 
-// Begins a stage at each change, from the time that all three terms are known.
-fn stages_of(events: [Entry]) -> List<Stage> {
+// Begins a stage at each change, from the time that all three terms are known. If no department is
+// needed, it's blank until one is given.
+fn stages_of(events: [Entry], needs_department: Bool) -> List<Stage> {
   proved require is_chronological(events)
-  claim are_in_order(result) and are_stages_of(result, events)
+  claim are_in_order(result)
+  claim if needs_department { are_stages_of(result, events) } else { are_wages_of(result, events) }
 
   var stages = List<Stage>()
-  var pay: Pay? = none, hours: WeeklyHours? = none, department: Text? = none
+  var pay: Pay? = none, hours: WeeklyHours? = none
+  var department: Text? = if needs_department { none } else { "" }
   for at, event in events {
     invariant every stage in stages { at > 0 and stage.first <= events[at - 1].effective }
-    invariant are_stages_of(stages, events[..at])
+    invariant not needs_department or are_stages_of(stages, events[..at])
+    invariant needs_department or are_wages_of(stages, events[..at])
     invariant match pay {
       some(value) => holds_on(events[..at], :pay(value), no_end)
       none => not is_set_by(events[..at], :pay, no_end)
@@ -170,8 +213,8 @@ fn stages_of(events: [Entry]) -> List<Stage> {
     }
 
     invariant match department {
-      some(value) => holds_on(events[..at], :department(value), no_end)
-      none => not is_set_by(events[..at], :department, no_end)
+      some(value) => not needs_department or holds_on(events[..at], :department(value), no_end)
+      none => needs_department and not is_set_by(events[..at], :department, no_end)
     }
 
     proof effect_on_terms(events, at)

@@ -87,7 +87,15 @@ fn Rule.is_counted(self, day: Day) -> Bool {
   @days is :calendar_days or (day + 3).floor_mod(7) < 5
 }
 
-// The yearly pay in force on each day that counts, which is 0 outside employment.
+// The yearly pay in force on a day, which is 0 outside employment and before there are terms.
+pub fn rate_on(history: History, day: Day) -> Int {
+  claim result == yearly_micros_on(history, day)
+
+  has_terms = history.stages.first() is some(stage) and stage.first <= day
+  if has_terms and history.is_employed(day) { history.terms_on(day).yearly_micros() } else { 0 }
+}
+
+// The rate on each day that counts.
 fn Rule.daily_rates(self, history: History, period: Period) -> List<Int> {
   claim result == @counted_days(period).map(day => yearly_micros_on(history, day))
 
@@ -98,7 +106,7 @@ fn Rule.daily_rates(self, history: History, period: Period) -> List<Int> {
       .map(each => yearly_micros_on(history, each))
 
     if not @is_counted(day) { continue }
-    rates.push(if history.is_employed(day) { history.terms_on(day).yearly_micros() } else { 0 })
+    rates.push(rate_on(history, day))
   }
 
   rates

@@ -1,4 +1,4 @@
-import ./helpers { changes, hired, history_of, period }
+import ./helpers { changes, hired, history_of, paid_history_of, period }
 
 fn monthly(days: CountedDays, rounding: Rounding = :half_up) -> Rule {
   Rule { periods_per_year: 12, days, rounding }
@@ -25,6 +25,21 @@ test "hours change hourly pay, and not a salary" {
   halved = changes([("hours", "2026-01-01", "20")])
   expect january_pay(monthly(:workdays), hired("2025-06-01", "30/hour") + halved) == 2600
   expect january_pay(monthly(:workdays), hired("2025-06-01", "36000/year") + halved) == 3000
+}
+
+test "in what was paid, a day earns nothing until it has pay and hours, and needs no department" {
+  (pay_from, hours_from, expected): (Str, Str, Money) = each(
+    ("2026-01-01", "2026-01-01", 3000),
+    ("2026-01-15", "2026-01-01", 1636.36),
+    ("2026-01-01", "2026-01-15", 1636.36),
+    ("2026-01-01", "2026-02-01", 0),
+  )
+  history = paid_history_of(changes([
+    ("hire", "2026-01-01", ""),
+    ("pay", pay_from, "36000/year"),
+    ("hours", hours_from, "40"),
+  ]))
+  expect monthly(:workdays).old_pay(history, period("2026-01-01", "2026-01-31")) == expected
 }
 
 test "half a cent goes as the rule says" {

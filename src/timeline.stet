@@ -65,6 +65,10 @@ pub spec fn has_all_terms(standing: [Entry], day: Int) -> Bool {
     and is_set_by(standing, :department, day)
 }
 
+pub spec fn has_pay_and_hours(standing: [Entry], day: Int) -> Bool {
+  is_set_by(standing, :pay, day) and is_set_by(standing, :hours, day)
+}
+
 pub spec fn must_be_refused(standing: [Entry]) -> Bool {
   any entry in standing { is_out_of_turn(standing, entry) }
     or any entry in standing {

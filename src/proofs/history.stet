@@ -17,6 +17,11 @@ proof fn order_is_ignored(a: [Entry], b: [Entry]) {
   claim every day: Day { is_employed_on(a, day) == is_employed_on(b, day) }
   claim every entry in b { is_out_of_turn(a, entry) == is_out_of_turn(b, entry) }
   claim every day: Day { has_all_terms(a, day) == has_all_terms(b, day) }
+  claim every day: Day { has_pay_and_hours(a, day) == has_pay_and_hours(b, day) }
+  claim every day: Day {
+    every change: Change { holds_on(a, change, day) == holds_on(b, change, day) }
+  }
+
   claim every day: Day {
     every terms: Terms { are_terms_on(a, terms, day) == are_terms_on(b, terms, day) }
   }
