@@ -3,6 +3,9 @@ import time { Date }
 
 pub type Day = time.DayNumber
 
+// No entry can be this early. It's 0000-01-01.
+pub const earliest_day: Day = -719_528
+
 pub fn date(day: Day) -> Date { Date.from_day_number(day) }
 
 // The years 1 to 9998. The pay periods around a day outside them may have no dates.

@@ -1,0 +1,86 @@
+// The periods before go-live for which the old system paid something other than the old pay.
+import time { Timestamp }
+import ./calendar { Calendar, Day, Period }
+import ./corrections { stands }
+import ./entries { Entry, have_own_lines }
+import ./history { History }
+import ./proration { Rule, rate_on, yearly_micros_on }
+import ./terms { Money }
+
+pub data Arrear { period: Period, paid: Money, old_pay: Money }
+
+pub fn Arrear.difference(self) -> Money { @old_pay - @paid }
+
+// The entries that stood at the cutoff. One that was entered at the cutoff or after it is late.
+pub spec fn standing_at(cutoff: Timestamp, all: [Entry]) -> [Entry] {
+  known = all.filter(entry => not (entry.entered.instant >= cutoff))
+  known.filter(entry => stands(entry, known))
+}
+
+// The history that the old system's last payroll went by. Takes all of one employee's entries.
+pub fn paid_history(all: [Entry], cutoff: Timestamp) -> History {
+  proved require have_own_lines(all), every entry in all { entry.employee == all[0].employee }
+  claim result.follows_for_pay(standing_at(cutoff, all))
+
+  History.as_paid(corrections.resolve(all.filter(entry => entry.entered.instant < cutoff)).standing)
+}
+
+// Whether every column of its row is true, and the row is called for.
+pub spec fn Arrear.is_true_to(self, paid: History, owed: History, rule: Rule) -> Bool {
+  @paid.units == rule.old_cents(paid, @period)
+    and @old_pay.units == rule.old_cents(owed, @period)
+    and @paid != @old_pay
+}
+
+// Whether these are just the periods before go-live in which the two differ, once each and in
+// order.
+pub spec fn are_arrears(
+  all: [Arrear],
+  paid: History,
+  owed: History,
+  schedule: Calendar,
+  rule: Rule,
+  go_live: Day,
+) -> Bool {
+  every one in all {
+    schedule.has_period(one.period)
+      and one.period.first < go_live
+      and one.is_true_to(paid, owed, rule)
+  }
+    and every j in 0..all.size {
+      every i in 0..j { all[i].period.last < all[j].period.first }
+    }
+    and every period: Period {
+      if schedule.has_period(period) and period.last < go_live {
+        rule.old_cents(paid, period) == rule.old_cents(owed, period)
+          or any one in all { one.period == period }
+      }
+    }
+}
+
+// This goes from change to change while the two histories agree, so a quiet century is one step.
+pub fn find(
+  paid: History,
+  owed: History,
+  schedule: Calendar,
+  rule: Rule,
+  go_live: Day,
+) -> List<Arrear> {
+  claim are_arrears(result, paid, owed, schedule, rule, go_live)
+
+  var found = List<Arrear>()
+  var day: Int = calendar.earliest_day
+  while day < go_live {
+    if rate_on(paid, day) == rate_on(owed, day) {
+      day = min(paid.next_change(day + 1), owed.next_change(day + 1))
+      continue
+    }
+
+    period = schedule.period_of(day)
+    one = Arrear { period, paid: rule.old_pay(paid, period), old_pay: rule.old_pay(owed, period) }
+    if one.paid != one.old_pay { found.push(one) }
+    day = period.last + 1
+  }
+
+  found
+}
