@@ -1,6 +1,8 @@
+import time { Timestamp }
 import ./calendar { Calendar, Day, Period, Span }
 import ./corrections
 import ./entries { Entry }
+import ./go_live { GoLive, Percent }
 import ./history { History }
 
 pub fn day(text: Str) -> Day { calendar.read_day(text) else panic("a test has a bad date") }
@@ -36,4 +38,10 @@ pub fn history_of(text: Str) -> History { History.new(corrections.resolve(rows(t
 
 pub fn paid_history_of(text: Str) -> History {
   History.as_paid(corrections.resolve(rows(text)).standing)
+}
+
+// The cutoff is the start of that day.
+pub fn going_live(schedule: Calendar, on: Str, percent: Percent = 10) -> GoLive {
+  cutoff = Timestamp.parse("{on}T00:00:00Z") catch _ { panic("a test has a bad date") }
+  GoLive(schedule, day(on), cutoff, percent)
 }

@@ -1,0 +1,43 @@
+// When the new software takes over, and how it recovers what was overpaid.
+import time { Timestamp }
+import ./calendar { Calendar, Day, EffectiveDay, Period, are_consecutive }
+
+pub type Percent = Int where 0 <= it <= 100
+
+pub type GoLive {
+  pub readonly schedule: Calendar,
+  pub readonly day: Day,  // The first day that the new software pays.
+  pub readonly cutoff: Timestamp,
+  pub readonly percent: Percent,          // The most of a period's old pay that's recovered.
+  pub readonly first_year: List<Period>,  // The periods in which anything is settled.
+}
+  claim @first_year.size == @schedule.periods_per_year() and @first_year[0].first == @day
+  claim are_consecutive(@first_year)
+    and every period in @first_year { @schedule.has_period(period) }
+
+// `next` is the next day that does begin a period.
+pub data MidPeriod { next: Day }
+
+pub fn GoLive.new(
+  schedule: Calendar,
+  day: EffectiveDay,
+  cutoff: Timestamp,
+  percent: Percent,
+) -> GoLive {
+  claim succeeds == schedule.begins_period(day)
+  claim if succeeds {
+    result.schedule == schedule
+      and result.day == day
+      and result.cutoff == cutoff
+      and result.percent == percent
+  }
+
+  first = schedule.period_of(day)
+  if first.first != day { fail MidPeriod { next: first.last + 1 } }
+  var first_year: List<Period> = [first]
+  while first_year.size < schedule.periods_per_year() {
+    first_year.push(schedule.period_of(first_year[first_year.size - 1].last + 1))
+  }
+
+  GoLive { schedule, day, cutoff, percent, first_year }
+}

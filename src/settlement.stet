@@ -1,0 +1,90 @@
+// Settles one employee's balance, by back pay or by recovering what was overpaid.
+import ./arrears { Arrear, are_arrears, standing_at }
+import ./calendar { Period }
+import ./conversion { Conversion }
+import ./entries { Entry, have_own_lines }
+import ./go_live { GoLive, Percent }
+import ./history { History }
+import ./terms { Money }
+
+// `amounts` has one for each period of the first year, which is back pay or, if negative, a
+// recovery.
+pub data Settlement {
+  paid: History,
+  arrears: List<Arrear>,
+  balance: Money,
+  amounts: List<Money>,
+  unrecovered: Money,
+}
+
+// The most that a period may give.
+pub spec fn limit_cents(period: Period, converted: Conversion, go_live: GoLive) -> Int {
+  (converted.rule.old_cents(converted.history, period) * go_live.percent).floor_div(100)
+}
+
+// Back pay is all paid at once. Otherwise each period gives its limit, or all that's left.
+pub spec fn are_due(
+  amounts: [Money],
+  balance: Money,
+  converted: Conversion,
+  go_live: GoLive,
+) -> Bool {
+  amounts.size <= go_live.first_year.size and every at, amount in amounts {
+    if balance >= 0 {
+      amount.units == if at == 0 { balance.units } else { 0 }
+    } else {
+      left = amounts[..at].sum(earlier => earlier.units) - balance.units
+      amount.units == -min(left, limit_cents(go_live.first_year[at], converted, go_live))
+    }
+  }
+}
+
+pub spec fn Settlement.is_true_to(self, converted: Conversion, go_live: GoLive) -> Bool {
+  go_live.schedule == converted.schedule
+    and are_arrears(
+      @arrears, @paid, converted.history, converted.schedule, converted.rule, go_live.day,
+    )
+    and @balance.units == @arrears.sum(one => one.old_pay.units - one.paid.units)
+    and @amounts.size == go_live.first_year.size
+    and are_due(@amounts, @balance, converted, go_live)
+    and @amounts.sum(amount => amount.units) == @balance.units + @unrecovered.units
+    and @unrecovered >= 0
+}
+
+fn limit_of(old_pay: Money, percent: Percent) -> Money {
+  old_pay.mul_div(percent, 100, :down) else panic("a limit is no more than the pay")
+}
+
+// Returns the amounts, and what's unrecovered.
+fn spread(balance: Money, converted: Conversion, go_live: GoLive) -> (List<Money>, Money) {
+  claim result.0.size == go_live.first_year.size and are_due(result.0, balance, converted, go_live)
+  claim result.0.sum(amount => amount.units) == balance.units + result.1.units and result.1 >= 0
+
+  var amounts = List<Money>(), left = balance
+  for period in go_live.first_year {
+    amount = if left >= 0 {
+      left
+    } else {
+      max(left, -limit_of(converted.rule.old_pay(converted.history, period), go_live.percent))
+    }
+
+    amounts.push(amount)
+    left -= amount
+  }
+
+  (amounts, -left)
+}
+
+// `all` has the entries that were converted.
+pub fn settle(converted: Conversion, all: [Entry], go_live: GoLive) -> Settlement {
+  proved require have_own_lines(all), every entry in all { entry.employee == converted.employee }
+  proved require go_live.schedule == converted.schedule
+  claim result.paid.follows_for_pay(standing_at(go_live.cutoff, all))
+  claim result.is_true_to(converted, go_live)
+
+  paid = arrears.paid_history(all, go_live.cutoff)
+  found = arrears.find(paid, converted.history, converted.schedule, converted.rule, go_live.day)
+  balance = found.sum(one => one.difference())
+  (amounts, unrecovered) = spread(balance, converted, go_live)
+  Settlement { paid, arrears: found, balance, amounts, unrecovered }
+}
