@@ -140,6 +140,21 @@ pub spec fn Conversion.paid_cents_in(self, period: Period) -> Int {
   }) + adjusted_cents_in(period, @adjustments)
 }
 
+pub spec fn Conversion.pays_record_in(self, period: Period) -> Bool {
+  any record in @records {
+    record.touches(period) or (goes_on(record, @history) and record.last < period.first)
+  }
+}
+
+pub fn Conversion.has_record_in(self, period: Period) -> Bool {
+  claim result == @pays_record_in(period)
+
+  match @records.get(@records.partition_point(record => record.last < period.first)) {
+    some(record) => record.first <= period.last
+    none => @records.last() is some(latest) and @ending_of(latest) is :ongoing
+  }
+}
+
 // The type's claim is about stretches, and this is about each period up to the end of the last.
 pub proof fn each_period_has_its_record(converted: Conversion, period: Period) {
   require converted.schedule.has_period(period)

@@ -51,6 +51,14 @@ pub spec fn Settlement.is_true_to(self, converted: Conversion, go_live: GoLive) 
     and @unrecovered >= 0
 }
 
+pub spec fn Settlement.cents_in(self, period: Period, go_live: GoLive) -> Int {
+  if go_live.first_year.find(period) is some(at) and at < @amounts.size {
+    @amounts[at].units
+  } else {
+    0
+  }
+}
+
 fn limit_of(old_pay: Money, percent: Percent) -> Money {
   old_pay.mul_div(percent, 100, :down) else panic("a limit is no more than the pay")
 }

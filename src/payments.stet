@@ -1,0 +1,88 @@
+// What the new software pays on top of base pay, from go-live on.
+import ./adjustments { Adjustment, adjusted_cents_in }
+import ./calendar { Period }
+import ./conversion { Conversion }
+import ./go_live { GoLive }
+import ./settlement { Settlement }
+import ./terms { Money }
+
+pub data Payment { period: Period, adjustment: Money, settlement: Money, has_record: Bool }
+
+pub fn Payment.amount(self) -> Money { @adjustment + @settlement }
+
+// Whether every column of its row is true, and the row is called for.
+pub spec fn Payment.is_true_to(
+  self,
+  converted: Conversion,
+  settled: Settlement,
+  go_live: GoLive,
+) -> Bool {
+  converted.schedule.has_period(@period)
+    and @period.first >= go_live.day
+    and @adjustment.units == adjusted_cents_in(@period, converted.adjustments)
+    and @settlement.units == settled.cents_in(@period, go_live)
+    and (@adjustment != 0 or @settlement != 0)
+    and @has_record == converted.pays_record_in(@period)
+}
+
+// Whether these are just the periods from go-live on with something to pay, once each and in order.
+pub spec fn are_payments(
+  all: [Payment],
+  converted: Conversion,
+  settled: Settlement,
+  go_live: GoLive,
+) -> Bool {
+  every one in all { one.is_true_to(converted, settled, go_live) }
+    and every j in 0..all.size {
+      every i in 0..j { all[i].period.last < all[j].period.first }
+    }
+    and every period: Period {
+      if converted.schedule.has_period(period) and period.first >= go_live.day {
+        (adjusted_cents_in(period, converted.adjustments) == 0
+            and settled.cents_in(period, go_live) == 0)
+          or any one in all { one.period == period }
+      }
+    }
+}
+
+fn adjustment_in(period: Period, all: [Adjustment]) -> Money {
+  proved require adjustments.are_in_order(all)
+  claim result.units == adjusted_cents_in(period, all)
+
+  match all.get(all.partition_point(each => each.period.first < period.first)) {
+    some(found) if found.period == period => found.amount
+    else => 0
+  }
+}
+
+pub fn build(converted: Conversion, settled: Settlement, go_live: GoLive) -> List<Payment> {
+  proved require settled.is_true_to(converted, go_live)
+  claim are_payments(result, converted, settled, go_live)
+
+  var payments = List<Payment>()
+  for at, period in go_live.first_year {
+    adjustment = adjustment_in(period, converted.adjustments)
+    settlement = settled.amounts[at]
+    if adjustment == 0 and settlement == 0 { continue }
+    payments.push(Payment {
+      period,
+      adjustment,
+      settlement,
+      has_record: converted.has_record_in(period),
+    })
+  }
+
+  year_end = go_live.first_year[go_live.first_year.size - 1].last
+  for later in converted.adjustments {
+    period = later.period
+    if period.first <= year_end { continue }
+    payments.push(Payment {
+      period,
+      adjustment: later.amount,
+      settlement: 0,
+      has_record: converted.has_record_in(period),
+    })
+  }
+
+  payments
+}
