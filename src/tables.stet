@@ -1,7 +1,10 @@
 // The CSV files that a run writes.
 import csv
+import ./arrears { Arrear }
 import ./calendar { date }
 import ./conversion { Conversion }
+import ./payments { Payment }
+import ./settlement { Settlement }
 
 pub type Table { name: Text, writer: csv.Writer, pub readonly row_count: Int = 0 }
 
@@ -57,4 +60,53 @@ pub fn Table.add_adjustments(edit self, converted: Conversion) {
       if adjustment.has_record { "yes" } else { "no" },
     ])
   }
+}
+
+pub fn payments_table() -> Table {
+  columns = "employee period_start period_end adjustment settlement amount has_record"
+  Table("payments.csv", csv.Writer.for_programs(',', line_ending: :lf), columns)
+}
+
+pub fn Table.add_payments(edit self, employee: Str, all: [Payment]) {
+  for payment in all {
+    @add([
+      employee,
+      "{date(payment.period.first)}",
+      "{date(payment.period.last)}",
+      "{payment.adjustment}",
+      "{payment.settlement}",
+      "{payment.amount()}",
+      if payment.has_record { "yes" } else { "no" },
+    ])
+  }
+}
+
+pub fn arrears_table() -> Table {
+  columns = "employee period_start period_end paid old_pay difference"
+  Table("arrears.csv", csv.Writer.for_programs(',', line_ending: :lf), columns)
+}
+
+pub fn Table.add_arrears(edit self, employee: Str, all: [Arrear]) {
+  for arrear in all {
+    @add([
+      employee,
+      "{date(arrear.period.first)}",
+      "{date(arrear.period.last)}",
+      "{arrear.paid}",
+      "{arrear.old_pay}",
+      "{arrear.difference()}",
+    ])
+  }
+}
+
+pub fn balances_table() -> Table {
+  Table(
+    "balances.csv",
+    csv.Writer.for_programs(',', line_ending: :lf),
+    "employee balance unrecovered",
+  )
+}
+
+pub fn Table.add_balance(edit self, employee: Str, settled: Settlement) {
+  @add([employee, "{settled.balance}", "{settled.unrecovered}"])
 }

@@ -1,0 +1,59 @@
+// What a run with --go-live adds: three files, a line of the summary and a warning.
+import ./calendar { date }
+import ./conversion { Conversion }
+import ./entries { Entry, have_own_lines }
+import ./go_live { GoLive }
+import ./payments
+import ./settlement
+import ./tables { Table }
+
+// The totals are in cents. One employee's fit in a Money, but everyone's together may not.
+pub type Handover {
+  pub readonly go_live: GoLive,
+  payments: Table = tables.payments_table(),
+  arrears: Table = tables.arrears_table(),
+  balances: Table = tables.balances_table(),
+  back_pay: i128 = 0,
+  recovered: i128 = 0,
+  unrecovered: i128 = 0,
+  employees_unrecovered: Int = 0,
+}
+
+pub fn Handover.new(take go_live: GoLive) -> Handover { Handover { go_live } }
+
+// `own` has the entries that were converted.
+pub fn Handover.add(edit self, converted: Conversion, own: [Entry]) {
+  proved require have_own_lines(own), every entry in own { entry.employee == converted.employee }
+  proved require @go_live.schedule == converted.schedule
+
+  settled = settlement.settle(converted, own, @go_live)
+  @payments.add_payments(converted.employee, payments.build(converted, settled, @go_live))
+  if settled.arrears.is_empty() { return }
+  @arrears.add_arrears(converted.employee, settled.arrears)
+  @balances.add_balance(converted.employee, settled)
+  for amount in settled.amounts {
+    if amount > 0 { @back_pay += amount.units } else { @recovered -= amount.units }
+  }
+
+  @unrecovered += settled.unrecovered.units
+  if settled.unrecovered > 0 { @employees_unrecovered += 1 }
+}
+
+fn total_text(cents: i128) -> Text { "{cents / 100}.{Int(cents % 100).zero_pad(2)}" }
+
+pub fn Handover.summary(self) -> Text {
+  count = @payments.row_count.with_noun("payment", "payments")
+  "go-live {date(@go_live.day)}: {count}, {total_text(@back_pay)} back pay, "
+    + "{total_text(@recovered)} recovered, {total_text(@unrecovered)} unrecovered"
+}
+
+pub fn Handover.warning(self) -> Text? {
+  if @employees_unrecovered == 0 { return none }
+  count = @employees_unrecovered.with_noun("employee still owes", "employees still owe")
+  "{count} an overpayment after a year (see unrecovered in balances.csv)"
+}
+
+// Each file's name and contents.
+pub fn Handover.into_files(take self) -> List<(Text, Text)> {
+  [(take @payments).into_file(), (take @arrears).into_file(), (take @balances).into_file()]
+}
