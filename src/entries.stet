@@ -74,7 +74,7 @@ data Header { cell_count: Int, positions: List<Int> }
 
 // Reads an RFC 3339 timestamp, which may stop after its date, its minutes or its seconds, and is
 // then in UTC.
-fn read_entered(text: Str) -> Entered? {
+pub fn read_entered(text: Str) -> Entered? {
   date_size = "2026-01-31".size
   instant = try if text.size == date_size {
     read_timestamp("{text}T00:00:00Z")

@@ -4,7 +4,9 @@ import file_trees
 import io
 import system
 import time { Date }
-import ./calendar { Calendar }
+import ./calendar { Calendar, EffectiveDay }
+import ./entries
+import ./go_live { GoLive, Percent }
 import ./migration
 import ./proration { CountedDays, Rounding, Rule }
 
@@ -20,6 +22,9 @@ data Options {
   prorate_by: CountedDays,  // the days that the old system shared a period's pay between
   rounding: Rounding = :half_up,  // how pay is rounded to cents
   round_each_rate: Bool,  // round each run of days at one rate, and not just the period's total
+  go_live: Date?,  // the first day that the new software pays, which must begin a period
+  cutoff: Text?,  // entries from this time on missed the last payroll (default: the go-live date)
+  recover: Percent?,  // the most of a period's pay that's recovered (default: 10)
 }
 
 Options is cli.Cli {
@@ -28,10 +33,14 @@ Options is cli.Cli {
   frequency as "--frequency",
   anchor as "--anchor DATE",
   prorate_by as "--prorate-by",
-  rounding as "--rounding"
+  rounding as "--rounding",
+  go_live as "--go-live DATE",
+  cutoff as "--cutoff WHEN",
+  recover as "--recover PERCENT"
 }
 
 const program = "payperiods"
+const default_percent: Percent = 10
 
 // Returns none if the anchor is missing where it's needed, or given where it would be ignored.
 fn calendar_of(frequency: Frequency, anchor: Date?) -> Calendar? {
@@ -41,6 +50,27 @@ fn calendar_of(frequency: Frequency, anchor: Date?) -> Calendar? {
     (:semimonthly, none) => :semimonthly
     (:monthly, none) => :monthly
     else => none
+  }
+}
+
+// Returns none without --go-live, and fails if the options for it are wrong.
+fn go_live_of(options: Options, schedule: Calendar) -> GoLive? {
+  claim if succeeds and result is some(given) { given.schedule == schedule }
+
+  date = options.go_live else {
+    if options.cutoff is none and options.recover is none { return none }
+    fail cli.invalid(program, "--cutoff and --recover need --go-live")
+  }
+
+  day = EffectiveDay.of(date.day_number())
+    else fail cli.invalid(program, "--go-live must be in years 1 to 9998")
+  cutoff = entries.read_entered(options.cutoff else "{date}")
+    else fail cli.invalid(program, "--cutoff must be like 2026-01-31 or 2026-01-31 14:05:00")
+  GoLive(schedule, day, cutoff.instant, options.recover else default_percent) catch refused {
+    fail cli.invalid(
+      program,
+      "--go-live must begin a period, and the next begins on {calendar.date(refused.next)}",
+    )
   }
 }
 
@@ -67,6 +97,7 @@ fn main() -> u8 {
     cli.invalid(program, "--anchor is needed for weekly and biweekly periods, and only for those")
   )
 
+  going_live = go_live_of(options, schedule) catch e { return cli.report(e) }
   rule = Rule {
     periods_per_year: schedule.periods_per_year(),
     days: options.prorate_by,
@@ -75,7 +106,7 @@ fn main() -> u8 {
   }
 
   export = io.read_text(options.export.path()) catch e { return io.report(2, "payperiods: {e}") }
-  migrated = migration.migrate(export, schedule, rule) catch problems {
+  migrated = migration.migrate(export, schedule, rule, going_live) catch problems {
     for problem in problems.found { tell("line {problem.line}: {problem.message}") }
     return 1
   }

@@ -293,6 +293,60 @@ test "ids and departments with commas and quotes are imported as they are" with 
   })
 }
 
+const june = "{monthly} --go-live 2026-06-01"
+
+test "the example in README.md, going live" with scenarios {
+  with_export(example, () => {
+    expect run_command(june) == CommandResult {
+      stdout: "2 employees: 5 records, 3 adjustments, 8 losses reported\n"
+        + "go-live 2026-06-01: 1 payment, 340.91 back pay, 0.00 recovered, 0.00 unrecovered\n",
+    }
+
+    expect saved("payments.csv") == ["E1,2026-06-01,2026-06-30,0.00,340.91,340.91,yes"]
+    expect saved("arrears.csv") == [
+      "E1,2026-04-01,2026-04-30,3181.82,3272.73,90.91",
+      "E1,2026-05-01,2026-05-31,3500.00,3750.00,250.00",
+    ]
+    expect saved("balances.csv") == ["E1,340.91,0.00"]
+
+    // The other three are the same without --go-live, and are then the only ones.
+    expect run_command(monthly.replace("-o out", "-o plain")).exit_code == 0
+    for name in ["records.csv", "adjustments.csv", "report.csv"] {
+      expect read_file("plain/{name}") == read_file("out/{name}")
+    }
+
+    for name in ["payments.csv", "arrears.csv", "balances.csv"] {
+      expect read_file("plain/{name}") is none
+    }
+  })
+}
+
+test "a wrong option for going live exits with 2, and nothing is written" with scenarios {
+  (options, message) = each(
+    ("--go-live 2026-06-15", "the next begins on 2026-07-01"),
+    ("--go-live 9998-12-31", "the next begins on 9999-01-01"),
+    ("--go-live 9999-01-01", "years 1 to 9998"),
+    ("--go-live 0000-12-01", "years 1 to 9998"),
+    ("--go-live 2026-02-30", "--go-live"),
+    ("--go-live 2026-06-01 --cutoff 2026-06-01T25:00", "--cutoff must be like"),
+    ("--go-live 2026-06-01 --cutoff=", "--cutoff"),
+    ("--go-live 2026-06-01 --recover 101", "--recover"),
+    ("--go-live 2026-06-01 --recover -1", "--recover"),
+    ("--go-live 2026-06-01 --recover 2.5", "--recover"),
+    ("--cutoff 2026-06-01", "need --go-live"),
+    ("--recover 10", "need --go-live"),
+  )
+  with_export(example, () => {
+    run = run_command("{monthly} {options}")
+    expect run.exit_code == 2 and run.stdout == "" and run.stderr.contains(message)
+    expect read_file("out/records.csv") is none
+  })
+}
+
+test "going live saves all six files or none, whatever fails" with scenarios {
+  with_export(example, () => check_all_or_nothing(june))
+}
+
 test "whatever fails, there are all of the files or none" with scenarios {
   with_export(example, () => check_all_or_nothing(monthly))
 }

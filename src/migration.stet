@@ -3,6 +3,8 @@ import ./calendar { Calendar }
 import ./conversion { Conversion }
 import ./employees { are_entries_of }
 import ./entries { Entry, have_own_lines }
+import ./go_live { GoLive }
+import ./handover { Handover }
 import ./losses
 import ./problems { Problem, Problems }
 import ./proration { Rule }
@@ -19,16 +21,24 @@ pub type Migration {
   unordered: Int = 0,
   unused_voids: Int = 0,
   lines_without_record: List<Int> = [],  // The first line of each employee who has no record.
+  handover: Handover? = none,
 }
 
-pub fn migrate(export: Str, schedule: Calendar, rule: Rule) -> Migration {
+pub fn migrate(export: Str, schedule: Calendar, rule: Rule, go_live: GoLive? = none) -> Migration {
   proved require rule.periods_per_year == schedule.periods_per_year()
+  proved require if go_live is some(given) { given.schedule == schedule }
 
-  convert_all(entries.read(export), schedule, rule)
+  convert_all(entries.read(export), schedule, rule, go_live)
 }
 
-fn convert_all(take all: List<Entry>, schedule: Calendar, rule: Rule) -> Migration {
+fn convert_all(
+  take all: List<Entry>,
+  schedule: Calendar,
+  rule: Rule,
+  go_live: GoLive?,
+) -> Migration {
   proved require have_own_lines(all), rule.periods_per_year == schedule.periods_per_year()
+  proved require if go_live is some(given) { given.schedule == schedule }
 
   // An employee is converted from all of their entries and no others, under the given options.
   claim before conversion.convert(employee, own, used_schedule, used_rule) {
@@ -46,13 +56,24 @@ fn convert_all(take all: List<Entry>, schedule: Calendar, rule: Rule) -> Migrati
     every Migration.add(_, added) returned _ { added.employee < next.employee }
   }
 
+  // Going live settles each of them once, from the same entries and under the given options.
+  claim before Handover.add(handover, converted, own) {
+    are_entries_of(own, converted.employee, old all)
+      and go_live == handover.go_live
+      and last Migration.add(_, added) returned _
+      and added.employee == converted.employee
+  }
+
+  claim if succeeds and go_live is not none { Handover.add.calls.size == Migration.add.calls.size }
+
   // The export is refused just when one of its employees is.
   claim fails == (conversion.convert failed)
 
   // The sort is stable, so each employee's entries stay in the order of their lines.
   all.sort_by(entry => entry.employee[..])
 
-  var migration = Migration {}, found = List<Problem>()
+  var migration = Migration { handover: go_live.map(given => Handover(given)) }
+  var found = List<Problem>()
   groups = employees.group(all)
   for at, own in groups {
     invariant every Migration.add(_, added) returned _ {
@@ -70,6 +91,7 @@ fn convert_all(take all: List<Entry>, schedule: Calendar, rule: Rule) -> Migrati
 
     migration.add(converted)
     if converted.records.is_empty() { migration.lines_without_record.push(own[0].line) }
+    if edit migration.handover is some(handover) { handover.add(converted, own) }
   }
 
   if not found.is_empty() {
@@ -97,7 +119,8 @@ pub fn Migration.summary(self) -> Text {
   records = @records.row_count.with_noun("record", "records")
   adjustments = @adjustments.row_count.with_noun("adjustment", "adjustments")
   reported = @report.row_count.with_noun("loss", "losses")
-  "{people}: {records}, {adjustments}, {reported} reported"
+  first_line = "{people}: {records}, {adjustments}, {reported} reported"
+  if @handover is some(handover) { "{first_line}\n{handover.summary()}" } else { first_line }
 }
 
 // What someone should look at before the files are imported.
@@ -129,10 +152,17 @@ pub fn Migration.warnings(self) -> List<Text> {
     warnings.push("line {line}: this employee has no record (see report.csv)")
   }
 
+  if @handover?.warning() is some(warning) { warnings.push(warning) }
   warnings
 }
 
 // Each file's name and contents.
 pub fn Migration.into_files(take self) -> List<(Text, Text)> {
-  [(take @records).into_file(), (take @adjustments).into_file(), (take @report).into_file()]
+  var files: List<(Text, Text)> = [
+    (take @records).into_file(),
+    (take @adjustments).into_file(),
+    (take @report).into_file(),
+  ]
+  if take @handover is some(handover) { files.append(handover.into_files()) }
+  files
 }
