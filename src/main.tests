@@ -321,6 +321,133 @@ test "the example in README.md, going live" with scenarios {
   })
 }
 
+// Rows that hire someone into Parts for 40 hours a week, entered well before any cutoff.
+fn on_payroll(id: Str, pay: Str, on: Str = "2026-01-01") -> Text {
+  hired(on, pay).replace("7,", "{id},").replace(",2026-01-01\n", ",2025-12-15\n")
+}
+
+const corrected_raise = """
+  E1,pay,2026-04-21,42000/year,2026-04-10
+  E1,pay,2026-04-21,45000/year,2026-06-02 09:30
+
+  """
+
+const unrecovered_warning = "payperiods: warning: 1 employee still owes an overpayment after a year (see unrecovered in balances.csv)\n"
+
+test "a correction after the last payroll is back pay" with scenarios {
+  with_export(header + on_payroll("E1", "36000/year") + corrected_raise, () => {
+    expect run_command(june) == CommandResult {
+      stdout: "1 employee: 2 records, 1 adjustment, 2 losses reported\n"
+        + "go-live 2026-06-01: 1 payment, 340.91 back pay, 0.00 recovered, 0.00 unrecovered\n",
+    }
+  })
+}
+
+test "the cutoff is a moment, which may have an offset" with scenarios {
+  export = header
+    + on_payroll("E1", "36000/year")
+    + corrected_raise
+    + on_payroll("E2", "36000/year")
+    + "E2,pay,2026-04-01,30000/year,2026-06-02 09:30:01\n"
+  with_export(export, () => {
+    expect run_command("{june} --cutoff 2026-06-02T11:30:01+02:00") == CommandResult {
+      stdout: "2 employees: 4 records, 1 adjustment, 2 losses reported\n"
+        + "go-live 2026-06-01: 4 payments, 0.00 back pay, 1000.00 recovered, 0.00 unrecovered\n",
+    }
+  })
+}
+
+test "a leaver gets back pay, and what a leaver owes is unrecovered" with scenarios {
+  export = header
+    + on_payroll("E1", "36000/year")
+    + "E1,termination,2026-04-30,,2026-06-03\n"
+    + on_payroll("E2", "36000/year")
+    + "E2,termination,2026-03-31,,2026-03-20\nE2,pay,2026-03-01,39000/year,2026-06-01\n"
+  with_export(export, () => {
+    expect run_command(june) == CommandResult {
+      stdout: "2 employees: 3 records, 0 adjustments, 0 losses reported\n"
+        + "go-live 2026-06-01: 1 payment, 250.00 back pay, 0.00 recovered, 3000.00 unrecovered\n",
+      stderr: unrecovered_warning,
+    }
+
+    expect saved("payments.csv") == ["E2,2026-06-01,2026-06-30,0.00,250.00,250.00,no"]
+    expect saved("balances.csv") == ["E1,-3000.00,3000.00", "E2,250.00,0.00"]
+  })
+}
+
+test "recovery is rounded down, and stops after a year" with scenarios {
+  export = header
+    + on_payroll("E1", "36011.88/year")
+    + "E1,pay,2026-03-01,48000/year,2026-02-20\nE1,pay,2026-03-01,(void),2026-06-05\n"
+  with_export(export, () => {
+    expect run_command("{june} --recover 1") == CommandResult {
+      stdout: "1 employee: 1 record, 0 adjustments, 1 loss reported\n"
+        + "go-live 2026-06-01: 12 payments, 0.00 back pay, 360.00 recovered, 2637.03 unrecovered\n",
+      stderr: unrecovered_warning,
+    }
+  })
+}
+
+test "recovery waits through a break" with scenarios {
+  export = header + on_payroll("E1", "25/hour", "2026-01-05") + """
+    E1,hours,2026-02-02,28,2026-03-03
+    E1,termination,2026-03-08,,2026-03-04
+    E1,hire,2026-04-13,,2026-04-01
+    """
+  options = "--frequency biweekly --anchor 2026-01-05 --prorate-by calendar-days"
+  with_export(export, () => {
+    expect run_command("in.csv -o out {options} --go-live 2026-03-02 --recover 25")
+      == CommandResult {
+        stdout: "1 employee: 3 records, 1 adjustment, 0 losses reported\n"
+          + "go-live 2026-03-02: 4 payments, 0.00 back pay, 1200.00 recovered, 0.00 unrecovered\n",
+      }
+  })
+}
+
+test "the earlier entries needn't make sense by themselves" with scenarios {
+  export = header
+    + """
+      E1,hire,2026-05-01,,2026-04-20
+      E1,hours,2026-05-01,40,2026-04-20
+      E1,department,2026-05-01,Parts,2026-04-20
+      E1,pay,2026-05-01,36000/year,2026-06-02
+      E2,termination,2026-02-28,,2026-06-02
+      E2,hire,2026-04-01,,2026-03-25
+      E2,pay,2026-04-01,30000/year,2026-06-02
+
+      """
+    + on_payroll("E2", "24000/year")
+  with_export(export, () => {
+    expect run_command(june) == CommandResult {
+      stdout: "2 employees: 3 records, 0 adjustments, 0 losses reported\n"
+        + "go-live 2026-06-01: 5 payments, 3000.00 back pay, 1000.00 recovered, 0.00 unrecovered\n",
+    }
+  })
+}
+
+test "the warning about what's unrecovered comes after the others" with scenarios {
+  export = header + on_payroll("E1", "36000/year") + "E1,hire,2026-01-01,(void),2026-06-01\n"
+  with_export(export, () => {
+    expect run_command(june).stderr
+      == "payperiods: warning: line 2: this employee has no record (see report.csv)\n"
+        + unrecovered_warning
+  })
+}
+
+test "the earliest and latest dates can go live" with scenarios {
+  (options, totals) = each(
+    ("0001-01-04 --go-live 0001-01-04", "1 payment, 600.00 back pay, 0.00 recovered, 0.00"),
+    ("9998-12-31 --go-live 9998-12-31", "52 payments, 0.00 back pay, 2600.00 recovered, 23400.00"),
+  )
+  export = header
+    + on_payroll("E1", "52000/year", "0001-01-01")
+    + "E1,pay,9998-01-01,26000/year,9999-12-31\n"
+  with_export(export, () => {
+    run = run_command("in.csv -o out --prorate-by workdays --frequency weekly --anchor {options}")
+    expect run.stdout.ends_with(": {totals} unrecovered\n")
+  })
+}
+
 test "a wrong option for going live exits with 2, and nothing is written" with scenarios {
   (options, message) = each(
     ("--go-live 2026-06-15", "the next begins on 2026-07-01"),
