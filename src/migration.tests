@@ -3,6 +3,7 @@
 import csv
 import random
 import time { Date }
+import ./go_live { Percent }
 import ./helpers { header }
 
 // `micros` is a year's pay in millionths, or for hourly pay, that for each weekly hour.
@@ -143,15 +144,15 @@ fn Model.first_mistake(self) -> Problem? {
 fn Line.problem(self, message: Str) -> Problem { Problem { line: @number, message } }
 
 fn Model.yearly_on(self, day: Int) -> Int {
-  if not @is_employed(day) { return 0 }
-  pay = @value_on(day, "pay") else panic("such a history is refused")
+  if not @is_employed(day) or @value_on(day, "hours") is none { return 0 }
+  pay = @value_on(day, "pay") else return 0
   if pay is not :wage { return pay.micros }
   pay.micros * if @value_on(day, "hours") is some(:full_time) { 40 } else { 21 }
 }
 
-fn Model.periods(self) -> List<List<Int>> {
+fn Model.periods(self, until: Int = last_day) -> List<List<Int>> {
   var periods = List<List<Int>>()
-  for day in 0..=last_day {
+  for day in 0..=until {
     is_first = match @frequency {
       :weekly => day % 7 == 0
       :biweekly => day % 14 == 0
@@ -329,8 +330,120 @@ fn Model.report_rows(self) -> List<Text> {
   rows
 }
 
+// `period` is the number of periods before go-live, modulo those up to `last_day`.
+type PeriodNumber = Int where 0 <= it <= 46
+data Switch { period: PeriodNumber, cutoff: Entered, percent: Percent }
+
+// What the old system knew at the cutoff, without the hires and terminations that it ignores.
+fn Model.at_cutoff(self, cutoff: Entered) -> Model {
+  known = Model(@lines.filter(line => line.entered.hour < cutoff.hour), @frequency, @rule)
+  var in_effect = List<Line>(), employed = false
+  for line in known.in_effect.sorted_by(line => (line.day, line.value is :termination)) {
+    if line.value is :hire | :termination {
+      if employed == (line.value is :hire) { continue }
+      employed = not employed
+    }
+
+    in_effect.push(line)
+  }
+
+  Model { ..known, in_effect }
+}
+
+data Settled {
+  payments: List<Text> = [],
+  arrears: List<Text> = [],
+  balances: List<Text> = [],
+  back_pay: Int = 0,
+  recovered: Int = 0,
+  unrecovered: Int = 0,
+  debtors: Int = 0,
+}
+
+fn Settled.add(edit self, model: Model, switch: Switch, first_day: Int) {
+  known = model.at_cutoff(switch.cutoff)
+  var balance = 0, left = 0, is_in_arrears = false, live_periods = 0
+  for days in model.periods(last_day + 366) {
+    row = "{model.lines[0].employee},{date_of(days[0])},{date_of(days[days.size - 1])}"
+    old_pay = model.old_cents(days)
+    if days[0] < first_day {
+      paid = known.old_cents(days)
+      if paid == old_pay { continue }
+      @arrears.push("{row},{money(paid)},{money(old_pay)},{money(old_pay - paid)}")
+      balance += old_pay - paid
+      is_in_arrears = true
+      continue
+    }
+
+    var settlement = 0
+    if days[0] == first_day and balance > 0 {
+      settlement = balance
+      @back_pay += balance
+    } else if days[0] == first_day {
+      left = -balance
+    }
+
+    live_periods += 1
+    if left > 0 and live_periods <= model.frequency.per_year {
+      taken = min(left, old_pay * switch.percent / 100)
+      settlement = -taken
+      left -= taken
+      @recovered += taken
+    }
+
+    record = model.record_for(days)
+    adjustment = old_pay - (record?.base else 0)
+    if adjustment == 0 and settlement == 0 { continue }
+    amounts = "{money(adjustment)},{money(settlement)},{money(adjustment + settlement)}"
+    @payments.push("{row},{amounts},{if record is none { "no" } else { "yes" }}")
+  }
+
+  if is_in_arrears {
+    @balances.push("{model.lines[0].employee},{money(balance)},{money(left)}")
+  }
+
+  @unrecovered += left
+  if left > 0 { @debtors += 1 }
+}
+
+// Going live adds three files, a line and perhaps a warning to the plain run, and changes no more.
+fn check_going_live(
+  export: Str,
+  models: [Model],
+  schedule: Calendar,
+  switch: Switch,
+  plain: Migration,
+) {
+  some_model = models.first() else return
+  periods = some_model.periods()
+  first_day = periods[switch.period % periods.size][0]
+  var expected = Settled {}
+  for model in models { expected.add(model, switch, first_day) }
+
+  cutoff = entries.read_entered(switch.cutoff.text) else panic("the export has these too")
+  going_live = GoLive(schedule, date_of(first_day).day_number(), cutoff.instant, switch.percent)
+  migrated = migrate(export, schedule, some_model.rule, going_live)
+  files = migrated.into_files()
+  expect files[..3] == plain.into_files()
+  expect files[3..].map(file => file.1.lines()[1..].map(line => "{line}"))
+    == [expected.payments, expected.arrears, expected.balances]
+
+  count = expected.payments.size.with_noun("payment", "payments")
+  expect migrated.summary()
+    == "{plain.summary()}\ngo-live {date_of(first_day)}: {count}, "
+      + "{money(expected.back_pay)} back pay, {money(expected.recovered)} recovered, "
+      + "{money(expected.unrecovered)} unrecovered"
+
+  var warnings = migrated.warnings()
+  if expected.debtors > 0 {
+    expect warnings.pop() is some(last) and last.starts_with("{expected.debtors} employee")
+  }
+
+  expect warnings == plain.warnings()
+}
+
 // If some employees have to be refused, this checks that they are, and goes on with the others.
-fn check(unnumbered: [Line], frequency: Frequency, options: Rule) {
+fn check(unnumbered: [Line], frequency: Frequency, options: Rule, switch: Switch? = none) {
   anchor = date_of(0).day_number()
   schedule: Calendar = match frequency {
     :weekly => :weekly(anchor + 7000)
@@ -348,11 +461,12 @@ fn check(unnumbered: [Line], frequency: Frequency, options: Rule) {
   migrated = migrate(export, schedule, rule) catch refused {
     expect refused.found == mistakes
     at_fault = mistakes.map(mistake => lines[mistake.line - 2].employee)
-    check(lines.filter(line => not at_fault.has(line.employee)), frequency, rule)
+    check(lines.filter(line => not at_fault.has(line.employee)), frequency, rule, switch)
     return
   }
 
   expect mistakes == []
+  if switch is some(given) { check_going_live(export, models, schedule, given, migrated) }
   files = migrated.into_files().map(file => csv.rows(file.1, ',').split_off(1))
   expect files[0].map(cells => cells.join(",")) == models.flat_map(model => model.record_rows())
   expect files[1].map(cells => cells.join(",")) == models.flat_map(model => model.adjustment_rows())
@@ -430,6 +544,32 @@ test "the three files match the model" (
   for at, person in people { lines.extend(person.lines(ids[at])) }
   rng.shuffle(edit lines)
   check(lines, frequency, rule)
+}
+
+test "going live matches the model, whichever entries are late" (
+  people: People,
+  seed: u64,
+  frequency: Frequency,
+  rule: Rule,
+  switch: Switch,
+) {
+  set_time_limit(120s)
+  ids = ["7", "07", "10"]
+  var lines = List<Line>(), rng = random.new(seed)
+  for at, person in people { lines.extend(person.lines(ids[at])) }
+  for edit line in lines {
+    if rng.below(2) == 0 { line.entered = Entered.all[rng.below(Entered.all.size)] }
+  }
+
+  rng.shuffle(edit lines)
+  check(lines, frequency, rule, switch)
+}
+
+test "it matches for every choice of late lines in a history with two breaks" {
+  set_time_limit(120s)
+  var lines = Person { drafts: [], lengths: [3, 8, 0, 12, 9] }.lines()
+  for edit line in lines { line.entered = each(:first, :third) }
+  check(lines, :weekly, by_workdays, Switch { period: 6, cutoff: :second, percent: 2 })
 }
 
 test "they match for every short break around a boundary" {
