@@ -5,6 +5,7 @@ import random
 import time { Date }
 import ./go_live { Percent }
 import ./helpers { header }
+import ./proration
 
 // `micros` is a year's pay in millionths, or for hourly pay, that for each weekly hour.
 table Value   | field: Str    | text: Str       | cells: Str      | micros: Int {
@@ -570,6 +571,19 @@ test "it matches for every choice of late lines in a history with two breaks" {
   var lines = Person { drafts: [], lengths: [3, 8, 0, 12, 9] }.lines()
   for edit line in lines { line.entered = each(:first, :third) }
   check(lines, :weekly, by_workdays, Switch { period: 6, cutoff: :second, percent: 2 })
+}
+
+test "it matches for every calendar and rounding, when a late cut is recovered slowly or fast" {
+  set_time_limit(120s)
+  raise = Draft { slot: 2, value: :high_salary, is_void: false, entered: :first }
+  cut = Draft { ..raise, value: :wage, entered: :third }
+  lines = Person { drafts: [raise, cut], lengths: each([0], [0, 40, 40, 40, 25]) }.lines()
+  rule = Rule { ..by_workdays, rounding: each(proration.Rounding.all) }
+  check(lines, each(Frequency.all), rule, Switch {
+    period: 3,
+    cutoff: :third,
+    percent: each(1, 7, 100),
+  })
 }
 
 test "they match for every short break around a boundary" {
