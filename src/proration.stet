@@ -115,6 +115,14 @@ fn Rule.daily_rates(self, history: History, period: Period) -> List<Int> {
 pub fn Rule.old_pay(self, history: History, period: Period) -> Money {
   claim result.units == @old_cents(history, period)
 
+  // Most periods in arrears or in a recovery have no change, so they aren't worked out by the day.
+  if period.last - period.first >= 6 and history.next_change(period.first + 1) > period.last {
+    rate = rate_on(history, period.first)
+    proof a_week_has_a_counted_day(self, period)
+    proof one_rate_earns_a_whole_share(self, history, period, rate)
+    return @share(rate, @periods_per_year)
+  }
+
   rates = @daily_rates(history, period)
   shares = @periods_per_year * rates.size
   if not @rounds_each_rate { return @share(rates.sum(), shares) }
@@ -144,11 +152,19 @@ pub proof fn steady_pay_needs_no_adjustment(
 
   claim rule.old_cents(history, period) == rule.base_cents(terms)
 
+  one_rate_earns_a_whole_share(rule, history, period, terms.yearly_micros())
+}
+
+proof fn one_rate_earns_a_whole_share(rule: Rule, history: History, period: Period, micros: Int) {
+  require rule.counted_days(period).size > 0, micros >= 0
+  require every day in period.first..period.last + 1 { yearly_micros_on(history, day) == micros }
+  claim rule.old_cents(history, period) == rule.share_in_cents(micros, rule.periods_per_year)
+
   rates = rule.counted_days(period).map(day => yearly_micros_on(history, day))
-  prove every rate in rates { rate == terms.yearly_micros() }
-  prove rates.sum() == terms.yearly_micros() * rates.size
+  prove every rate in rates { rate == micros }
+  prove rates.sum() == micros * rates.size
   prove rates.chunks_by(rate => rate) == [rates]
-  equal_fractions_round_alike(rule, terms.yearly_micros(), rule.periods_per_year, rates.size)
+  equal_fractions_round_alike(rule, micros, rule.periods_per_year, rates.size)
 }
 
 pub proof fn no_employment_earns_nothing(rule: Rule, history: History, period: Period) {
