@@ -1,7 +1,9 @@
 #!/usr/bin/env python3
 """Runs the built program on a large bureau's export, and on others that could be slow."""
+import collections
 import csv
 import datetime
+import filecmp
 import os
 import random
 import resource
@@ -75,6 +77,32 @@ def check_distance_costs_nothing(frequency, *anchor):
     assert far < 3 * near + 0.5, f"{frequency}: {far:.1f} s when far apart, {near:.1f} s when near"
 
 
+def total_by_employee(path, column):
+    totals = collections.Counter()
+    with open(path) as file:
+        for row in csv.DictReader(file):
+            totals[row["employee"]] += int(row[column].replace(".", ""))
+    return totals
+
+
+def go_live(name, rows, date):
+    """Going live takes at most about twice as long, leaves the old files alone, and adds up."""
+    plain = seconds_to_convert(f"{name}-plain", list(rows))  # A copy, so both are shuffled alike.
+    live = seconds_to_convert(name, rows, [*OPTIONS, "--go-live", date])
+    assert live < 2 * plain + 0.5, f"{name}: {live:.1f} s to go live, and {plain:.1f} s not to"
+    for file in os.listdir(f"{name}-plain"):
+        assert filecmp.cmp(f"{name}-plain/{file}", f"{name}/{file}", shallow=False), file
+    for file in os.listdir(name):
+        assert os.stat(f"{name}/{file}").st_mode & 0o077 == 0, f"others can read {file}"
+
+    balances = total_by_employee(f"{name}/balances.csv", "balance")
+    unrecovered = total_by_employee(f"{name}/balances.csv", "unrecovered")
+    settled = total_by_employee(f"{name}/payments.csv", "settlement")
+    settled.subtract(unrecovered)
+    assert balances == total_by_employee(f"{name}/arrears.csv", "difference") == settled
+    return len(balances)
+
+
 def refuse(name, row, count):
     with open(f"{name}.csv", "w") as file:
         file.write(",".join(COLUMNS) + "\n" + row * count)
@@ -86,8 +114,15 @@ def refuse(name, row, count):
 
 os.umask(0)  # So it's the program that keeps the files private.
 rng = random.Random(0)
-convert("bureau", [row for n in range(EMPLOYEES) for row in history(rng, n, 40, 365)], EMPLOYEES)
-convert("long", list(history(rng, "one", 100_000, 20)), 1)
+bureau = [row for n in range(EMPLOYEES) for row in history(rng, n, 40, 365)]
+convert("bureau", bureau, EMPLOYEES)
+long = list(history(rng, "one", 100_000, 20))
+convert("long", long, 1)
+
+late_cuts = [(n, "hours", "2025-06-03", 30, "2026-01-06") for n in range(EMPLOYEES)]
+assert go_live("bureau-live", bureau + late_cuts, "2026-01-05") > EMPLOYEES * 0.9
+late_cut = ("one", "hours", "4000-01-01", 30, "9999-01-01")
+assert go_live("long-live", long + [late_cut], "4100-01-04") == 1
 
 check_distance_costs_nothing("weekly", "--anchor", "2026-01-05")
 check_distance_costs_nothing("biweekly", "--anchor", "2026-01-05")
@@ -98,6 +133,10 @@ check_distance_costs_nothing("monthly")
 placeholders = [(n, "termination", "9998-12-31", "", START) for n in range(EMPLOYEES)]
 hires = [row for n in range(EMPLOYEES) for row in history(rng, n, 1, 365)]
 convert("placeholders", hires + placeholders, 0)
+
+# The millennia between a hire and a late correction aren't gone through a period at a time.
+distant = [(n, "pay", "9998-12-01", "10/hour", "9999-01-01") for n in range(EMPLOYEES)]
+assert go_live("distant", hires + distant, "9998-12-28") == EMPLOYEES
 
 refuse("unclosed", '"7","hire","2026-01-05","","2026-01-02\n', 100_000)
 refuse("dittos", '7,department,2026-01-05,",2026-01-02\n', 100_000)
