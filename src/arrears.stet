@@ -32,6 +32,12 @@ pub spec fn Arrear.is_true_to(self, paid: History, owed: History, rule: Rule) ->
     and @paid != @old_pay
 }
 
+pub spec fn are_in_order(all: [Arrear]) -> Bool {
+  every j in 0..all.size {
+    every i in 0..j { all[i].period.last < all[j].period.first }
+  }
+}
+
 // Whether these are just the periods before go-live in which the two differ, once each and in
 // order.
 pub spec fn are_arrears(
@@ -47,9 +53,7 @@ pub spec fn are_arrears(
       and one.period.first < go_live
       and one.is_true_to(paid, owed, rule)
   }
-    and every j in 0..all.size {
-      every i in 0..j { all[i].period.last < all[j].period.first }
-    }
+    and are_in_order(all)
     and every period: Period {
       if schedule.has_period(period) and period.last < go_live {
         rule.old_cents(paid, period) == rule.old_cents(owed, period)
@@ -71,16 +75,67 @@ pub fn find(
   var found = List<Arrear>()
   var day: Int = calendar.earliest_day
   while day < go_live {
+    invariant day >= calendar.earliest_day
+    invariant every one in found {
+      schedule.has_period(one.period)
+        and one.period.first < go_live
+        and one.period.last < day
+        and one.is_true_to(paid, owed, rule)
+    }
+
+    invariant are_in_order(found)
+    invariant every period: Period {
+      not is_missing(period, found, paid, owed, schedule, rule)
+        or agree_until(paid, owed, period, day)
+    }
+
     if rate_on(paid, day) == rate_on(owed, day) {
-      day = min(paid.next_change(day + 1), owed.next_change(day + 1))
+      next = min(paid.next_change(day + 1), owed.next_change(day + 1))
+      prove every same in day..next { yearly_micros_on(paid, same) == yearly_micros_on(owed, same) }
+      day = next
       continue
     }
 
     period = schedule.period_of(day)
+    prove every other: Period {
+      if schedule.has_period(other) {
+        other == period or other.last < period.first or period.last < other.first
+      }
+    } by {
+      calendar.periods_never_overlap(schedule, other, period)
+    }
+
     one = Arrear { period, paid: rule.old_pay(paid, period), old_pay: rule.old_pay(owed, period) }
     if one.paid != one.old_pay { found.push(one) }
     day = period.last + 1
   }
 
+  prove every period: Period {
+    if period.last < go_live and agree_until(paid, owed, period, day) {
+      rule.old_cents(paid, period) == rule.old_cents(owed, period)
+    }
+  } by {
+    proration.same_rates_earn_the_same(rule, paid, owed, period)
+  }
+
   found
+}
+
+spec fn is_missing(
+  period: Period,
+  found: [Arrear],
+  paid: History,
+  owed: History,
+  schedule: Calendar,
+  rule: Rule,
+) -> Bool {
+  schedule.has_period(period)
+    and rule.old_cents(paid, period) != rule.old_cents(owed, period)
+    and every one in found { one.period != period }
+}
+
+spec fn agree_until(paid: History, owed: History, period: Period, until: Int) -> Bool {
+  every day in period.first..min(period.last + 1, until) {
+    yearly_micros_on(paid, day) == yearly_micros_on(owed, day)
+  }
 }

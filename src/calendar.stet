@@ -105,3 +105,15 @@ pub proof fn only_first_day_begins(schedule: Calendar, period: Period, day: Int)
     time.epoch_day_round_trip(Date { ..start, day: start.day + day - period.first })
   }
 }
+
+pub proof fn run_has_each_period(schedule: Calendar, run: [Period], period: Period) {
+  require are_consecutive(run), every one in run { schedule.has_period(one) }
+  require schedule.has_period(period), run.size > 0
+  require run[0].first <= period.first <= run[run.size - 1].last
+  claim run.has(period)
+
+  periods_never_overlap(schedule, run[run.size - 1], period)
+  if period.first < run[run.size - 1].first {
+    run_has_each_period(schedule, run[..run.size - 1], period)
+  }
+}

@@ -149,6 +149,12 @@ pub spec fn Conversion.pays_record_in(self, period: Period) -> Bool {
 pub fn Conversion.has_record_in(self, period: Period) -> Bool {
   claim result == @pays_record_in(period)
 
+  prove every record in @records {
+    not goes_on(record, @history) or record.last == @stretches.all[@stretches.all.size - 1].last
+  } by {
+    what_follows(self, record)
+  }
+
   match @records.get(@records.partition_point(record => record.last < period.first)) {
     some(record) => record.first <= period.last
     none => @records.last() is some(latest) and @ending_of(latest) is :ongoing

@@ -80,6 +80,8 @@ fn convert_all(
       at > 0 and added.employee <= groups[at - 1][0].employee
     }
 
+    invariant migration.handover?.go_live == go_live
+    invariant go_live is none or Handover.add.calls.size == Migration.add.calls.size
     invariant not found.is_empty() or every done in groups[..at] {
       any Migration.add(_, added) returned _ { added.employee == done[0].employee }
     }

@@ -25,6 +25,12 @@ pub spec fn Payment.is_true_to(
     and @has_record == converted.pays_record_in(@period)
 }
 
+pub spec fn are_in_order(all: [Payment]) -> Bool {
+  every j in 0..all.size {
+    every i in 0..j { all[i].period.last < all[j].period.first }
+  }
+}
+
 // Whether these are just the periods from go-live on with something to pay, once each and in order.
 pub spec fn are_payments(
   all: [Payment],
@@ -33,9 +39,7 @@ pub spec fn are_payments(
   go_live: GoLive,
 ) -> Bool {
   every one in all { one.is_true_to(converted, settled, go_live) }
-    and every j in 0..all.size {
-      every i in 0..j { all[i].period.last < all[j].period.first }
-    }
+    and are_in_order(all)
     and every period: Period {
       if converted.schedule.has_period(period) and period.first >= go_live.day {
         (adjusted_cents_in(period, converted.adjustments) == 0
@@ -61,6 +65,19 @@ pub fn build(converted: Conversion, settled: Settlement, go_live: GoLive) -> Lis
 
   var payments = List<Payment>()
   for at, period in go_live.first_year {
+    invariant are_in_order(payments)
+    invariant every one in payments {
+      one.is_true_to(converted, settled, go_live)
+        and at > 0
+        and one.period.last <= go_live.first_year[at - 1].last
+    }
+
+    invariant every done in go_live.first_year[..at] {
+      (adjusted_cents_in(done, converted.adjustments) == 0 and settled.cents_in(done, go_live) == 0)
+        or any one in payments { one.period == done }
+    }
+
+    prove go_live.first_year.find(period) == at
     adjustment = adjustment_in(period, converted.adjustments)
     settlement = settled.amounts[at]
     if adjustment == 0 and settlement == 0 { continue }
@@ -73,15 +90,47 @@ pub fn build(converted: Conversion, settled: Settlement, go_live: GoLive) -> Lis
   }
 
   year_end = go_live.first_year[go_live.first_year.size - 1].last
-  for later in converted.adjustments {
+  for at, later in converted.adjustments {
+    invariant are_in_order(payments)
+    invariant every one in payments { one.is_true_to(converted, settled, go_live) }
+    invariant every one in payments {
+      one.period.last <= year_end
+        or (at > 0 and one.period.last <= converted.adjustments[at - 1].period.last)
+    }
+
+    invariant every done in go_live.first_year {
+      (adjusted_cents_in(done, converted.adjustments) == 0 and settled.cents_in(done, go_live) == 0)
+        or any one in payments { one.period == done }
+    }
+
+    invariant every done in converted.adjustments[..at] {
+      done.period.first <= year_end or any one in payments { one.period == done.period }
+    }
+
     period = later.period
     if period.first <= year_end { continue }
+    prove adjusted_cents_in(period, converted.adjustments) == later.amount.units
+    prove settled.cents_in(period, go_live) == 0
+    prove converted.schedule.has_period(period)
     payments.push(Payment {
       period,
       adjustment: later.amount,
       settlement: 0,
       has_record: converted.has_record_in(period),
     })
+  }
+
+  prove every period: Period {
+    if converted.schedule.has_period(period) and go_live.day <= period.first <= year_end {
+      go_live.first_year.has(period)
+    }
+  } by {
+    calendar.run_has_each_period(converted.schedule, go_live.first_year, period)
+  }
+
+  prove every period: Period {
+    adjusted_cents_in(period, converted.adjustments) == 0
+      or any one in converted.adjustments { one.period == period }
   }
 
   payments

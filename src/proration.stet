@@ -113,7 +113,7 @@ fn Rule.daily_rates(self, history: History, period: Period) -> List<Int> {
 }
 
 pub fn Rule.old_pay(self, history: History, period: Period) -> Money {
-  claim result.units == @old_cents(history, period)
+  claim result.units == @old_cents(history, period) and result >= 0
 
   // Most periods in arrears or in a recovery have no change, so they aren't worked out by the day.
   if period.last - period.first >= 6 and history.next_change(period.first + 1) > period.last {
@@ -129,6 +129,7 @@ pub fn Rule.old_pay(self, history: History, period: Period) -> Money {
   runs = rates.chunks_by(rate => rate)
   var total: Money = 0
   for at, run in runs {
+    invariant total >= 0
     invariant total.units == runs[..at].sum(done => @share_in_cents(done.sum(), shares))
 
     total += @share(run.sum(), shares)
@@ -165,6 +166,33 @@ proof fn one_rate_earns_a_whole_share(rule: Rule, history: History, period: Peri
   prove rates.sum() == micros * rates.size
   prove rates.chunks_by(rate => rate) == [rates]
   equal_fractions_round_alike(rule, micros, rule.periods_per_year, rates.size)
+}
+
+pub proof fn same_rates_earn_the_same(rule: Rule, a: History, b: History, period: Period) {
+  require every day in period.first..period.last + 1 {
+    yearly_micros_on(a, day) == yearly_micros_on(b, day)
+  }
+
+  claim rule.old_cents(a, period) == rule.old_cents(b, period)
+
+  days = rule.counted_days(period)
+  prove days.map(day => yearly_micros_on(a, day)) == days.map(day => yearly_micros_on(b, day))
+}
+
+pub proof fn pay_is_never_negative(rule: Rule, history: History, period: Period) {
+  claim rule.old_cents(history, period) >= 0
+
+  rates = rule.counted_days(period).map(day => yearly_micros_on(history, day))
+  prove every rate in rates { rate >= 0 }
+  prove rates.sum() >= 0
+  prove every run in rates.chunks_by(rate => rate) {
+    every rate in run { rate >= 0 }
+  }
+
+  prove every run in rates.chunks_by(rate => rate) { run.sum() >= 0 }
+  prove every run in rates.chunks_by(rate => rate) {
+    rule.share_in_cents(run.sum(), rule.periods_per_year * rates.size) >= 0
+  }
 }
 
 pub proof fn no_employment_earns_nothing(rule: Rule, history: History, period: Period) {

@@ -5,6 +5,7 @@ import ./conversion { Conversion }
 import ./entries { Entry, have_own_lines }
 import ./go_live { GoLive, Percent }
 import ./history { History }
+import ./proration
 import ./terms { Money }
 
 // `amounts` has one for each period of the first year, which is back pay or, if negative, a
@@ -60,6 +61,9 @@ pub spec fn Settlement.cents_in(self, period: Period, go_live: GoLive) -> Int {
 }
 
 fn limit_of(old_pay: Money, percent: Percent) -> Money {
+  require old_pay >= 0
+  claim result.units == (old_pay.units * percent).floor_div(100) and 0 <= result <= old_pay
+
   old_pay.mul_div(percent, 100, :down) else panic("a limit is no more than the pay")
 }
 
@@ -69,14 +73,26 @@ fn spread(balance: Money, converted: Conversion, go_live: GoLive) -> (List<Money
   claim result.0.sum(amount => amount.units) == balance.units + result.1.units and result.1 >= 0
 
   var amounts = List<Money>(), left = balance
-  for period in go_live.first_year {
+  for at, period in go_live.first_year {
+    invariant amounts.size == at and are_due(amounts, balance, converted, go_live)
+    invariant left.units == balance.units - amounts.sum(amount => amount.units)
+    invariant if balance >= 0 {
+      left == if at == 0 { balance } else { 0 }
+    } else {
+      left <= 0
+    }
+
     amount = if left >= 0 {
       left
     } else {
       max(left, -limit_of(converted.rule.old_pay(converted.history, period), go_live.percent))
     }
 
+    proof proration.pay_is_never_negative(converted.rule, converted.history, period)
+    prove limit_cents(period, converted, go_live) >= 0
+    spec before = amounts
     amounts.push(amount)
+    prove every i in 0..at + 1 { amounts[..i] == before[..i] }
     left -= amount
   }
 
