@@ -9,7 +9,11 @@ import ./terms { Money }
 
 pub data Arrear { period: Period, paid: Money, old_pay: Money }
 
-pub fn Arrear.difference(self) -> Money { @old_pay - @paid }
+pub fn Arrear.difference(self) -> Money {
+  claim result.units == @old_pay.units - @paid.units
+
+  @old_pay - @paid
+}
 
 // The entries that stood at the cutoff. One that was entered at the cutoff or after it is late.
 pub spec fn standing_at(cutoff: Timestamp, all: [Entry]) -> [Entry] {

@@ -133,11 +133,15 @@ pub fn Conversion.ending_of(self, record: Record) -> Ending {
 }
 
 // The new system pays a record in each period that it has a day in, and an open one ever after.
-pub spec fn Conversion.paid_cents_in(self, period: Period) -> Int {
+pub spec fn Conversion.base_paid_cents_in(self, period: Period) -> Int {
   @records.sum(record => {
     is_paid = record.touches(period) or (goes_on(record, @history) and record.last < period.first)
     if is_paid { @rule.base_cents(record.terms) } else { 0 }
-  }) + adjusted_cents_in(period, @adjustments)
+  })
+}
+
+pub spec fn Conversion.paid_cents_in(self, period: Period) -> Int {
+  @base_paid_cents_in(period) + adjusted_cents_in(period, @adjustments)
 }
 
 pub spec fn Conversion.pays_record_in(self, period: Period) -> Bool {

@@ -24,7 +24,7 @@ pub fn Handover.new(take go_live: GoLive) -> Handover { Handover { go_live } }
 // `own` has the entries that were converted.
 pub fn Handover.add(edit self, converted: Conversion, own: [Entry]) {
   proved require have_own_lines(own), every entry in own { entry.employee == converted.employee }
-  proved require @go_live.schedule == converted.schedule
+  proved require converted.resolved.settles(own), @go_live.schedule == converted.schedule
 
   settled = settlement.settle(converted, own, @go_live)
   @payments.add_payments(converted.employee, payments.build(converted, settled, @go_live))

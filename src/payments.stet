@@ -1,14 +1,21 @@
 // What the new software pays on top of base pay, from go-live on.
+part proofs/payments
+
 import ./adjustments { Adjustment, adjusted_cents_in }
 import ./calendar { Period }
 import ./conversion { Conversion }
 import ./go_live { GoLive }
+import ./proration
 import ./settlement { Settlement }
 import ./terms { Money }
 
 pub data Payment { period: Period, adjustment: Money, settlement: Money, has_record: Bool }
 
-pub fn Payment.amount(self) -> Money { @adjustment + @settlement }
+pub fn Payment.amount(self) -> Money {
+  claim result.units == @adjustment.units + @settlement.units
+
+  @adjustment + @settlement
+}
 
 // Whether every column of its row is true, and the row is called for.
 pub spec fn Payment.is_true_to(
@@ -134,4 +141,89 @@ pub fn build(converted: Conversion, settled: Settlement, go_live: GoLive) -> Lis
   }
 
   payments
+}
+
+pub spec fn payment_cents_in(period: Period, all: [Payment]) -> Int {
+  all.sum(one => if one.period == period { one.adjustment.units + one.settlement.units } else { 0 })
+}
+
+// What the employee gets for a period, from whichever system pays it.
+pub spec fn received_cents_in(
+  period: Period,
+  converted: Conversion,
+  settled: Settlement,
+  all: [Payment],
+  go_live: GoLive,
+) -> Int {
+  if period.first < go_live.day {
+    converted.rule.old_cents(settled.paid, period)
+  } else {
+    converted.base_paid_cents_in(period) + payment_cents_in(period, all)
+  }
+}
+
+// Whether they run from before anything was earned or paid, to the end of the first year or later.
+pub spec fn span_the_settling(
+  periods: [Period],
+  converted: Conversion,
+  settled: Settlement,
+  go_live: GoLive,
+) -> Bool {
+  periods.size > 0
+    and calendar.are_consecutive(periods)
+    and every period in periods { converted.schedule.has_period(period) }
+    and periods[0].first <= go_live.day
+    and every spell in converted.history.spells { periods[0].first <= spell.first }
+    and every spell in settled.paid.spells { periods[0].first <= spell.first }
+    and every period in go_live.first_year { period.last <= periods[periods.size - 1].last }
+}
+
+pub proof fn nobody_is_paid_twice_or_short(
+  converted: Conversion,
+  settled: Settlement,
+  all: [Payment],
+  go_live: GoLive,
+  periods: [Period],
+) {
+  require settled.is_true_to(converted, go_live), are_payments(all, converted, settled, go_live)
+  require span_the_settling(periods, converted, settled, go_live)
+  claim periods.sum(period => received_cents_in(period, converted, settled, all, go_live))
+    == periods.sum(period => converted.rule.old_cents(converted.history, period))
+      + settled.unrecovered.units
+
+  prove every period in periods {
+    received_cents_in(period, converted, settled, all, go_live)
+      == converted.rule.old_cents(converted.history, period)
+        - arrears_cents_in(period, settled)
+        + settled.cents_in(period, go_live)
+  } by {
+    period_is_paid(converted, settled, all, go_live, period)
+  }
+
+  arrears_add_up(converted, settled, go_live, periods)
+  settlements_add_up(converted, settled, go_live, periods)
+}
+
+// From go-live on, a period's pay falls short of its old pay by no more than the percentage, and
+// not at all for someone who wasn't overpaid. No period's pay is negative.
+pub proof fn nobody_loses_more_than_the_limit(
+  converted: Conversion,
+  settled: Settlement,
+  all: [Payment],
+  go_live: GoLive,
+  period: Period,
+) {
+  require settled.is_true_to(converted, go_live), are_payments(all, converted, settled, go_live)
+  require converted.schedule.has_period(period)
+
+  spec old_pay = converted.rule.old_cents(converted.history, period)
+  spec received = received_cents_in(period, converted, settled, all, go_live)
+  claim if period.first >= go_live.day { 100 * (old_pay - received) <= old_pay * go_live.percent }
+  claim if period.first >= go_live.day and settled.balance >= 0 { received >= old_pay }
+  claim received >= 0
+
+  period_is_paid(converted, settled, all, go_live, period)
+  proration.pay_is_never_negative(converted.rule, converted.history, period)
+  proration.pay_is_never_negative(converted.rule, settled.paid, period)
+  prove settled.cents_in(period, go_live) >= -settlement.limit_cents(period, converted, go_live)
 }

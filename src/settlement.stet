@@ -1,12 +1,15 @@
 // Settles one employee's balance, by back pay or by recovering what was overpaid.
+part proofs/settlement
+
 import ./arrears { Arrear, are_arrears, standing_at }
-import ./calendar { Period }
+import ./calendar { Day, Period }
 import ./conversion { Conversion }
 import ./entries { Entry, have_own_lines }
 import ./go_live { GoLive, Percent }
 import ./history { History }
 import ./proration
 import ./terms { Money }
+import ./timeline { holds_on, is_employed_on }
 
 // `amounts` has one for each period of the first year, which is back pay or, if negative, a
 // recovery.
@@ -102,12 +105,33 @@ fn spread(balance: Money, converted: Conversion, go_live: GoLive) -> (List<Money
 // `all` has the entries that were converted.
 pub fn settle(converted: Conversion, all: [Entry], go_live: GoLive) -> Settlement {
   proved require have_own_lines(all), every entry in all { entry.employee == converted.employee }
-  proved require go_live.schedule == converted.schedule
+  proved require converted.resolved.settles(all), go_live.schedule == converted.schedule
   claim result.paid.follows_for_pay(standing_at(go_live.cutoff, all))
   claim result.is_true_to(converted, go_live)
 
+  // Someone with no late entry has nothing to settle.
+  claim if every entry in all { entry.entered.instant < go_live.cutoff } {
+    result.arrears.is_empty()
+  }
+
   paid = arrears.paid_history(all, go_live.cutoff)
   found = arrears.find(paid, converted.history, converted.schedule, converted.rule, go_live.day)
+  prove if every entry in all { entry.entered.instant < go_live.cutoff } { found.is_empty() } by {
+    known = standing_at(go_live.cutoff, all)
+    prove all.filter(entry => not (entry.entered.instant >= go_live.cutoff)) == all
+    prove every entry in known { converted.resolved.standing.has(entry) }
+    prove every entry in converted.resolved.standing { known.has(entry) }
+    if found.first() is some(one) {
+      prove every day in one.period.first..one.period.last + 1 {
+        proration.yearly_micros_on(paid, day) == proration.yearly_micros_on(converted.history, day)
+      } by {
+        same_entries_give_the_same_rate(converted, paid, known, day)
+      }
+
+      proration.same_rates_earn_the_same(converted.rule, paid, converted.history, one.period)
+    }
+  }
+
   balance = found.sum(one => one.difference())
   (amounts, unrecovered) = spread(balance, converted, go_live)
   Settlement { paid, arrears: found, balance, amounts, unrecovered }

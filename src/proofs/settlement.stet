@@ -1,0 +1,30 @@
+// A lemma for the employees who have no late entry.
+part of settlement
+
+proof fn same_entries_give_the_same_rate(
+  converted: Conversion,
+  paid: History,
+  known: [Entry],
+  day: Day,
+) {
+  require paid.follows_for_pay(known)
+  require every entry in known { converted.resolved.standing.has(entry) }
+  require every entry in converted.resolved.standing {
+    known.has(entry) and entry.employee == converted.employee
+  }
+
+  claim proration.yearly_micros_on(paid, day) == proration.yearly_micros_on(converted.history, day)
+
+  standing = converted.resolved.standing
+  prove is_employed_on(known, day) == is_employed_on(standing, day)
+  prove paid.employs(day) == converted.history.employs(day)
+  if converted.history.employs(day) {
+    prove converted.history.stage_number(day) >= 0
+    prove timeline.has_pay_and_hours(known, day)
+    prove paid.stage_number(day) >= 0
+    a = paid.stages[paid.stage_number(day)].terms
+    b = converted.history.stages[converted.history.stage_number(day)].terms
+    prove holds_on(standing, :pay(a.pay), day) and holds_on(standing, :hours(a.hours), day)
+    timeline.terms_are_unambiguous(standing, terms.Terms { ..a, department: b.department }, b, day)
+  }
+}
