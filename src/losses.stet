@@ -248,6 +248,14 @@ fn unused_voids(converted: Conversion) -> List<Loss> {
 
   withdrawn = converted.resolved.superseded.filter(lost => lost.entry.change is not :void(_))
   used_lines = Set.of(withdrawn.map(lost => lost.winner.line))
+
+  // A line names one entry, so the entry on a winner's line is that winner.
+  prove every lost in withdrawn {
+    every entry in converted.resolved.standing {
+      entry.line != lost.winner.line or entry == lost.winner
+    }
+  }
+
   prove every entry in converted.resolved.standing {
     used_lines.has(entry.line) == withdraws_something(entry, converted)
   }
