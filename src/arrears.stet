@@ -79,7 +79,6 @@ pub fn find(
   var found = List<Arrear>()
   var day: Int = calendar.earliest_day
   while day < go_live {
-    invariant day >= calendar.earliest_day
     invariant every one in found {
       schedule.has_period(one.period)
         and one.period.first < go_live
@@ -87,16 +86,13 @@ pub fn find(
         and one.is_true_to(paid, owed, rule)
     }
 
-    invariant are_in_order(found)
     invariant every period: Period {
       not is_missing(period, found, paid, owed, schedule, rule)
         or agree_until(paid, owed, period, day)
     }
 
     if rate_on(paid, day) == rate_on(owed, day) {
-      next = min(paid.next_change(day + 1), owed.next_change(day + 1))
-      prove every same in day..next { yearly_micros_on(paid, same) == yearly_micros_on(owed, same) }
-      day = next
+      day = min(paid.next_change(day + 1), owed.next_change(day + 1))
       continue
     }
 

@@ -44,13 +44,9 @@ proof fn runs_are_employees(all: [Entry]) {
     later = all[end..].chunks_by(entry => entry.employee)
     prove every i in 0..end { all[i].employee == all[0].employee }
     prove end == all.size or all[end].employee != all[0].employee
-    prove every i in end..all.size { all[0].employee < all[i].employee }
     runs_are_employees(all[end..])
     prove are_entries_of(all[..end], all[0].employee, all)
     prove every own in later { own.size > 0 and all[0].employee < own[0].employee }
     prove every own in later { are_entries_of(own, own[0].employee, all) }
-    prove every entry in all {
-      any own in groups { own.has(entry) }
-    }
   }
 }

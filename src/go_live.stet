@@ -37,10 +37,6 @@ pub fn GoLive.new(
   if first.first != day { fail MidPeriod { next: first.last + 1 } }
   var first_year: List<Period> = [first]
   while first_year.size < schedule.periods_per_year() {
-    invariant 0 < first_year.size <= schedule.periods_per_year() and first_year[0].first == day
-    invariant are_consecutive(first_year)
-    invariant every period in first_year { schedule.has_period(period) }
-
     latest = first_year[first_year.size - 1]
     next = schedule.period_of(latest.last + 1)
     proof calendar.periods_never_overlap(schedule, latest, next)

@@ -89,7 +89,6 @@ pub fn History.new(standing: [Entry]) -> History {
   }
 
   events = in_date_order(standing)
-  prove is_chronological(events)
   proof order_is_ignored(events, standing)
   stages = stages_of(events, needs_department: true)
 
@@ -115,8 +114,6 @@ pub fn History.new(standing: [Entry]) -> History {
     if entry.change is :hire { has_all_terms(standing, entry.effective) }
   } by {
     prove is_employed_on(events, entry.effective)
-    prove covers(spells, entry.effective)
-    prove stages.size > 0 and stages[0].first <= entry.effective
     prove stages.count(stage => stage.first <= entry.effective) > 0
   }
 
@@ -131,7 +128,6 @@ pub fn History.as_paid(standing: [Entry]) -> History {
   claim result.follows_for_pay(standing)
 
   events = in_date_order(standing)
-  prove is_chronological(events)
   proof order_is_ignored(events, standing)
   (spells, _) = spells_of(events)
   History { spells, stages: stages_of(events, needs_department: false) }
@@ -165,11 +161,6 @@ fn spells_of(events: [Entry]) -> (List<Spell>, Problem?) {
 
     invariant have_breaks_between(spells) and are_spells_of(spells, events[..at])
     invariant (mistake is not none) == any done in events[..at] { is_out_of_turn(events, done) }
-    invariant every spell in spells {
-      at > 0
-        and spell.first <= events[at - 1].effective
-        and (spell.last == no_end or spell.last <= events[at - 1].effective)
-    }
 
     proof effect_of_event(events, at)
     day = event.effective

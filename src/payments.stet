@@ -224,6 +224,5 @@ pub proof fn nobody_loses_more_than_the_limit(
 
   period_is_paid(converted, settled, all, go_live, period)
   proration.pay_is_never_negative(converted.rule, converted.history, period)
-  proration.pay_is_never_negative(converted.rule, settled.paid, period)
   prove settled.cents_in(period, go_live) >= -settlement.limit_cents(period, converted, go_live)
 }

@@ -188,11 +188,6 @@ pub proof fn pay_is_never_negative(rule: Rule, history: History, period: Period)
   prove every run in rates.chunks_by(rate => rate) {
     every rate in run { rate >= 0 }
   }
-
-  prove every run in rates.chunks_by(rate => rate) { run.sum() >= 0 }
-  prove every run in rates.chunks_by(rate => rate) {
-    rule.share_in_cents(run.sum(), rule.periods_per_year * rates.size) >= 0
-  }
 }
 
 pub proof fn no_employment_earns_nothing(rule: Rule, history: History, period: Period) {

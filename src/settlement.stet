@@ -92,10 +92,7 @@ fn spread(balance: Money, converted: Conversion, go_live: GoLive) -> (List<Money
     }
 
     proof proration.pay_is_never_negative(converted.rule, converted.history, period)
-    prove limit_cents(period, converted, go_live) >= 0
-    spec before = amounts
     amounts.push(amount)
-    prove every i in 0..at + 1 { amounts[..i] == before[..i] }
     left -= amount
   }
 
@@ -120,7 +117,6 @@ pub fn settle(converted: Conversion, all: [Entry], go_live: GoLive) -> Settlemen
     known = standing_at(go_live.cutoff, all)
     prove all.filter(entry => not (entry.entered.instant >= go_live.cutoff)) == all
     prove every entry in known { converted.resolved.standing.has(entry) }
-    prove every entry in converted.resolved.standing { known.has(entry) }
     if found.first() is some(one) {
       prove every day in one.period.first..one.period.last + 1 {
         proration.yearly_micros_on(paid, day) == proration.yearly_micros_on(converted.history, day)

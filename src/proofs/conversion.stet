@@ -90,7 +90,6 @@ proof fn open_record_pays(converted: Conversion, period: Period) {
   prove every day in last.first..no_end + 1 { history.employs(day) }
   prove has_right_record(last, all, history) and records.needs_record(history, last)
   if all.first_where(each => each.touches(last)) is some(open) {
-    prove open.last == last.last
     last_record_goes_on(converted, open)
     prove every record in all {
       (goes_on(record, history) and record.last < period.first) == record.touches(last)

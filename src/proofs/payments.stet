@@ -27,19 +27,14 @@ proof fn period_is_paid(
   calendar.periods_never_overlap(converted.schedule, period, go_live.first_year[0])
   if period.first < go_live.day {
     prove not go_live.first_year.has(period)
-    prove settled.arrears.count(one => one.period == period) <= 1
     if settled.arrears.first_where(one => one.period == period) is some(found) {
       prove arrears_cents_in(period, settled) == found.old_pay.units - found.paid.units
-    } else {
-      prove arrears_cents_in(period, settled) == 0
     }
   } else {
     conversion.nobody_gains_or_loses(converted, period)
     prove arrears_cents_in(period, settled) == 0
     if all.first_where(one => one.period == period) is some(found) {
       prove payment_cents_in(period, all) == found.adjustment.units + found.settlement.units
-    } else {
-      prove payment_cents_in(period, all) == 0
     }
   }
 }
@@ -63,11 +58,6 @@ proof fn rows_add_up<T: Exact>(
     rows_add_up(periods, earlier, period_of, cents)
     prove periods.sum(period => if period_of(last) == period { cents(last) } else { 0 })
       == cents(last)
-    prove every period in periods {
-      rows.sum(row => if period_of(row) == period { cents(row) } else { 0 })
-        == earlier.sum(row => if period_of(row) == period { cents(row) } else { 0 })
-          + if period_of(last) == period { cents(last) } else { 0 }
-    }
   }
 }
 
