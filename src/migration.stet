@@ -64,6 +64,10 @@ fn convert_all(
       and added.employee == converted.employee
   }
 
+  claim before Handover.add(_, next, _) {
+    every Handover.add(_, done, _) returned _ { done.employee < next.employee }
+  }
+
   claim if succeeds and go_live is not none { Handover.add.calls.size == Migration.add.calls.size }
 
   // The export is refused just when one of its employees is.
@@ -78,6 +82,10 @@ fn convert_all(
   for at, own in groups {
     invariant every Migration.add(_, added) returned _ {
       at > 0 and added.employee <= groups[at - 1][0].employee
+    }
+
+    invariant every Handover.add(_, done, _) returned _ {
+      at > 0 and done.employee <= groups[at - 1][0].employee
     }
 
     invariant migration.handover?.go_live == go_live
