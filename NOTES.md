@@ -1,7 +1,9 @@
 # Notes
 
 ## Open questions
-None.
+- Does "at most about twice as long" have to hold when arrears.csv dwarfs the export? Each of its
+  rows has to be written, so I took it not to. With nine of them for each row of the export, a run
+  takes 2.6 times as long.
 
 ## Rules that must always hold
 1. Nobody gains or loses a cent: in every period, base pay plus the adjustment is the old pay.

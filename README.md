@@ -18,6 +18,9 @@ tmp/converted. Run it once for each pay calendar.
 | `--prorate-by` | The days that count in a period: `calendar-days`, or `workdays` (Monday to Friday) |
 | `--rounding` | `half-up` (the default), `half-even` or `down` |
 | `--round-each-rate` | Round each run of days at one rate, and not just the period's total |
+| `--go-live DATE` | The first day that the new software pays, in the years 1 to 9998. It must begin a period. See [Going live](#going-live). |
+| `--cutoff WHEN` | With `--go-live`: an entry entered at this time or later is late. It's written like `entered`, and is the go-live date by default. |
+| `--recover PERCENT` | With `--go-live`: the most of a period's old pay that's recovered. It's a whole number from 0 to 100, and is 10 by default. |
 
 It exits with 0 when the files are saved, 1 for mistakes in the export (named by line, with nothing
 written), 2 for a wrong command line or an unreadable export, and 3 if the files can't be saved.
@@ -80,6 +83,52 @@ next, where a record would close the break.
 | `no_break` | A termination and a rehire on the next day were treated as unbroken employment. |
 | `unused_void` | It withdraws nothing, so its date may be wrong. |
 
+## Going live
+`--go-live` works out what the new software has to pay, given what the old system has paid already.
+With `--go-live 2026-06-01`, the example's summary gains a second line:
+
+    go-live 2026-06-01: 1 payment, 340.91 back pay, 0.00 recovered, 0.00 unrecovered
+
+**What was paid** isn't in the export, so it rests on these assumptions:
+
+- The old system's last payroll brought every period before go-live up to date. So what it paid for
+  each is the old pay, under the same proration and rounding, from just the entries that aren't late.
+- An entry that a late one supersedes or voids still counts there.
+- Only the whole export can be refused. Among the earlier entries alone, a hire of someone who's
+  employed or a termination of someone who isn't is ignored, and a day earns nothing until both pay
+  and hours have been given.
+
+A date alone in `entered` can't be placed within the cutoff's day. It counts as midnight UTC, so it's
+late if the cutoff is `2026-06-01`, and isn't if the cutoff is `2026-06-01 14:00`. Check such entries.
+
+**An employee's balance** is their old pay less what was paid, over all the periods before go-live.
+
+- A positive balance is back pay. All of it is paid in the go-live period, even to a leaver.
+- A negative one is recovered as early as possible, from the go-live period on. A period gives at
+  most `--recover` percent of its old pay, rounded down to the cent whatever `--rounding` says. So a
+  break gives nothing, and recovery resumes on a rehire.
+- Recovery stops after 52, 26, 24 or 12 periods. What's left is unrecovered. A warning counts those
+  employees, and the run still succeeds.
+
+Three more files are saved with the others, which stay the same.
+
+**payments.csv** is imported in place of adjustments.csv. It has each period from go-live on whose
+adjustment or settlement isn't zero. The settlement is back pay, or a recovery as a negative, and
+the amount is the sum of the two.
+
+    employee,period_start,period_end,adjustment,settlement,amount,has_record
+    E1,2026-06-01,2026-06-30,0.00,340.91,340.91,yes
+
+**arrears.csv** has each period before go-live in which what was paid isn't the old pay.
+
+    employee,period_start,period_end,paid,old_pay,difference
+    E1,2026-04-01,2026-04-30,3181.82,3272.73,90.91
+
+**balances.csv** has each employee who's in arrears.csv.
+
+    employee,balance,unrecovered
+    E1,340.91,0.00
+
 ## What's proved and what's tested
 The proofs begin with the entries that were read, and end with the values that go into the rows.
 For any entries, calendar and rule, they show that:
@@ -107,11 +156,24 @@ For any entries, calendar and rule, they show that:
   `superseded`, `unordered`, `tie`, `duplicate` and `unused_void` are used rightly, with the true
   winner. A loss is `superseded` only if the winner has the later time, or where either has a date
   alone, the later date, both as written and in UTC.
+- **What was paid.** Going live settles each employee once, from their own entries. What was paid
+  follows just the entries that stood at the cutoff, under the assumptions above. The arrears are
+  just the periods before go-live in which that isn't the old pay, once each and in order, and the
+  balance is their sum. Someone with no late entry has no arrears.
+- **Settling.** A go-live date is accepted just when it begins a period. Back pay is all in that
+  period. In a recovery, each period of the first year gives its limit or all that's left, and no
+  later one gives anything. The payments are just the periods from go-live on with an adjustment or
+  a settlement, once each and in order, and each one's amounts and `has_record` are true.
+- **Nobody is paid twice or short.** Up to the end of the first year's last period, or of any later
+  one, what the old system paid, plus base pay and payments from go-live on, is the old pay plus
+  what's unrecovered, to the cent. What's unrecovered is never negative, no period recovers more
+  than its limit, and nobody's pay for a period is negative.
 - **Saving.** Nothing is written unless every employee has converted.
 
-The main claims are in src/conversion.stet, and src/timeline.stet says what the entries mean. They
-take it that the new software pays as described above, and don't show that a run never panics. They
-rely on each entry having its own line number, which is checked on every run.
+The main claims are in src/conversion.stet, src/settlement.stet and src/payments.stet, and
+src/timeline.stet says what the entries mean. They take it that both systems pay as described above,
+and don't show that a run never panics. They rely on each entry having its own line number, which is
+checked on every run.
 
 These are only tested:
 
@@ -119,14 +181,19 @@ These are only tested:
   that must be refused: the formula for a year's pay, the number of periods in a year, the choice
   among `moved`, `joined`, `repeated`, `no_break` and `dropped`, `record_start`, which mistake in a
   history is named, the counts in the summary and the warnings, the warning for each employee with
-  no record, and turning the values into rows.
+  no record, and turning the values into rows. For going live, also who's in balances.csv, the
+  summary's totals, the warning, and that the rest of the run stays the same.
 - **By examples and generated rows:** reading the export, including the times that decide which
   correction was entered last and their dates as written and in UTC, that each line is one entry,
   and naming every bad row.
-- **By examples:** the options, the exit codes, the report's notes, and keeping formulas out of it.
+- **By examples:** the options and their defaults, the next date that's offered for go-live, the exit
+  codes, the report's notes, and keeping formulas out of it.
 - **By simulated crashes, disk failures and simultaneous runs:** that the files appear all together
   or not at all. That they replace nothing is tested too, and test/large.py checks that only their
   owner can read them.
-- **By timing, in test/large.py:** that dates centuries apart take about as long as near ones.
+- **By timing, in test/large.py:** that dates centuries apart take about as long as near ones,
+  and that going live takes at most about twice as long.
 
 An export of 100,000 employees over 20 years (5 million rows) takes about 15 seconds and 1.7 GB.
+Going live adds about a quarter to that time if everyone has seven months of arrears. It adds more
+when arrears.csv is far longer than the export: with 17 years for everyone, it's 2.6 times as long.
