@@ -1,16 +1,14 @@
 # Notes
 
 ## Open questions
-- Does "at most about twice as long" have to hold when arrears.csv dwarfs the export? Each of its
-  rows has to be written, so I took it not to. With nine of them for each row of the export, a run
-  takes 2.6 times as long.
+None.
 
 ## Rules that must always hold
 1. Nobody gains or loses a cent: in every period, base pay plus the adjustment is the old pay.
 2. Nobody has two records at once, and every record begins on the first day of a pay period.
 3. No record bridges a break in employment, and no break disappears between two records.
 4. A record has the pay, hours and department of the first day worked in each of its periods, and
-   identical neighbors are joined.
+   identical neighbors are joined. The department is under its new name, if `--rename` gives one.
 5. Of conflicting corrections, the one entered last wins.
 6. Nothing is lost silently: every superseded value and every lost date is in the report.
 7. A run writes all of its files or none, and never replaces an earlier run's.
@@ -22,6 +20,8 @@
     the old system paid, plus base pay and payments from go-live on, is each employee's old pay plus
     what's unrecovered, to the cent.
 11. No period recovers more than its limit, and nobody's pay for a period is negative.
+12. Renaming changes nobody's pay. adjustments.csv and the three files of `--go-live` are byte for
+    byte the same as without it.
 
 ## Other rules
 - One mistake in the export stops the whole run. Bad rows are all named first, and once there are
@@ -71,3 +71,10 @@
 - A payment whose adjustment and settlement cancel out is still written, with an amount of 0.00.
 - Back pay in a period with no record gets no warning. Its `has_record` is `no`.
 - The summary's counts have commas between thousands, and its totals don't.
+- Two departments may end up with one name, if both are renamed to it or one already has it. By
+  rules 4 and 6, a transfer between them then begins no record, and its date is in the report.
+- Corrections are compared by the export's names. So a conflict between two departments with one new
+  name isn't a `duplicate`, and a transfer between them is never `repeated`.
+- An OLD counts as being in the export even if its only row was superseded or voided, or is in no
+  record. A run that fails gives no warning about it.
+- `--rename Parts=Parts` is allowed. The same OLD twice is refused even if both have the same NEW.
