@@ -103,6 +103,13 @@ fn read_change(field: Field, value: Str) -> Change? {
   }
 }
 
+// Reads a name from outside the export. Returns none if no department in an export could have it.
+pub fn read_department(text: Str) -> Text? {
+  if text.has('\n') or text.has('\r') { return none }
+  :department(name) = try read_change(:department, text.trim_chars(padding)) else return none
+  name
+}
+
 table value_rule(field: Field) -> Str {
   :hire or :termination => "a hire or a termination takes no value, except (void)"
   :pay                  => "pay must be like 52000.00/year (0 to 100 billion) or 21.5025/hour (0 to 10 million)"

@@ -1,0 +1,25 @@
+// The names that the new software has for the export's departments.
+import ./entries
+
+// It's frozen so that every employee's conversion can share it, however many names there are.
+pub type Renames { new_names: Frozen<Map<Text, Text>> = Frozen.of(Map()) }
+
+pub type Mistake = no_equals_sign(value: Text) | bad_name(value: Text) | repeated(old_name: Text)
+
+// Reads values such as Parts=410.
+pub fn read(values: [Text]) -> Renames {
+  var new_names = Map<Text, Text>()
+  for value in values {
+    (before, some(after)) = value.cut_last('=') else fail Mistake.no_equals_sign(value)
+    old_name = entries.read_department(before) else fail Mistake.bad_name(value)
+    new_name = entries.read_department(after) else fail Mistake.bad_name(value)
+    if new_names.has(old_name) { fail Mistake.repeated(old_name) }
+    new_names[old_name] = new_name
+  }
+
+  Renames { new_names: Frozen.of(new_names) }
+}
+
+pub fn Renames.name_for(self, department: Str) -> Text {
+  @new_names.get(department) else department
+}

@@ -1,0 +1,27 @@
+test "a value is split at its last =, and spaces and tabs around each name are ignored" {
+  expect read([" R&D, grade=2\t= \t730 East "]).name_for("R&D, grade=2") == "730 East"
+}
+
+test "any other department keeps its name, however like the old one it is" {
+  name = each("parts", "Part", "Parts East", "Parts\u{a0}", "410")
+  expect read(["Parts=410"]).name_for(name) == name
+}
+
+test "a name is replaced only once" {
+  swapped = read(["Parts=Sales", "Sales=Parts"])
+  expect (swapped.name_for("Parts"), swapped.name_for("Sales")) == ("Sales", "Parts")
+  expect read(["Parts=Sales", "Sales=520"]).name_for("Parts") == "Sales"
+}
+
+expect read(["Sales=520", "Parts"]) fails :no_equals_sign("Parts")
+expect read([""]) fails :no_equals_sign("")
+
+test "neither name may be empty, hold a line break or be (void)" {
+  name = each("", " \t", "a\nb", "a\rb", "a\n", "\ra", "(void)", " (VoId) ")
+  value: Text = each("{name}=410", "Parts={name}")
+  expect read([value]) fails :bad_name(_)
+}
+
+test "an old name can't be given twice, even with the same new one" {
+  expect read(["Parts=410", "Sales=520", each("Parts =411", "Parts=410")]) fails :repeated("Parts")
+}
