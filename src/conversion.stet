@@ -8,6 +8,7 @@ import ./entries { Entry, have_own_lines }
 import ./history { History, no_end }
 import ./proration { Rule }
 import ./records { Record, are_apart, are_joined, begins_break, has_right_record, has_terms_on }
+import ./renames { Renames }
 import ./stretches { Stretches, is_steady_around }
 import ./timeline { must_be_refused }
 
@@ -16,6 +17,7 @@ pub type Conversion {
   pub readonly employee: Text,
   pub readonly schedule: Calendar,
   pub readonly rule: Rule,
+  pub readonly renames: Renames,
   pub readonly resolved: Resolved,
   pub readonly history: History,
   pub readonly stretches: Stretches,
@@ -33,7 +35,7 @@ pub type Conversion {
     record.is_well_placed(@history, @stretches.all)
       and record.last <= @stretches.all[@stretches.all.size - 1].last
   }
-  claim every span in @stretches.all { has_right_record(span, @records, @history) }
+  claim every span in @stretches.all { has_right_record(span, @records, @history, @renames) }
   // Base pay plus the adjustment is the old pay, and an adjustment's row says so truly. For the
   // periods of a steady stretch, see `nobody_gains_or_loses`.
   claim every period in @stretches.periods {
@@ -83,12 +85,21 @@ fn stretches_of(history: History, schedule: Calendar) -> Stretches {
   divided
 }
 
-pub fn convert(employee: Str, all: [Entry], schedule: Calendar, rule: Rule) -> Conversion {
+pub fn convert(
+  employee: Str,
+  all: [Entry],
+  schedule: Calendar,
+  rule: Rule,
+  renames: Renames = Renames(),
+) -> Conversion {
   proved require have_own_lines(all), every entry in all { entry.employee == employee }
   proved require rule.periods_per_year == schedule.periods_per_year()
   claim if succeeds { result.resolved.settles(all) }
   claim if succeeds {
-    result.employee == employee and result.schedule == schedule and result.rule == rule
+    result.employee == employee
+      and result.schedule == schedule
+      and result.rule == rule
+      and identical(result.renames, renames)
   }
 
   // It's refused just when the entries that stand make no sense.
@@ -97,12 +108,13 @@ pub fn convert(employee: Str, all: [Entry], schedule: Calendar, rule: Rule) -> C
   resolved = corrections.resolve(all)
   history = History.new(resolved.standing)
   divided = stretches_of(history, schedule)
-  built = records.build(history, divided.all)
+  built = records.build(history, renames, divided.all)
   adjusted = adjustments.build(history, divided.periods, built, rule)
   Conversion {
     employee,
     schedule,
     rule,
+    renames,
     resolved,
     history,
     stretches: divided,
@@ -115,9 +127,9 @@ pub fn convert(employee: Str, all: [Entry], schedule: Calendar, rule: Rule) -> C
 pub type Ending = change | termination | ongoing
 
 // Whether the employee goes on working after the record's last day, on its terms, for good.
-pub spec fn goes_on(record: Record, history: History) -> Bool {
+pub spec fn goes_on(record: Record, history: History, renames: Renames) -> Bool {
   history.employs(record.last + 1) and every day in record.last + 1..no_end + 1 {
-    history.employs(day) and has_terms_on(history, day, record.terms)
+    history.employs(day) and has_terms_on(history, renames, day, record.terms)
   }
 }
 
@@ -125,7 +137,7 @@ pub fn Conversion.ending_of(self, record: Record) -> Ending {
   proved require @records.has(record)
   claim (result is :termination) == begins_break(@history, record.last + 1)
   claim (result is :change) == any next in @records { next.first == record.last + 1 }
-  claim (result is :ongoing) == goes_on(record, @history)
+  claim (result is :ongoing) == goes_on(record, @history, @renames)
 
   proof what_follows(self, record)
   if not @history.is_employed(record.last + 1) { return :termination }
@@ -135,7 +147,8 @@ pub fn Conversion.ending_of(self, record: Record) -> Ending {
 // The new system pays a record in each period that it has a day in, and an open one ever after.
 pub spec fn Conversion.base_paid_cents_in(self, period: Period) -> Int {
   @records.sum(record => {
-    is_paid = record.touches(period) or (goes_on(record, @history) and record.last < period.first)
+    is_paid =
+      record.touches(period) or (goes_on(record, @history, @renames) and record.last < period.first)
     if is_paid { @rule.base_cents(record.terms) } else { 0 }
   })
 }
@@ -146,7 +159,7 @@ pub spec fn Conversion.paid_cents_in(self, period: Period) -> Int {
 
 pub spec fn Conversion.pays_record_in(self, period: Period) -> Bool {
   any record in @records {
-    record.touches(period) or (goes_on(record, @history) and record.last < period.first)
+    record.touches(period) or (goes_on(record, @history, @renames) and record.last < period.first)
   }
 }
 
@@ -154,7 +167,8 @@ pub fn Conversion.has_record_in(self, period: Period) -> Bool {
   claim result == @pays_record_in(period)
 
   prove every record in @records {
-    not goes_on(record, @history) or record.last == @stretches.all[@stretches.all.size - 1].last
+    not goes_on(record, @history, @renames)
+      or record.last == @stretches.all[@stretches.all.size - 1].last
   } by {
     what_follows(self, record)
   }
@@ -169,7 +183,7 @@ pub fn Conversion.has_record_in(self, period: Period) -> Bool {
 pub proof fn each_period_has_its_record(converted: Conversion, period: Period) {
   require converted.schedule.has_period(period)
   require any span in converted.stretches.all { period.first <= span.last }
-  claim has_right_record(period, converted.records, converted.history)
+  claim has_right_record(period, converted.records, converted.history, converted.renames)
 
   history = converted.history
   all = converted.stretches.all
@@ -189,7 +203,7 @@ pub proof fn nobody_gains_or_loses(converted: Conversion, period: Period) {
   history = converted.history
   all = converted.stretches.all
   prove every record in converted.records {
-    not goes_on(record, history) or record.last == all[all.size - 1].last
+    not goes_on(record, history, converted.renames) or record.last == all[all.size - 1].last
   } by {
     what_follows(converted, record)
   }
@@ -204,7 +218,8 @@ pub proof fn nobody_gains_or_loses(converted: Conversion, period: Period) {
   } else {
     proration.no_employment_earns_nothing(converted.rule, history, period)
     prove every record in converted.records {
-      not record.touches(period) and not (goes_on(record, history) and record.last < period.first)
+      not record.touches(period)
+        and not (goes_on(record, history, converted.renames) and record.last < period.first)
     }
   }
 }

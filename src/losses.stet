@@ -5,6 +5,7 @@ import ./corrections { Superseded, conflict }
 import ./entries { Entered, Entry, have_own_lines, utc_day }
 import ./history { no_end }
 import ./records { Record, are_apart }
+import ./renames { Renames }
 import ./terms { Terms }
 
 pub type Fate =
@@ -21,16 +22,17 @@ pub type Fate =
 
 pub data Loss { entry: Entry, fate: Fate }
 
-fn has_value(terms: Terms, entry: Entry) -> Bool {
+fn has_value(terms: Terms, entry: Entry, renames: Renames) -> Bool {
   match entry.change {
     :pay(pay) => terms.pay == pay
     :hours(hours) => terms.hours == hours
-    :department(department) => terms.department == department
+    :department(department) => terms.department == renames.name_for(department)
     :hire | :termination | :void(_) => false
   }
 }
 
-// Whether someone who had only this record would see the entry's date and value.
+// Whether someone who had only this record would see the entry's date and value. A department's
+// new name counts as its value.
 pub spec fn shows(record: Record, entry: Entry, converted: Conversion) -> Bool {
   day = entry.effective
   match entry.change {
@@ -38,7 +40,8 @@ pub spec fn shows(record: Record, entry: Entry, converted: Conversion) -> Bool {
     :termination => record.last == day and not converted.history.employs(day + 1)
     :pay(pay) => record.first == day and record.terms.pay == pay
     :hours(hours) => record.first == day and record.terms.hours == hours
-    :department(department) => record.first == day and record.terms.department == department
+    :department(department) =>
+      record.first == day and record.terms.department == converted.renames.name_for(department)
     :void(_) => false
   }
 }
@@ -141,21 +144,21 @@ fn fate_of_termination(day: Day, converted: Conversion) -> Fate? {
 }
 
 // `changes` is in order of field and then date, and has no voids.
-fn fate_of_term(changes: [Entry], at: Int, all: [Record]) -> Fate? {
+fn fate_of_term(changes: [Entry], at: Int, all: [Record], renames: Renames) -> Fate? {
   proved require are_apart(all)
 
   entry = changes[at]
   covering = record_on(entry.effective, all)
   if covering is some(record)
       and record.first == entry.effective
-      and has_value(record.terms, entry) {
+      and has_value(record.terms, entry, renames) {
     return none
   }
 
   if at > 0 and changes[at - 1].change == entry.change { return :repeated }
   if covering is some(record)
       and record.terms_day < entry.effective
-      and has_value(record.terms, entry) {
+      and has_value(record.terms, entry, renames) {
     return :joined(record.first)
   }
 
@@ -178,7 +181,8 @@ fn fate_of_change(changes: [Entry], at: Int, converted: Conversion) -> Fate? {
   match changes[at].change {
     :hire => fate_of_hire(changes[at].effective, converted)
     :termination => fate_of_termination(changes[at].effective, converted)
-    :pay(_) | :hours(_) | :department(_) => fate_of_term(changes, at, converted.records)
+    :pay(_) | :hours(_) | :department(_) =>
+      fate_of_term(changes, at, converted.records, converted.renames)
     :void(_) => panic("voids were left out")
   }
 }

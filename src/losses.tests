@@ -1,12 +1,13 @@
 import ./calendar { date }
 import ./helpers { changes, hired, rows }
 import ./proration { Rule }
+import ./renames
 
 // The losses of someone who's paid monthly and hired on January 1. `text` begins on line 6.
-fn losses_in(text: Str) -> List<Text> {
+fn losses_in(text: Str, renamed: [Text] = []) -> List<Text> {
   rule = Rule { periods_per_year: 12, days: :workdays, rounding: :half_up }
   all = rows(hired("2026-01-01", "20/hour") + text)
-  find(conversion.convert("7", all, :monthly, rule)).map(loss => {
+  find(conversion.convert("7", all, :monthly, rule, renames.read(renamed))).map(loss => {
     fate: Text = match loss.fate {
       :superseded(winner) => "superseded by {winner.line}"
       :unordered(winner) => "unordered with {winner.line}"
@@ -113,4 +114,32 @@ test "a hire with no record isn't said to have moved to a later spell's" {
 test "a rehire on the next day loses both dates" {
   expect losses_in(changes([("termination", "2026-01-31", ""), ("hire", "2026-02-01", "")]))
     == ["6 no break", "7 no break"]
+}
+
+test "a new name isn't a loss" {
+  transfer = changes([("department", "2026-03-01", "Sales")])
+  expect losses_in(transfer, ["Parts=410", "Sales=520"]) == []
+  expect losses_in(transfer, ["Parts=Sales", "Sales=Parts"]) == []
+}
+
+test "a transfer between departments with one new name loses its date" {
+  transfer = changes([("department", each("2026-03-01", "2026-03-10"), "Sales")])
+  expect losses_in(transfer, ["Parts=410", "Sales=410"]) == ["6 joined to 2026-01-01"]
+}
+
+test "so does a restated value that began a record only by coming with that transfer" {
+  restated = changes([("department", "2026-03-01", "Sales"), ("hours", "2026-03-01", "40")])
+  expect losses_in(restated) == []
+  expect losses_in(restated, ["Sales=Parts"]) == ["6 joined to 2026-01-01", "7 repeated"]
+}
+
+test "the transfer's date isn't lost if another change begins a record on it" {
+  cut = changes([("department", "2026-03-01", "Sales"), ("hours", "2026-03-01", "30")])
+  expect losses_in(cut, ["Sales=Parts"]) == []
+}
+
+test "conflicting departments aren't duplicates because they get one new name" {
+  conflict =
+    changes([("department", "2026-03-01", "Sales"), ("department", "2026-03-01", "Stores")])
+  expect losses_in(conflict, ["Sales=520", "Stores=520"]) == ["6 tie with 7"]
 }

@@ -2,9 +2,11 @@
 // A span here is one period, or a run of periods in which nothing changes and so acts like one.
 import ./calendar { Day, Span, are_consecutive }
 import ./history { History }
+import ./renames { Renames }
 import ./terms { Terms }
 
 // `terms_day` is the first day employed in the record, which is the day that its terms come from.
+// The department has its new name, so two that end up with one name are the same here.
 pub data Record { first: Day, last: Day, terms_day: Day, terms: Terms }
   where first <= terms_day <= last
 
@@ -25,8 +27,9 @@ pub spec fn is_first_day_employed(history: History, span: Span, day: Int) -> Boo
     and every earlier in span.first..day { not history.employs(earlier) }
 }
 
-pub spec fn has_terms_on(history: History, day: Int, terms: Terms) -> Bool {
-  history.stage_number(day) >= 0 and history.stages[history.stage_number(day)].terms == terms
+pub spec fn has_terms_on(history: History, renames: Renames, day: Int, terms: Terms) -> Bool {
+  history.stage_number(day) >= 0
+    and renames.apply(history.stages[history.stage_number(day)].terms) == terms
 }
 
 // A span gets a record if it has a day of employment, unless a break begins on its first day.
@@ -37,7 +40,7 @@ pub spec fn needs_record(history: History, span: Span) -> Bool {
 
 // The record for one span, before any joining. It belongs to the span's first spell, and ends with
 // that spell. A rehire later in the span has to wait for the next.
-pub fn record_for(history: History, span: Span) -> Record? {
+pub fn record_for(history: History, renames: Renames, span: Span) -> Record? {
   claim (result is not none) == needs_record(history, span)
   claim if result is some(record) { record.first == span.first and record.last <= span.last }
   claim if result is some(record) {
@@ -49,14 +52,16 @@ pub fn record_for(history: History, span: Span) -> Record? {
   }
 
   claim if result is some(record) { is_first_day_employed(history, span, record.terms_day) }
-  claim if result is some(record) { has_terms_on(history, record.terms_day, record.terms) }
+  claim if result is some(record) {
+    has_terms_on(history, renames, record.terms_day, record.terms)
+  }
 
   spell = try history.spell_from(span.first - 1)
   if spell.last < span.first or spell.first > span.last { return none }
   terms_day = max(span.first, spell.first)
   prove history.employs(terms_day)
   last = min(span.last, spell.last)
-  Record { first: span.first, last, terms_day, terms: history.terms_on(terms_day) }
+  Record { first: span.first, last, terms_day, terms: renames.apply(history.terms_on(terms_day)) }
 }
 
 pub spec fn are_apart(records: [Record]) -> Bool {
@@ -71,9 +76,14 @@ pub spec fn are_joined(records: [Record]) -> Bool {
   }
 }
 
-pub spec fn has_right_terms(record: Record, history: History, span: Span) -> Bool {
+pub spec fn has_right_terms(
+  record: Record,
+  history: History,
+  renames: Renames,
+  span: Span,
+) -> Bool {
   any day in span.first..span.last + 1 {
-    is_first_day_employed(history, span, day) and has_terms_on(history, day, record.terms)
+    is_first_day_employed(history, span, day) and has_terms_on(history, renames, day, record.terms)
   }
 }
 
@@ -87,18 +97,23 @@ pub spec fn Record.is_well_placed(self, history: History, spans: [Span]) -> Bool
 }
 
 // A span has the one record that it needs, with the terms of its first day of employment.
-pub spec fn has_right_record(span: Span, records: [Record], history: History) -> Bool {
+pub spec fn has_right_record(
+  span: Span,
+  records: [Record],
+  history: History,
+  renames: Renames,
+) -> Bool {
   records.count(record => record.touches(span)) == Int(needs_record(history, span))
     and every record in records {
-      if record.touches(span) { has_right_terms(record, history, span) }
+      if record.touches(span) { has_right_terms(record, history, renames, span) }
     }
 }
 
-pub fn build(history: History, spans: [Span]) -> List<Record> {
+pub fn build(history: History, renames: Renames, spans: [Span]) -> List<Record> {
   proved require are_consecutive(spans)
   claim are_apart(result) and are_joined(result)
   claim every record in result { record.is_well_placed(history, spans) }
-  claim every span in spans { has_right_record(span, result, history) }
+  claim every span in spans { has_right_record(span, result, history, renames) }
 
   // Nothing reaches outside those spans.
   claim every record in result { record.last <= spans[spans.size - 1].last }
@@ -112,7 +127,7 @@ pub fn build(history: History, spans: [Span]) -> List<Record> {
         == if needs_record(history, done) { 1 } else { 0 }
     }
 
-    next = record_for(history, span) else continue
+    next = record_for(history, renames, span) else continue
     if records.last() is some(latest)
         and latest.last + 1 == next.first
         and latest.terms == next.terms {

@@ -1,8 +1,12 @@
 // The names that the new software has for the export's departments.
 import ./entries
+import ./terms { Terms }
 
 // It's frozen so that every employee's conversion can share it, however many names there are.
-pub type Renames { new_names: Frozen<Map<Text, Text>> = Frozen.of(Map()) }
+pub type Renames { new_names: Frozen<Map<Text, Text>> }
+
+// Every department keeps its name.
+pub fn Renames.new() -> Renames { Renames { new_names: Frozen.of(Map()) } }
 
 pub type Mistake = no_equals_sign(value: Text) | bad_name(value: Text) | repeated(old_name: Text)
 
@@ -20,6 +24,8 @@ pub fn read(values: [Text]) -> Renames {
   Renames { new_names: Frozen.of(new_names) }
 }
 
-pub fn Renames.name_for(self, department: Str) -> Text {
-  @new_names.get(department) else department
+pub fn Renames.name_for(self, department: Str) -> Str { @new_names.get(department) else department }
+
+pub fn Renames.apply(self, terms: Terms) -> Terms {
+  Terms { pay: terms.pay, hours: terms.hours, department: @name_for(terms.department) }
 }

@@ -7,7 +7,8 @@ proof fn what_follows(converted: Conversion, record: Record) {
   spec periods = converted.stretches.all
   spec history = converted.history
   spec is_last = record.last == periods[periods.size - 1].last
-  claim goes_on(record, history) == (history.employs(record.last + 1) and is_last)
+  claim goes_on(record, history, converted.renames)
+    == (history.employs(record.last + 1) and is_last)
   claim (any next in converted.records { next.first == record.last + 1 })
     == (history.employs(record.last + 1) and not is_last)
 
@@ -23,7 +24,7 @@ proof fn what_follows(converted: Conversion, record: Record) {
 proof fn last_record_goes_on(converted: Conversion, record: Record) {
   require converted.records.has(record), converted.history.employs(record.last + 1)
   require record.last == converted.stretches.all[converted.stretches.all.size - 1].last
-  claim goes_on(record, converted.history)
+  claim goes_on(record, converted.history, converted.renames)
 
   history = converted.history
   period = converted.stretches.all[converted.stretches.all.size - 1]
@@ -38,26 +39,26 @@ proof fn earlier_record_is_replaced(converted: Conversion, record: Record) {
   require converted.records.has(record), converted.history.employs(record.last + 1)
   require record.last != converted.stretches.all[converted.stretches.all.size - 1].last
   claim any next in converted.records { next.first == record.last + 1 }
-  claim not goes_on(record, converted.history)
+  claim not goes_on(record, converted.history, converted.renames)
 
   history = converted.history
   at = converted.stretches.all.find_where(period => period.last == record.last) else 0
   period = converted.stretches.all[at + 1]
   prove period.first == record.last + 1
   prove records.needs_record(history, period)
-  prove has_right_record(period, converted.records, history)
+  prove has_right_record(period, converted.records, history, converted.renames)
   next = converted.records.first_where(each => each.touches(period)) else record
   prove next.touches(period) and next.first == period.first
-  prove has_terms_on(history, period.first, next.terms)
+  prove has_terms_on(history, converted.renames, period.first, next.terms)
 }
 
 proof fn steady_period_shares_a_record(converted: Conversion, span: Span, period: Period) {
   require converted.stretches.all.has(span), is_steady_around(period, span, converted.history)
-  claim has_right_record(period, converted.records, converted.history)
+  claim has_right_record(period, converted.records, converted.history, converted.renames)
   claim converted.history.is_steady(period.first, period.last)
 
   history = converted.history
-  prove has_right_record(span, converted.records, history)
+  prove has_right_record(span, converted.records, history, converted.renames)
   prove every record in converted.records { record.touches(period) == record.touches(span) }
   prove records.needs_record(history, period) == history.employs(period.first)
 }
@@ -65,7 +66,7 @@ proof fn steady_period_shares_a_record(converted: Conversion, span: Span, period
 proof fn steady_period_is_paid(converted: Conversion, period: Period) {
   require converted.schedule.has_period(period),
     converted.history.is_steady(period.first, period.last)
-  require has_right_record(period, converted.records, converted.history)
+  require has_right_record(period, converted.records, converted.history, converted.renames)
   claim base_cents_in(period, converted.records, converted.rule)
     == converted.rule.old_cents(converted.history, period)
 
@@ -88,11 +89,13 @@ proof fn open_record_pays(converted: Conversion, period: Period) {
   all = converted.records
   last = converted.stretches.all[converted.stretches.all.size - 1]
   prove every day in last.first..no_end + 1 { history.employs(day) }
-  prove has_right_record(last, all, history) and records.needs_record(history, last)
+  prove has_right_record(last, all, history, converted.renames)
+    and records.needs_record(history, last)
   if all.first_where(each => each.touches(last)) is some(open) {
     last_record_goes_on(converted, open)
     prove every record in all {
-      (goes_on(record, history) and record.last < period.first) == record.touches(last)
+      (goes_on(record, history, converted.renames) and record.last < period.first)
+        == record.touches(last)
     } by {
       what_follows(converted, record)
     }
