@@ -9,6 +9,7 @@ import ./entries
 import ./go_live { GoLive, Percent }
 import ./migration
 import ./proration { CountedDays, Rounding, Rule }
+import ./renames { Renames }
 
 type Frequency = weekly | biweekly | semimonthly | monthly
 
@@ -22,6 +23,7 @@ data Options {
   prorate_by: CountedDays,  // the days that the old system shared a period's pay between
   rounding: Rounding = :half_up,  // how pay is rounded to cents
   round_each_rate: Bool,  // round each run of days at one rate, and not just the period's total
+  rename: List<Text> = [],  // give a department a new name in records.csv
   go_live: Date?,  // the first day that the new software pays, which must begin a period
   cutoff: Text?,  // entries from this time on missed the last payroll (default: the go-live date)
   recover: Percent?,  // the most of a period's pay that's recovered (default: 10)
@@ -34,6 +36,7 @@ Options is cli.Cli {
   anchor as "--anchor DATE",
   prorate_by as "--prorate-by",
   rounding as "--rounding",
+  rename as "--rename OLD=NEW",
   go_live as "--go-live DATE",
   cutoff as "--cutoff WHEN",
   recover as "--recover PERCENT"
@@ -74,6 +77,16 @@ fn go_live_of(options: Options, schedule: Calendar) -> GoLive? {
   }
 }
 
+fn renames_of(options: Options) -> Renames {
+  renames.read(options.rename) catch mistake {
+    fail cli.invalid(program, match mistake {
+      :no_equals_sign(value) => "--rename must be like Parts=410, and {value} has no ="
+      :bad_name(value) => "--rename {value} has a name that's empty, has a line break or is (void)"
+      :repeated(old_name) => "--rename is given twice for {old_name}"
+    })
+  }
+}
+
 // The folder appears whole or not at all, and only its owner can read the files.
 fn save(folder: Path, files: [(Text, Text)]) {
   options = system.TreeOptions { max_total_bytes: Size.largest(), allow_empty_target: true }
@@ -98,6 +111,7 @@ fn main() -> u8 {
   )
 
   going_live = go_live_of(options, schedule) catch e { return cli.report(e) }
+  renamed = renames_of(options) catch e { return cli.report(e) }
   rule = Rule {
     periods_per_year: schedule.periods_per_year(),
     days: options.prorate_by,
@@ -106,7 +120,7 @@ fn main() -> u8 {
   }
 
   export = io.read_text(options.export.path()) catch e { return io.report(2, "payperiods: {e}") }
-  migrated = migration.migrate(export, schedule, rule, going_live) catch problems {
+  migrated = migration.migrate(export, schedule, rule, going_live, renamed) catch problems {
     for problem in problems.found { tell("line {problem.line}: {problem.message}") }
     return 1
   }

@@ -470,6 +470,85 @@ test "a wrong option for going live exits with 2, and nothing is written" with s
   })
 }
 
+test "the example in README.md, with new names and the same pay" with scenarios {
+  with_export(example, () => {
+    expect run_command("{june} --rename Parts=410 --rename Sales=520") == CommandResult {
+      stdout: "2 employees: 5 records, 3 adjustments, 8 losses reported\n"
+        + "go-live 2026-06-01: 1 payment, 340.91 back pay, 0.00 recovered, 0.00 unrecovered\n",
+    }
+
+    expect run_command(june.replace("-o out", "-o plain")).exit_code == 0
+    expect read_file("out/records.csv")
+      == read_file("plain/records.csv")?.replace("Parts", "410").replace("Sales", "520")
+    for name in ["adjustments", "report", "payments", "arrears", "balances"] {
+      expect read_file("out/{name}.csv") == read_file("plain/{name}.csv")
+    }
+  })
+}
+
+fn transferred() -> Text {
+  header + on_payroll("A", "36000/year") + "A,department,2026-03-01,Sales,2026-02-20\n"
+}
+
+test "two departments can swap names" with scenarios {
+  with_export(transferred(), () => {
+    expect run_command("{monthly} --rename Parts=Sales --rename Sales=Parts")
+      == CommandResult { stdout: "1 employee: 2 records, 0 adjustments, 0 losses reported\n" }
+    expect saved("records.csv") == [
+      "A,2026-01-01,2026-02-28,change,36000.00,year,40.00,Sales,3000.00",
+      "A,2026-03-01,,ongoing,36000.00,year,40.00,Parts,3000.00",
+    ]
+  })
+}
+
+test "two departments with one name share a record, and the transfer is reported" with scenarios {
+  with_export(transferred(), () => {
+    expect run_command("{monthly} --rename Parts=410 --rename Sales=410")
+      == CommandResult { stdout: "1 employee: 1 record, 0 adjustments, 1 loss reported\n" }
+    expect saved("records.csv") == ["A,2026-01-01,,ongoing,36000.00,year,40.00,410,3000.00"]
+    expect saved("report.csv")[0].starts_with("A,6,department,2026-03-01,Sales,joined,2026-01-01,")
+  })
+}
+
+test "an old name may hold a comma and an =, and the report keeps it" with scenarios {
+  export = header + on_payroll("A", "36000/year") + """
+    A,department,2026-03-10,Stores,2026-03-02
+    A,department,2026-03-10,"R&D, grade=2",2026-03-04
+    """
+  with_export(export, () => {
+    expect run_command("{monthly} --rename ' R&D, grade=2 = 730 '")
+      == CommandResult { stdout: "1 employee: 2 records, 0 adjustments, 2 losses reported\n" }
+    expect saved("records.csv")[1] == "A,2026-04-01,,ongoing,36000.00,year,40.00,730,3000.00"
+    expect csv.rows(saved("report.csv").join("\n"), ',').map(cells => cells[4..9].join("|"))
+      == ["Stores|superseded||7|R&D, grade=2", "R&D, grade=2|moved|2026-04-01||"]
+  })
+}
+
+test "an id isn't renamed, and a new name is quoted if it needs to be" with scenarios {
+  with_export(header + on_payroll("Parts", "36000/year"), () => {
+    expect run_command(monthly + ` --rename 'Parts=12", East'`).exit_code == 0
+    expect saved("records.csv")
+      == [`Parts,2026-01-01,,ongoing,36000.00,year,40.00,"12"", East",3000.00`]
+  })
+}
+
+test "a wrong --rename exits with 2, and nothing is written" with scenarios {
+  (values, message) = each(
+    ("Parts", "--rename must be like Parts=410, and Parts has no ="),
+    ("'Parts= '", "has a name that's empty"),
+    ("=410", "has a name that's empty"),
+    ("'Parts=4\n10'", "has a line break"),
+    ("'Parts=(Void)'", "is (void)"),
+    ("Parts=410 --rename Sales=520 --rename 'Parts =411'", "--rename is given twice for Parts"),
+  )
+  with_export(transferred(), () => {
+    run = run_command("{monthly} --rename {values}")
+    expect run.exit_code == 2 and run.stdout == ""
+    expect run.stderr.contains("--rename") and run.stderr.contains(message)
+    expect read_file("out/records.csv") is none
+  })
+}
+
 test "going live saves all six files or none, whatever fails" with scenarios {
   with_export(example, () => check_all_or_nothing(june))
 }

@@ -8,6 +8,7 @@ import ./handover { Handover }
 import ./losses
 import ./problems { Problem, Problems }
 import ./proration { Rule }
+import ./renames { Renames }
 import ./report
 import ./tables { Table }
 
@@ -24,11 +25,17 @@ pub type Migration {
   handover: Handover? = none,
 }
 
-pub fn migrate(export: Str, schedule: Calendar, rule: Rule, go_live: GoLive? = none) -> Migration {
+pub fn migrate(
+  export: Str,
+  schedule: Calendar,
+  rule: Rule,
+  go_live: GoLive? = none,
+  renames: Renames = Renames(),
+) -> Migration {
   proved require rule.periods_per_year == schedule.periods_per_year()
   proved require if go_live is some(given) { given.schedule == schedule }
 
-  convert_all(entries.read(export), schedule, rule, go_live)
+  convert_all(entries.read(export), schedule, rule, go_live, renames)
 }
 
 fn convert_all(
@@ -36,13 +43,17 @@ fn convert_all(
   schedule: Calendar,
   rule: Rule,
   go_live: GoLive?,
+  renames: Renames,
 ) -> Migration {
   proved require have_own_lines(all), rule.periods_per_year == schedule.periods_per_year()
   proved require if go_live is some(given) { given.schedule == schedule }
 
   // An employee is converted from all of their entries and no others, under the given options.
-  claim before conversion.convert(employee, own, used_schedule, used_rule) {
-    are_entries_of(own, employee, old all) and used_schedule == schedule and used_rule == rule
+  claim before conversion.convert(employee, own, used_schedule, used_rule, used_renames) {
+    are_entries_of(own, employee, old all)
+      and used_schedule == schedule
+      and used_rule == rule
+      and identical(used_renames, renames)
   }
 
   // Nobody is left out, and nobody is written twice.
@@ -94,7 +105,7 @@ fn convert_all(
       any Migration.add(_, added) returned _ { added.employee == done[0].employee }
     }
 
-    converted = conversion.convert(own[0].employee, own, schedule, rule) catch problem {
+    converted = conversion.convert(own[0].employee, own, schedule, rule, renames) catch problem {
       found.push(problem)
       continue
     }
