@@ -532,6 +532,27 @@ test "an id isn't renamed, and a new name is quoted if it needs to be" with scen
   })
 }
 
+test "an old name that isn't in the export gets a warning" with scenarios {
+  with_export(transferred(), () => {
+    expect run_command("{monthly} --rename Sales=520 --rename parts=410") == CommandResult {
+      stdout: "1 employee: 2 records, 0 adjustments, 0 losses reported\n",
+      stderr: "payperiods: warning: --rename: no department in the export is called \"parts\"\n",
+    }
+  })
+}
+
+test "those warnings come first, in the order given" with scenarios {
+  rehire = "A,termination,2026-03-31,,2026-03-20\nA,hire,2026-04-16,,2026-04-01\n"
+  with_export(transferred() + rehire, () => {
+    expect run_command("{monthly} --rename Yard=1 --rename Parts=2 --rename A=3").stderr == """
+      payperiods: warning: --rename: no department in the export is called "Yard"
+      payperiods: warning: --rename: no department in the export is called "A"
+      payperiods: warning: 1 adjustment is in a period with no record (see has_record in adjustments.csv)
+
+      """
+  })
+}
+
 test "a wrong --rename exits with 2, and nothing is written" with scenarios {
   (values, message) = each(
     ("Parts", "--rename must be like Parts=410, and Parts has no ="),

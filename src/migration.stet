@@ -17,6 +17,7 @@ pub type Migration {
   records: Table = tables.records_table(),
   adjustments: Table = tables.adjustments_table(),
   report: Table = report.new_table(),
+  unused_old_names: List<Text> = [],
   paid_without_record: Int = 0,
   ties: Int = 0,
   unordered: Int = 0,
@@ -87,7 +88,11 @@ fn convert_all(
   // The sort is stable, so each employee's entries stay in the order of their lines.
   all.sort_by(entry => entry.employee[..])
 
-  var migration = Migration { handover: go_live.map(given => Handover(given)) }
+  var migration = Migration {
+    unused_old_names: renames.unused_in(all),
+    handover: go_live.map(given => Handover(given)),
+  }
+
   var found = List<Problem>()
   groups = employees.group(all)
   for at, own in groups {
@@ -147,6 +152,10 @@ pub fn Migration.summary(self) -> Text {
 // What someone should look at before the files are imported.
 pub fn Migration.warnings(self) -> List<Text> {
   var warnings = List<Text>()
+  for name in @unused_old_names {
+    warnings.push("--rename: no department in the export is called \"{name}\"")
+  }
+
   if @paid_without_record > 0 {
     count = @paid_without_record.with_noun("adjustment is", "adjustments are")
     warnings.push("{count} in a period with no record (see has_record in adjustments.csv)")

@@ -1,5 +1,5 @@
 // The names that the new software has for the export's departments.
-import ./entries
+import ./entries { Entry }
 import ./terms { Terms }
 
 // It's frozen so that every employee's conversion can share it, however many names there are.
@@ -28,4 +28,15 @@ pub fn Renames.name_for(self, department: Str) -> Str { @new_names.get(departmen
 
 pub fn Renames.apply(self, terms: Terms) -> Terms {
   Terms { pay: terms.pay, hours: terms.hours, department: @name_for(terms.department) }
+}
+
+// The old names that no entry has as its department, in the order that they were given.
+pub fn Renames.unused_in(self, all: [Entry]) -> List<Text> {
+  if @new_names.is_empty() { return [] }
+  var departments = Set<Text>()
+  for entry in all {
+    if entry.change is :department(name) { departments.add(name) }
+  }
+
+  @new_names.keys().filter(name => not departments.has(name))
 }

@@ -1,3 +1,5 @@
+import ./helpers { rows }
+
 test "a value is split at its last =, and spaces and tabs around each name are ignored" {
   expect read([" R&D, grade=2\t= \t730 East "]).name_for("R&D, grade=2") == "730 East"
 }
@@ -24,4 +26,15 @@ test "neither name may be empty, hold a line break or be (void)" {
 
 test "an old name can't be given twice, even with the same new one" {
   expect read(["Parts=410", "Sales=520", each("Parts =411", "Parts=410")]) fails :repeated("Parts")
+}
+
+test "an old name is unused unless a department row has it, even one that doesn't stand" {
+  all = rows("""
+    7,department,2026-01-01,Stores,2026-01-01
+    7,department,2026-01-01,Parts,2026-01-02
+    7,department,2026-01-01,(void),2026-01-03
+    7,hours,2026-01-01,40,2026-01-01
+    """)
+  expect read(["parts=1", "Stores=2", "7=3", "Parts=4", "40=5", "4=6"]).unused_in(all)
+    == ["parts", "7", "40", "4"]
 }
