@@ -16,6 +16,7 @@ table Value   | field: Str    | text: Str       | cells: Str      | micros: Int 
   full_time   | "hours"       | "40.00"         | "40.00"         | 0
   parts       | "department"  | "Parts"         | "Parts"         | 0
   sales       | "department"  | "Sales"         | "Sales"         | 0
+  stores      | "department"  | "Stores"        | "Stores"        | 0
   hire        | "hire"        | ""              | ""              | 0
   termination | "termination" | ""              | ""              | 0
 }
@@ -66,8 +67,24 @@ data Line {
   entered: Entered = :first,
 }
 
+// No export has Yard.
+table Name | text: Str {
+  parts    | "Parts"
+  sales    | "Sales"
+  stores   | "Stores"
+  yard     | "Yard"
+}
+
+data Rename { from: Name, to: Name }
+
 // One employee's lines, and those of them that stand and aren't voids.
-data Model { lines: List<Line>, in_effect: List<Line>, frequency: Frequency, rule: Rule }
+data Model {
+  lines: List<Line>,
+  in_effect: List<Line>,
+  frequency: Frequency,
+  rule: Rule,
+  renamed: List<Rename>,
+}
 
 const term_fields: List<Text> = ["pay", "hours", "department"]
 const last_day = 330  // This is more than two periods after any change.
@@ -94,9 +111,14 @@ fn Line.winner(self, lines: [Line]) -> Line {
     else panic("it's its own rival")
 }
 
-fn Model.new(lines: [Line], frequency: Frequency, rule: Rule) -> Model {
+fn Model.new(lines: [Line], frequency: Frequency, rule: Rule, renamed: [Rename] = []) -> Model {
   in_effect = lines.filter(line => line.winner(lines) == line and not line.is_void)
-  Model { lines, in_effect, frequency, rule }
+  Model { lines, in_effect, frequency, rule, renamed }
+}
+
+// A value as records.csv has it.
+fn Model.cells_of(self, value: Value) -> Text {
+  @renamed.first_where(rename => rename.from.text == value.text)?.to.text else value.cells
 }
 
 fn Model.value_on(self, day: Int, field: Str) -> Value? {
@@ -201,14 +223,14 @@ fn money(cents: Int) -> Text {
 }
 
 // `worked` is the first day employed.
-data Expected { first: Int, last: Int, worked: Int, values: List<Value>, base: Int }
+data Expected { first: Int, last: Int, worked: Int, values: List<Text>, base: Int }
 
 fn Model.record_for(self, days: [Int]) -> Expected? {
   if @is_employed(days[0] - 1) and not @is_employed(days[0]) { return none }
   worked: Int = try days.first_where(day => @is_employed(day))
   var last = worked
   while days.has(last + 1) and @is_employed(last + 1) { last += 1 }
-  values = term_fields.filter_map(field => @value_on(worked, field))
+  values = term_fields.filter_map(field => @value_on(worked, field)).map(value => @cells_of(value))
   Expected { first: days[0], last, worked, values, base: @cents(@yearly_on(worked), 1) }
 }
 
@@ -236,7 +258,7 @@ fn Model.record_rows(self) -> List<Text> {
       ",ongoing"
     }
 
-    cells = record.values.map(value => value.cells).join(",")
+    cells = record.values.join(",")
     "{@lines[0].employee},{date_of(record.first)},{ending},{cells},{money(record.base)}"
   })
 }
@@ -283,8 +305,9 @@ fn Model.loss_of(self, line: Line, records: [Expected]) -> (Str, Int?)? {
     if @is_employed(day - 1) { return ("no_break", none) }
     if records.any(record => record.first == day) { return none }
   } else {
-    showing =
-      records.filter(record => record.first <= day <= record.last and record.values.has(value))
+    showing = records.filter(
+      record => record.first <= day <= record.last and record.values.has(@cells_of(value))
+    )
     if showing.first()?.first == day { return none }
     if @value_on(day - 1, value.field) == value { return ("repeated", none) }
     if showing.first() is some(record) and record.worked < day { return ("joined", record.first) }
@@ -413,6 +436,7 @@ fn check_going_live(
   models: [Model],
   schedule: Calendar,
   switch: Switch,
+  names: Renames,
   plain: Migration,
 ) {
   some_model = models.first() else return
@@ -423,8 +447,9 @@ fn check_going_live(
 
   cutoff = entries.read_entered(switch.cutoff.text) else panic("the export has these too")
   going_live = GoLive(schedule, date_of(first_day).day_number(), cutoff.instant, switch.percent)
-  migrated = migrate(export, schedule, some_model.rule, going_live)
+  migrated = migrate(export, schedule, some_model.rule, going_live, names)
   files = migrated.into_files()
+  expect files[3..] == migrate(export, schedule, some_model.rule, going_live).into_files()[3..]
   expect files[..3] == plain.into_files()
   expect files[3..].map(file => file.1.lines()[1..].map(line => "{line}"))
     == [expected.payments, expected.arrears, expected.balances]
@@ -444,7 +469,13 @@ fn check_going_live(
 }
 
 // If some employees have to be refused, this checks that they are, and goes on with the others.
-fn check(unnumbered: [Line], frequency: Frequency, options: Rule, switch: Switch? = none) {
+fn check(
+  unnumbered: [Line],
+  frequency: Frequency,
+  options: Rule,
+  switch: Switch? = none,
+  renamed: [Rename] = [],
+) {
   anchor = date_of(0).day_number()
   schedule: Calendar = match frequency {
     :weekly => :weekly(anchor + 7000)
@@ -457,22 +488,38 @@ fn check(unnumbered: [Line], frequency: Frequency, options: Rule, switch: Switch
   lines = List.filled_by(unnumbered.size, at => Line { ..unnumbered[at], number: at + 2 })
   export = header + lines.map(line => line.text()).join("")
   employees = Set.of(lines.map(line => line.employee)).keys().sorted()
-  models = employees.map(id => Model(lines.filter(line => line.employee == id), frequency, rule))
+  models =
+    employees.map(id => Model(lines.filter(line => line.employee == id), frequency, rule, renamed))
   mistakes = models.filter_map(model => model.first_mistake()).sorted_by(mistake => mistake.line)
-  migrated = migrate(export, schedule, rule) catch refused {
+  names = renames.read(renamed.map(rename => "{rename.from.text}={rename.to.text}"))
+  migrated = migrate(export, schedule, rule, renames: names) catch refused {
     expect refused.found == mistakes
     at_fault = mistakes.map(mistake => lines[mistake.line - 2].employee)
-    check(lines.filter(line => not at_fault.has(line.employee)), frequency, rule, switch)
+    check(lines.filter(line => not at_fault.has(line.employee)), frequency, rule, switch, renamed)
     return
   }
 
   expect mistakes == []
-  if switch is some(given) { check_going_live(export, models, schedule, given, migrated) }
+  if switch is some(given) {
+    check_going_live(export, models, schedule, given, names, migrated)
+  }
+
   files = migrated.into_files().map(file => csv.rows(file.1, ',').split_off(1))
   expect files[0].map(cells => cells.join(",")) == models.flat_map(model => model.record_rows())
   expect files[1].map(cells => cells.join(",")) == models.flat_map(model => model.adjustment_rows())
   expect files[2].map(cells => cells[..9].join(","))
     == models.flat_map(model => model.report_rows())
+
+  // Renaming changes nobody's pay, and the first warnings name the old names that no line has.
+  if not renamed.is_empty() {
+    expect migrated.into_files()[1] == migrate(export, schedule, rule).into_files()[1]
+  }
+
+  unused = renamed.filter(rename => not lines.any(line => line.value_text() == rename.from.text))
+  expect migrated.warnings().count(warning => warning.starts_with("--rename")) == unused.size
+  for at, rename in unused {
+    expect migrated.warnings()[at].ends_with("\"{rename.from.text}\"")
+  }
 
   // The summary and the warnings count what's in the files.
   expect migrated.employee_count == models.size
@@ -493,7 +540,8 @@ fn check(unnumbered: [Line], frequency: Frequency, options: Rule, switch: Switch
   for cells in files[2].filter(cells => cells[5] is "moved" | "joined") {
     record = files[0].first_where(record => record[..2] == [cells[0], cells[6]])
       else panic("no such record")
-    expect record.join(",").contains(cells[4].replace("/", ","))
+    value = renamed.first_where(rename => rename.from.text == cells[4])?.to.text else cells[4]
+    expect record.join(",").contains(value.replace("/", ","))
   }
 }
 
@@ -564,6 +612,40 @@ test "going live matches the model, whichever entries are late" (
 
   rng.shuffle(edit lines)
   check(lines, frequency, rule, switch)
+}
+
+test "renaming matches the model, whichever departments end up with one name" (
+  people: People,
+  seed: u64,
+  frequency: Frequency,
+  rule: Rule,
+  switch: Switch,
+) {
+  set_time_limit(120s)
+  ids = ["7", "07", "Parts"]
+  var lines = List<Line>(), renamed = List<Rename>(), rng = random.new(seed)
+  for at, person in people { lines.extend(person.lines(ids[at])) }
+  for from in Name.all {
+    if rng.below(4) > 0 {
+      renamed.push(Rename { from, to: Name.all[rng.below(Name.all.size)] })
+    }
+  }
+
+  rng.shuffle(edit lines)
+  rng.shuffle(edit renamed)
+  check(lines, frequency, rule, switch, renamed)
+}
+
+test "it matches for every run of transfers among three departments, two of which get one name" {
+  set_time_limit(120s)
+  var lines = Person { drafts: [], lengths: each([3], [3, 3, 2], [0, 4, 12]) }.lines()
+  for day in [2, 5, 7, 10] {
+    value: Value =
+      each(none, some(Value.parts), some(Value.sales), some(Value.stores)) else continue
+    lines.push(Line { employee: "7", day, value })
+  }
+
+  check(lines, :weekly, by_workdays, renamed: [Rename { from: :sales, to: each(:parts, :stores) }])
 }
 
 test "it matches for every choice of late lines in a history with two breaks" {
