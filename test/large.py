@@ -103,6 +103,19 @@ def go_live(name, rows, date):
     return len(balances)
 
 
+def rename(name, rows, new_names):
+    """Renaming takes about as long, however many names there are, and changes nobody's pay."""
+    live = [*OPTIONS, "--go-live", "2026-01-05"]
+    renames = [f"--rename={old}={new}" for old, new in new_names.items()]
+    plain = seconds_to_convert(f"{name}-plain", list(rows), live)
+    renamed = seconds_to_convert(name, rows, live + renames)
+    assert renamed < 1.5 * plain + 0.5, f"{name}: {renamed:.1f} s to rename, {plain:.1f} s not to"
+    for file in ["adjustments.csv", "payments.csv", "arrears.csv", "balances.csv"]:
+        assert filecmp.cmp(f"{name}-plain/{file}", f"{name}/{file}", shallow=False), file
+    with open(f"{name}/records.csv") as file:
+        assert {record["department"] for record in csv.DictReader(file)} == set(new_names.values())
+
+
 def refuse(name, row, count):
     with open(f"{name}.csv", "w") as file:
         file.write(",".join(COLUMNS) + "\n" + row * count)
@@ -137,6 +150,15 @@ convert("placeholders", hires + placeholders, 0)
 # The millennia between a hire and a late correction aren't gone through a period at a time.
 distant = [(n, "pay", "9998-12-01", "10/hour", "9999-01-01") for n in range(EMPLOYEES)]
 assert go_live("distant", hires + distant, "9998-12-28") == EMPLOYEES
+
+# Each of 5,000 shops is merged into one of three departments.
+transfers = [
+    (n, "department", f"{year}-03-10", f"Shop {(n + year) % 5000}", "2006-01-01")
+    for n in range(EMPLOYEES)
+    for year in range(2010, 2020, 2)
+]
+shops = {row[3]: str(410 + row[0] % 3) for row in transfers}
+rename("renamed", hires + late_cuts + transfers, {"Parts": "410", **shops})
 
 refuse("unclosed", '"7","hire","2026-01-05","","2026-01-02\n', 100_000)
 refuse("dittos", '7,department,2026-01-05,",2026-01-02\n', 100_000)
