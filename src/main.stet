@@ -9,7 +9,7 @@ import ./entries
 import ./go_live { GoLive, Percent }
 import ./migration
 import ./proration { CountedDays, Rounding, Rule }
-import ./renames { Renames }
+import ./renames
 
 type Frequency = weekly | biweekly | semimonthly | monthly
 
@@ -77,14 +77,11 @@ fn go_live_of(options: Options, schedule: Calendar) -> GoLive? {
   }
 }
 
-fn renames_of(options: Options) -> Renames {
-  renames.read(options.rename) catch mistake {
-    fail cli.invalid(program, match mistake {
-      :no_equals_sign(value) => "--rename must be like Parts=410, and {value} has no ="
-      :bad_name(value) => "--rename {value} has a name that's empty, has a line break or is (void)"
-      :repeated(old_name) => "--rename is given twice for {old_name}"
-    })
-  }
+// This isn't a `cli.Error`, which would write a quote in a name as an escape.
+table rename_message(mistake: renames.Mistake) -> Text {
+  :no_equals_sign(value) => "--rename must be like Parts=410, and \"{value}\" has no ="
+  :bad_name(value)       => "--rename \"{value}\" has a name that's empty, has a line break or is (void)"
+  :repeated(old_name)    => "--rename is given twice for \"{old_name}\""
 }
 
 // The folder appears whole or not at all, and only its owner can read the files.
@@ -111,7 +108,11 @@ fn main() -> u8 {
   )
 
   going_live = go_live_of(options, schedule) catch e { return cli.report(e) }
-  renamed = renames_of(options) catch e { return cli.report(e) }
+  renamed = renames.read(options.rename) catch mistake {
+    tell(rename_message(mistake))
+    return 2
+  }
+
   rule = Rule {
     periods_per_year: schedule.periods_per_year(),
     days: options.prorate_by,

@@ -555,12 +555,13 @@ test "those warnings come first, in the order given" with scenarios {
 
 test "a wrong --rename exits with 2, and nothing is written" with scenarios {
   (values, message) = each(
-    ("Parts", "--rename must be like Parts=410, and Parts has no ="),
+    ("Parts", `--rename must be like Parts=410, and "Parts" has no =`),
     ("'Parts= '", "has a name that's empty"),
     ("=410", "has a name that's empty"),
     ("'Parts=4\n10'", "has a line break"),
     ("'Parts=(Void)'", "is (void)"),
-    ("Parts=410 --rename Sales=520 --rename 'Parts =411'", "--rename is given twice for Parts"),
+    ("Parts=410 --rename Sales=520 --rename 'Parts =411'", `--rename is given twice for "Parts"`),
+    (`'Café 12"=1' --rename 'Café 12"=2'`, `--rename is given twice for "Café 12""`),
   )
   with_export(transferred(), () => {
     run = run_command("{monthly} --rename {values}")
