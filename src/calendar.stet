@@ -117,3 +117,26 @@ pub proof fn run_has_each_period(schedule: Calendar, run: [Period], period: Peri
     run_has_each_period(schedule, run[..run.size - 1], period)
   }
 }
+
+// Two lists with the same rows are equal, if each is in the order of its rows' periods.
+pub proof fn same_rows_in_order<T: Exact>(a: [T], b: [T], period_of: fn(T) -> Period) {
+  require every j in 0..a.size {
+    every i in 0..j { period_of(a[i]).first < period_of(a[j]).first }
+  }
+
+  require every j in 0..b.size {
+    every i in 0..j { period_of(b[i]).first < period_of(b[j]).first }
+  }
+
+  require every row in a { b.has(row) }, every row in b { a.has(row) }
+  decreases a.size
+  claim a == b
+
+  if a.size > 0 {
+    prove b.has(a[a.size - 1]) and a.has(b[b.size - 1])
+    prove a[a.size - 1] == b[b.size - 1]
+    same_rows_in_order(a[..a.size - 1], b[..b.size - 1], period_of)
+  } else if b.size > 0 {
+    prove a.has(b[0])
+  }
+}

@@ -102,6 +102,12 @@ pub fn convert(
       and identical(result.renames, renames)
   }
 
+  // The history and its stretches don't depend on the new names.
+  claim if succeeds {
+    result.history == History.new(corrections.resolve(all).standing)
+      and result.stretches == stretches_of(result.history, schedule)
+  }
+
   // It's refused just when the entries that stand make no sense.
   claim fails == must_be_refused(all.filter(entry => stands(entry, all)))
 
@@ -221,5 +227,35 @@ pub proof fn nobody_gains_or_loses(converted: Conversion, period: Period) {
       not record.touches(period)
         and not (goes_on(record, history, converted.renames) and record.last < period.first)
     }
+  }
+}
+
+// Whether the two were converted alike, except perhaps for their departments' new names.
+pub spec fn differ_only_in_names(a: Conversion, b: Conversion) -> Bool {
+  a.history == b.history
+    and a.stretches == b.stretches
+    and a.schedule == b.schedule
+    and a.rule == b.rule
+}
+
+// Whatever the new names are, the same entries give the same adjustments.
+pub proof fn renaming_changes_no_adjustment(
+  employee: Str,
+  all: [Entry],
+  schedule: Calendar,
+  rule: Rule,
+  ours: Renames,
+  theirs: Renames,
+) {
+  require have_own_lines(all), every entry in all { entry.employee == employee }
+  require rule.periods_per_year == schedule.periods_per_year()
+  claim if convert(employee, all, schedule, rule, ours) returns a
+      and convert(employee, all, schedule, rule, theirs) returns b {
+    differ_only_in_names(a, b) and a.adjustments == b.adjustments
+  }
+
+  if convert(employee, all, schedule, rule, ours) returns a
+      and convert(employee, all, schedule, rule, theirs) returns b {
+    same_adjustments(a, b)
   }
 }

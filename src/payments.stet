@@ -226,3 +226,23 @@ pub proof fn nobody_loses_more_than_the_limit(
   proration.pay_is_never_negative(converted.rule, converted.history, period)
   prove settled.cents_in(period, go_live) >= -settlement.limit_cents(period, converted, go_live)
 }
+
+// Whatever the new names are, the same settlement gives the same payments.
+pub proof fn renaming_changes_no_payment(
+  a: Conversion,
+  b: Conversion,
+  settled: Settlement,
+  go_live: GoLive,
+) {
+  require conversion.differ_only_in_names(a, b),
+    settled.is_true_to(a, go_live),
+    settled.is_true_to(b, go_live)
+  claim if build(a, settled, go_live) returns ours and build(b, settled, go_live) returns theirs {
+    ours == theirs
+  }
+
+  if build(a, settled, go_live) returns ours and build(b, settled, go_live) returns theirs {
+    conversion.same_adjustments(a, b)
+    same_payments(a, b, settled, ours, theirs, go_live)
+  }
+}

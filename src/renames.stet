@@ -32,9 +32,16 @@ pub fn Renames.apply(self, terms: Terms) -> Terms {
 
 // The old names that no entry has as its department, in the order that they were given.
 pub fn Renames.unused_in(self, all: [Entry]) -> List<Text> {
+  claim result
+    == @new_names.keys().filter(name => not all.any(entry => entry.change == :department(name)))
+
   if @new_names.is_empty() { return [] }
   var departments = Set<Text>()
-  for entry in all {
+  for at, entry in all {
+    invariant every name: Text {
+      departments.has(name) == all[..at].any(done => done.change == :department(name))
+    }
+
     if entry.change is :department(name) { departments.add(name) }
   }
 

@@ -106,6 +106,11 @@ pub fn settle(converted: Conversion, all: [Entry], go_live: GoLive) -> Settlemen
   claim result.paid.follows_for_pay(standing_at(go_live.cutoff, all))
   claim result.is_true_to(converted, go_live)
 
+  // What was paid, and so what's in arrears, doesn't depend on the new names.
+  claim result.paid == arrears.paid_history(all, go_live.cutoff)
+  claim result.arrears
+    == arrears.find(result.paid, converted.history, converted.schedule, converted.rule, go_live.day)
+
   // Someone with no late entry has nothing to settle.
   claim if every entry in all { entry.entered.instant < go_live.cutoff } {
     result.arrears.is_empty()
@@ -131,4 +136,27 @@ pub fn settle(converted: Conversion, all: [Entry], go_live: GoLive) -> Settlemen
   balance = found.sum(one => one.difference())
   (amounts, unrecovered) = spread(balance, converted, go_live)
   Settlement { paid, arrears: found, balance, amounts, unrecovered }
+}
+
+// Whatever the new names are, the arrears, the balance and its settling are the same.
+pub proof fn renaming_changes_no_settlement(
+  a: Conversion,
+  b: Conversion,
+  all: [Entry],
+  go_live: GoLive,
+) {
+  require have_own_lines(all),
+    every entry in all {
+      entry.employee == a.employee and entry.employee == b.employee
+    }
+
+  require a.resolved.settles(all), b.resolved.settles(all), go_live.schedule == a.schedule
+  require conversion.differ_only_in_names(a, b)
+  claim if settle(a, all, go_live) returns ours and settle(b, all, go_live) returns theirs {
+    ours == theirs
+  }
+
+  if settle(a, all, go_live) returns ours and settle(b, all, go_live) returns theirs {
+    same_amounts_are_due(a, b, ours.amounts, theirs.amounts, ours.balance, go_live)
+  }
 }

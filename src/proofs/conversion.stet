@@ -1,4 +1,5 @@
-// Lemmas about where a conversion's records end, and about the periods that it doesn't list.
+// Lemmas about where a conversion's records end, about the periods that it doesn't list, and about
+// two conversions that differ only in their departments' new names.
 part of conversion
 
 proof fn what_follows(converted: Conversion, record: Record) {
@@ -103,5 +104,72 @@ proof fn open_record_pays(converted: Conversion, period: Period) {
     prove adjusted_cents_in(period, converted.adjustments) == 0
     proration.a_week_has_a_counted_day(converted.rule, period)
     proration.steady_pay_needs_no_adjustment(converted.rule, history, period, open.terms)
+  }
+}
+
+pub proof fn same_adjustments(a: Conversion, b: Conversion) {
+  require differ_only_in_names(a, b)
+  claim a.adjustments == b.adjustments
+
+  prove every one in a.adjustments { b.adjustments.has(one) } by { adjustment_is_shared(a, b, one) }
+  prove every one in b.adjustments { a.adjustments.has(one) } by { adjustment_is_shared(b, a, one) }
+
+  calendar.same_rows_in_order(a.adjustments, b.adjustments, one => one.period)
+}
+
+proof fn adjustment_is_shared(a: Conversion, b: Conversion, one: Adjustment) {
+  require differ_only_in_names(a, b), a.adjustments.has(one)
+  claim b.adjustments.has(one)
+
+  period = one.period
+  prove has_right_record(period, a.records, a.history, a.renames)
+  prove has_right_record(period, b.records, b.history, b.renames)
+  if a.records.first_where(each => each.touches(period)) is some(ours)
+      and b.records.first_where(each => each.touches(period)) is some(theirs) {
+    adjustments.one_record_pays(period, a.records, a.rule, ours)
+    adjustments.one_record_pays(period, b.records, b.rule, theirs)
+    prove ours.terms.pay == theirs.terms.pay and ours.terms.hours == theirs.terms.hours
+  }
+
+  prove base_cents_in(period, a.records, a.rule) == base_cents_in(period, b.records, b.rule)
+  prove adjusted_cents_in(period, a.adjustments) == one.amount.units
+  prove adjusted_cents_in(period, b.adjustments) == one.amount.units
+  prove any other in b.adjustments { other.period == period }
+}
+
+pub proof fn same_periods_have_records(a: Conversion, b: Conversion, period: Period) {
+  require differ_only_in_names(a, b), a.schedule.has_period(period)
+  claim a.pays_record_in(period) == b.pays_record_in(period)
+
+  when_a_record_is_paid(a, period)
+  when_a_record_is_paid(b, period)
+}
+
+proof fn when_a_record_is_paid(converted: Conversion, period: Period) {
+  require converted.schedule.has_period(period)
+
+  spec all = converted.stretches.all
+  spec history = converted.history
+  claim converted.pays_record_in(period)
+    == if any span in all { period.first <= span.last } {
+      records.needs_record(history, period)
+    } else {
+      all.size > 0
+        and records.needs_record(history, all[all.size - 1])
+        and history.employs(all[all.size - 1].last + 1)
+        and history.employs(no_end)
+    }
+
+  prove every record in converted.records {
+    goes_on(record, history, converted.renames)
+      == (history.employs(record.last + 1) and record.last == all[all.size - 1].last)
+  } by {
+    what_follows(converted, record)
+  }
+
+  if all.any(span => period.first <= span.last) {
+    each_period_has_its_record(converted, period)
+  } else if all.size > 0 {
+    prove has_right_record(all[all.size - 1], converted.records, history, converted.renames)
   }
 }

@@ -1,4 +1,4 @@
-// Lemmas that add up what's paid, a period at a time.
+// Lemmas that add up what's paid, a period at a time, or compare it under different new names.
 part of payments
 
 spec fn arrears_cents_in(period: Period, settled: Settlement) -> Int {
@@ -116,4 +116,27 @@ proof fn settlements_add_up(
     == settled.amounts.map(amount => amount.units)
   prove year.sum(one => settled.cents_in(one, go_live))
     == settled.amounts.sum(amount => amount.units)
+}
+
+proof fn same_payments(
+  a: Conversion,
+  b: Conversion,
+  settled: Settlement,
+  ours: [Payment],
+  theirs: [Payment],
+  go_live: GoLive,
+) {
+  require conversion.differ_only_in_names(a, b), a.adjustments == b.adjustments
+  require are_payments(ours, a, settled, go_live), are_payments(theirs, b, settled, go_live)
+  claim ours == theirs
+
+  prove every one in ours { theirs.has(one) } by {
+    conversion.same_periods_have_records(a, b, one.period)
+  }
+
+  prove every one in theirs { ours.has(one) } by {
+    conversion.same_periods_have_records(a, b, one.period)
+  }
+
+  calendar.same_rows_in_order(ours, theirs, one => one.period)
 }
