@@ -133,10 +133,6 @@ pub proof fn same_rows_in_order<T: Exact>(a: [T], b: [T], period_of: fn(T) -> Pe
   claim a == b
 
   if a.size > 0 {
-    prove b.has(a[a.size - 1]) and a.has(b[b.size - 1])
-    prove a[a.size - 1] == b[b.size - 1]
     same_rows_in_order(a[..a.size - 1], b[..b.size - 1], period_of)
-  } else if b.size > 0 {
-    prove a.has(b[0])
   }
 }

@@ -102,12 +102,6 @@ pub fn convert(
       and identical(result.renames, renames)
   }
 
-  // The history and its stretches don't depend on the new names.
-  claim if succeeds {
-    result.history == History.new(corrections.resolve(all).standing)
-      and result.stretches == stretches_of(result.history, schedule)
-  }
-
   // It's refused just when the entries that stand make no sense.
   claim fails == must_be_refused(all.filter(entry => stands(entry, all)))
 

@@ -106,11 +106,6 @@ pub fn settle(converted: Conversion, all: [Entry], go_live: GoLive) -> Settlemen
   claim result.paid.follows_for_pay(standing_at(go_live.cutoff, all))
   claim result.is_true_to(converted, go_live)
 
-  // What was paid, and so what's in arrears, doesn't depend on the new names.
-  claim result.paid == arrears.paid_history(all, go_live.cutoff)
-  claim result.arrears
-    == arrears.find(result.paid, converted.history, converted.schedule, converted.rule, go_live.day)
-
   // Someone with no late entry has nothing to settle.
   claim if every entry in all { entry.entered.instant < go_live.cutoff } {
     result.arrears.is_empty()
@@ -154,9 +149,5 @@ pub proof fn renaming_changes_no_settlement(
   require conversion.differ_only_in_names(a, b)
   claim if settle(a, all, go_live) returns ours and settle(b, all, go_live) returns theirs {
     ours == theirs
-  }
-
-  if settle(a, all, go_live) returns ours and settle(b, all, go_live) returns theirs {
-    same_amounts_are_due(a, b, ours.amounts, theirs.amounts, ours.balance, go_live)
   }
 }

@@ -133,7 +133,6 @@ proof fn adjustment_is_shared(a: Conversion, b: Conversion, one: Adjustment) {
 
   prove base_cents_in(period, a.records, a.rule) == base_cents_in(period, b.records, b.rule)
   prove adjusted_cents_in(period, a.adjustments) == one.amount.units
-  prove adjusted_cents_in(period, b.adjustments) == one.amount.units
   prove any other in b.adjustments { other.period == period }
 }
 

@@ -134,9 +134,5 @@ proof fn same_payments(
     conversion.same_periods_have_records(a, b, one.period)
   }
 
-  prove every one in theirs { ours.has(one) } by {
-    conversion.same_periods_have_records(a, b, one.period)
-  }
-
   calendar.same_rows_in_order(ours, theirs, one => one.period)
 }

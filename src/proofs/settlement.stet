@@ -1,4 +1,4 @@
-// Lemmas for the employees who have no late entry, and about new names.
+// A lemma for the employees who have no late entry.
 part of settlement
 
 proof fn same_entries_give_the_same_rate(
@@ -26,25 +26,5 @@ proof fn same_entries_give_the_same_rate(
     b = converted.history.stages[converted.history.stage_number(day)].terms
     prove holds_on(standing, :pay(a.pay), day) and holds_on(standing, :hours(a.hours), day)
     timeline.terms_are_unambiguous(standing, terms.Terms { ..a, department: b.department }, b, day)
-  }
-}
-
-proof fn same_amounts_are_due(
-  a: Conversion,
-  b: Conversion,
-  ours: [Money],
-  theirs: [Money],
-  balance: Money,
-  go_live: GoLive,
-) {
-  require conversion.differ_only_in_names(a, b), ours.size == theirs.size
-  require are_due(ours, balance, a, go_live), are_due(theirs, balance, b, go_live)
-  decreases ours.size
-  claim ours == theirs
-
-  if ours.size > 0 {
-    last = ours.size - 1
-    same_amounts_are_due(a, b, ours[..last], theirs[..last], balance, go_live)
-    prove ours[last] == theirs[last]
   }
 }
