@@ -18,6 +18,7 @@ tmp/converted. Run it once for each pay calendar.
 | `--prorate-by` | The days that count in a period: `calendar-days`, or `workdays` (Monday to Friday) |
 | `--rounding` | `half-up` (the default), `half-even` or `down` |
 | `--round-each-rate` | Round each run of days at one rate, and not just the period's total |
+| `--rename OLD=NEW` | Write the department OLD as NEW in records.csv. It may be repeated. See [Renaming departments](#renaming-departments). |
 | `--go-live DATE` | The first day that the new software pays, in the years 1 to 9998. It must begin a period. See [Going live](#going-live). |
 | `--cutoff WHEN` | With `--go-live`: an entry entered at this time or later is late. It's written like `entered`, and is the go-live date by default. |
 | `--recover PERCENT` | With `--go-live`: the most of a period's old pay that's recovered. It's a whole number from 0 to 100, and is 10 by default. |
@@ -83,6 +84,24 @@ next, where a record would close the break.
 | `no_break` | A termination and a rehire on the next day were treated as unbroken employment. |
 | `unused_void` | It withdraws nothing, so its date may be wrong. |
 
+## Renaming departments
+`--rename Parts=410 --rename Sales=520` gives departments the names that the new software uses.
+Nobody's pay changes: adjustments.csv and the three files of `--go-live` are the same as without it.
+
+- The value is split at its last `=`, and spaces and tabs around each name are ignored. Otherwise
+  the whole name must match exactly, so `parts` isn't `Parts`. If OLD begins with a dash, join it to
+  the option, as in `--rename=-none-=100`.
+- Any other department keeps its name, and ids are never renamed.
+- A name is replaced only once, so `Parts=Sales` with `Sales=Parts` swaps the two.
+- A new name isn't a loss. In report.csv, `value` and `winning_value` keep the export's names.
+- Two departments may end up with one name. A transfer between them then begins no record, and its
+  date is in the report, usually as `joined`, unless another change begins a record on that day.
+- Each OLD that's on no department row of the export gets a warning, in the order given and before
+  the other warnings. The run still succeeds.
+
+It exits with 2 if a value has no `=`, if either name is empty, holds a line break or is `(void)` in
+any case, or if the same OLD is given twice.
+
 ## Going live
 `--go-live` works out what the new software has to pay, given what the old system has paid already.
 With `--go-live 2026-06-01`, the example's summary gains a second line:
@@ -131,7 +150,7 @@ the amount is the sum of the two.
 
 ## What's proved and what's tested
 The proofs begin with the entries that were read, and end with the values that go into the rows.
-For any entries, calendar and rule, they show that:
+For any entries, calendar, rule and new names, they show that:
 
 - **Employees.** Each is converted once, from all of their own entries and nobody else's.
 - **Corrections.** Of conflicting entries, the one entered last stands, and a tie goes to the later
@@ -143,7 +162,8 @@ For any entries, calendar and rule, they show that:
   one. Each begins on the first day of one of the calendar's periods, and has the terms of the first
   day employed in each of its periods. Identical neighbors are joined. A period with a day of
   employment has exactly one record, unless a break begins on its first day, and no other has any.
-  A rehire's record may cover the later days of a break.
+  A rehire's record may cover the later days of a break. Here and in the report, a record's
+  department goes by its new name.
 - **Endings.** A record ends in a `termination` just when a break begins the next day, and in a
   `change` just when another record does. It's `ongoing` just when the employee stays on its terms
   for good.
@@ -168,6 +188,9 @@ For any entries, calendar and rule, they show that:
   one, what the old system paid, plus base pay and payments from go-live on, is the old pay plus
   what's unrecovered, to the cent. What's unrecovered is never negative, no period recovers more
   than its limit, and nobody's pay for a period is negative.
+- **Renaming changes nobody's pay.** Whatever the new names are, an employee's adjustments, arrears,
+  balance, settling and payments are the same. The old names that are found unused are just those
+  that no entry has as its department, in the order given.
 - **Saving.** Nothing is written unless every employee has converted.
 
 The main claims are in src/conversion.stet, src/settlement.stet and src/payments.stet, and
@@ -182,7 +205,9 @@ These are only tested:
   among `moved`, `joined`, `repeated`, `no_break` and `dropped`, `record_start`, which mistake in a
   history is named, the counts in the summary and the warnings, the warning for each employee with
   no record, and turning the values into rows. For going live, also who's in balances.csv, the
-  summary's totals, the warning, and that the rest of the run stays the same.
+  summary's totals, the warning, and that the rest of the run stays the same. For renaming, also
+  looking up each new name, the warnings, the report's old names, and that the four files of pay are
+  byte for byte the same.
 - **By examples and generated rows:** reading the export, including the times that decide which
   correction was entered last and their dates as written and in UTC, that each line is one entry,
   and naming every bad row.
@@ -192,7 +217,8 @@ These are only tested:
   or not at all. That they replace nothing is tested too, and test/large.py checks that only their
   owner can read them.
 - **By timing, in test/large.py:** that dates centuries apart take about as long as near ones,
-  and that going live takes at most about twice as long.
+  that going live takes at most about twice as long, and that renaming thousands of departments
+  takes about as long as renaming none.
 
 An export of 100,000 employees over 20 years (5 million rows) takes about 15 seconds and 1.7 GB.
 Going live adds about a quarter to that time if everyone has seven months of arrears. It adds more
