@@ -27,6 +27,10 @@ pub fn read(values: [Text]) -> Renames {
 pub fn Renames.name_for(self, department: Str) -> Str { @new_names.get(department) else department }
 
 pub fn Renames.apply(self, terms: Terms) -> Terms {
+  // The claims about records rest on this function, so it has its own.
+  claim result.pay == terms.pay and result.hours == terms.hours
+  claim result.department == (@new_names.get(terms.department) else terms.department)
+
   Terms { pay: terms.pay, hours: terms.hours, department: @name_for(terms.department) }
 }
 
