@@ -149,21 +149,31 @@ the amount is the sum of the two.
     E1,340.91,0.00
 
 ## What's proved and what's tested
-The proofs begin with the entries that were read, and end with the values that go into the rows.
-For any entries, calendar, rule and new names, they show that:
+An entry is a row of the export, once it's been read. It *stands* if no correction beats it. The
+proofs are about working out records, pay and losses from entries, and they share these gaps:
+
+- Reading the export and the options, handing them to the proved code, and putting all of its
+  answers into the files are only tested.
+- So are the formula for a year's pay and the number of periods in a year. A mistake in either
+  would change the old pay and the new alike, and the proofs wouldn't notice.
+- Both systems are assumed to pay as described above. What the old system paid is worked out from
+  `entered` and the cutoff, so a wrong cutoff can still pay someone twice or short.
+- It isn't proved that a run never crashes.
+
+For any entries, calendar, proration rule and new names, it's proved that:
 
 - **Employees.** Each is converted once, from all of their own entries and nobody else's.
 - **Corrections.** Of conflicting entries, the one entered last stands, and a tie goes to the later
   line. The days of employment, and each day's pay, hours and department, are just those that the
   standing entries give.
 - **Refusals.** A history is refused just when it hires someone who's employed, terminates someone
-  who isn't, lacks a term on the day of a hire, or has no hire row.
-- **Records** never overlap, and none covers the first day of a break, so none bridges or closes
-  one. Each begins on the first day of one of the calendar's periods, and has the terms of the first
-  day employed in each of its periods. Identical neighbors are joined. A period with a day of
-  employment has exactly one record, unless a break begins on its first day, and no other has any.
-  A rehire's record may cover the later days of a break. Here and in the report, a record's
-  department goes by its new name.
+  who isn't, lacks pay, hours or a department on the day of a hire, or has no hire row.
+- **Records** never overlap, and identical neighbors are joined. Each begins on the first day of a
+  period. It has the terms of the first day employed in each of its periods, with the department
+  under its new name. A period with a day of employment has exactly one record, unless a break
+  begins on its first day. Other periods have none.
+- **Breaks.** No record covers the first day of a break, so no break disappears. A rehire's record
+  may cover its later days.
 - **Endings.** A record ends in a `termination` just when a break begins the next day, and in a
   `change` just when another record does. It's `ongoing` just when the employee stays on its terms
   for good.
@@ -172,10 +182,11 @@ For any entries, calendar, rule and new names, they show that:
   period has two adjustments, and each one's `base_pay`, `old_pay` and `has_record` are true.
 - **The report** has each entry that lost to a correction, each other change whose date and value no
   record shows, and each void that withdraws nothing. It has nothing else, and no line twice.
-  So every entry shows in a record, has a row in the report, or is the winner named in one.
-  `superseded`, `unordered`, `tie`, `duplicate` and `unused_void` are used rightly, with the true
-  winner. A loss is `superseded` only if the winner has the later time, or where either has a date
-  alone, the later date, both as written and in UTC.
+  So every entry shows in a record, has a row in the report, or is the winner named in one. A record
+  shows a department by its new name.
+- **Kinds of loss.** `superseded`, `unordered`, `tie`, `duplicate` and `unused_void` are used
+  rightly, with the true winner. A loss is `superseded` only if the winner was entered later. If
+  either has a date alone, that means on a later date, both as written and in UTC.
 - **What was paid.** Going live settles each employee once, from their own entries. What was paid
   follows just the entries that stood at the cutoff, under the assumptions above. The arrears are
   just the periods before go-live in which that isn't the old pay, once each and in order, and the
@@ -184,19 +195,19 @@ For any entries, calendar, rule and new names, they show that:
   period. In a recovery, each period of the first year gives its limit or all that's left, and no
   later one gives anything. The payments are just the periods from go-live on with an adjustment or
   a settlement, once each and in order, and each one's amounts and `has_record` are true.
-- **Nobody is paid twice or short.** Up to the end of the first year's last period, or of any later
-  one, what the old system paid, plus base pay and payments from go-live on, is the old pay plus
-  what's unrecovered, to the cent. What's unrecovered is never negative, no period recovers more
-  than its limit, and nobody's pay for a period is negative.
+- **Nobody is paid twice or short.** Add what the old system paid to the base pay and payments from
+  go-live on. At the end of the first year, and of every later period, that comes to the old pay
+  plus what's unrecovered, to the cent. What's unrecovered is never negative, no period recovers
+  more than its limit, and nobody's pay for a period is negative.
 - **Renaming changes nobody's pay.** Whatever the new names are, an employee's adjustments, arrears,
-  balance, settling and payments are the same. The old names that are found unused are just those
-  that no entry has as its department, in the order given.
-- **Saving.** Nothing is written unless every employee has converted.
+  balance, settling and payments are the same. An OLD counts as unused just when no entry has it as
+  its department.
+- **Saving.** One refused history fails the whole conversion, and a failed conversion writes
+  nothing. That a bad row fails it too is only tested.
 
 The main claims are in src/conversion.stet, src/settlement.stet and src/payments.stet, and
-src/timeline.stet says what the entries mean. They take it that both systems pay as described above,
-and don't show that a run never panics. They rely on each entry having its own line number, which is
-checked on every run.
+src/timeline.stet says what the entries mean. They rely on each entry having its own line number,
+which is checked on every run.
 
 These are only tested:
 
@@ -206,13 +217,13 @@ These are only tested:
   history is named, the counts in the summary and the warnings, the warning for each employee with
   no record, and turning the values into rows. For going live, also who's in balances.csv, the
   summary's totals, the warning, and that the rest of the run stays the same. For renaming, also
-  looking up each new name, the warnings, the report's old names, and that the four files of pay are
-  byte for byte the same.
+  the warnings, the report's old names, and that the four files of pay are byte for byte the same.
 - **By examples and generated rows:** reading the export, including the times that decide which
   correction was entered last and their dates as written and in UTC, that each line is one entry,
   and naming every bad row.
-- **By examples:** the options and their defaults, the next date that's offered for go-live, the exit
-  codes, the report's notes, and keeping formulas out of it.
+- **By examples:** the options and their defaults, the order of the warnings about `--rename`, the
+  next date that's offered for go-live, the exit codes, the report's notes, and keeping formulas out
+  of it.
 - **By simulated crashes, disk failures and simultaneous runs:** that the files appear all together
   or not at all. That they replace nothing is tested too, and test/large.py checks that only their
   owner can read them.
