@@ -240,6 +240,32 @@ test "every bad row is named, and nothing is written" with scenarios {
   })
 }
 
+test "a salary with a dot between thousands is named, and nothing is written" with scenarios {
+  with_export(header + on_payroll("A", each("52.000/year", "52.125/year")), () => {
+    expect run_command(monthly) == CommandResult {
+      exit_code: 1,
+      stderr: "payperiods: line 3: a salary must be like 52000/year, so leave out thousands separators\n",
+    }
+
+    expect read_file("out/records.csv") is none
+  })
+}
+
+test "other pay may have zeros after its cents" with scenarios {
+  export = header + on_payroll("A", "52000.000/year") + """
+    A,pay,2026-02-01,52000.0000/year,2026-01-20
+    A,pay,2026-03-01,21.500/hour,2026-02-20
+    """
+  with_export(export, () => {
+    expect run_command(monthly)
+      == CommandResult { stdout: "1 employee: 2 records, 0 adjustments, 1 loss reported\n" }
+    expect saved("records.csv") == [
+      "A,2026-01-01,2026-02-28,change,52000.00,year,40.00,Parts,4333.33",
+      "A,2026-03-01,,ongoing,21.5000,hour,40.00,Parts,3726.67",
+    ]
+  })
+}
+
 test "each line with a ditto mark is named, and nothing is written" with scenarios {
   export = header + hired("2026-01-01", "36000/year") + changes([
     ("department", "2026-02-01", "\""),
