@@ -79,6 +79,47 @@ test "a bad amount is named with its rule, and a termination takes no value" {
     ]
 }
 
+// Returns none if the row is bad.
+fn pay_in(value: Str) -> Pay? {
+  entries = read(header + "7,pay,2026-01-05,\"{value}\",2026-01-02") catch _ { return none }
+  :pay(pay) = entries[0].change else panic("it's a pay row")
+  pay
+}
+
+type Digits = Int where 1 <= it <= 99_999
+type Zeros = Int where 0 <= it <= 6
+
+// Real salaries are round, so these end in zeros.
+test "a salary is read as it was meant, or is refused if its thousands are set apart" (
+  digits: Digits,
+  zeros: Zeros,
+) {
+  whole = digits * Int(10).pow(zeros)
+  (lead, separator) = (each("", "+", "0"), each(".", ",", " ", "\u{a0}", "'"))
+  cents = each("", ".00", ".0000")
+  expect pay_in("{lead}{whole}{cents}/year") == :yearly(terms.Money.units(whole * 100))
+  if whole >= 1000 {
+    grouped = "{lead}{whole.with_commas().replace(",", separator)}"
+    expect pay_in("{grouped}{cents}/year") is none
+    expect pay_in("{grouped},00/year") is none
+  }
+}
+
+test "three decimals are refused just in a salary below 1000" {
+  for whole in 0..=1100 {
+    for decimals in ["", "5", "50", "500", "5000", "50000"] {
+      cents = whole * 100 + if decimals == "" { 0 } else { 50 }
+      amount = "{whole}.{decimals}"
+      expect pay_in("{amount}/hour") == :hourly(terms.Rate.units(cents * 100))
+      if whole < 1000 and decimals == "500" {
+        expect pay_in("{amount}/year") is none
+      } else {
+        expect pay_in("{amount}/year") == :yearly(terms.Money.units(cents))
+      }
+    }
+  }
+}
+
 test "a time of entry has several spellings" {
   text = each("1970-01-01 01:30", "1970-01-01T01:30:00", "1970-01-01T03:30:00+02:00")
   expect read_entered(text)
