@@ -22,6 +22,7 @@ None.
 11. No period recovers more than its limit, and nobody's pay for a period is negative.
 12. Renaming changes nobody's pay. adjustments.csv and the three files of `--go-live` are byte for
     byte the same as without it.
+13. A salary with a dot between thousands is always refused.
 
 ## Other rules
 - One mistake in the export stops the whole run. Bad rows are all named first, and once there are
@@ -46,6 +47,8 @@ None.
   other is taken literally: a termination on 2999-12-31 ends a record on that day.
 - A salary has up to two decimals and is at most 100 billion. An hourly rate has up to four and is
   at most 10 million. Hours have up to two and are at most 168. None is negative or gets rounded.
+  Further decimals may be zeros, as in `52000.0000/year`, unless that makes three in a salary below
+  1000. So `0.000/year` is refused too.
 - Holidays count as workdays.
 - The only proration rules are those that the options give. A fixed daily rate, such as 1/260 of a
   year, and a 27th payday aren't supported.

@@ -41,6 +41,10 @@ that line, such as one with a ditto mark, is a bad row.
 | `value` | Pay such as `52000/year` or `21.50/hour`, weekly hours, or a department. It's empty for a hire or a termination. |
 | `entered` | When the row was entered: `2026-01-31`, `2026-01-31 14:05:00` or an RFC 3339 timestamp |
 
+Write pay without thousands separators. A salary below 1000 with exactly three digits after the
+point, such as `52.000/year`, is a bad row. An hourly rate may really have three decimals, so a dot
+between its thousands isn't caught: `21.500/hour` is read as 21.50.
+
 A correction is another row with the same employee, field and effective date, and the one entered
 last wins. The value `(void)` withdraws an entry, so to correct a date, void the old and add the new.
 `(void)` may be written in any mix of upper and lower case, and the report shows it in lower case.

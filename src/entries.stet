@@ -117,6 +117,14 @@ table value_rule(field: Field) -> Str {
   :department           => "the department is blank"
 }
 
+fn value_mistake(field: Field, value: Str) -> Text {
+  if field is :pay and terms.has_thousands_dot(value) {
+    "a salary must be like 52000/year, so leave out thousands separators"
+  } else {
+    value_rule(field)
+  }
+}
+
 fn Row.entry(self, line: Int) -> Entry {
   if @employee.is_empty() { fail Problem { line, message: "the employee is blank" } }
   field = Field.from_name(@field)
@@ -127,7 +135,8 @@ fn Row.entry(self, line: Int) -> Entry {
     message: "effective must be a date like 2026-01-31, in years 1 to 9998",
   }
 
-  change = read_change(field, @value) else fail Problem { line, message: value_rule(field) }
+  change = read_change(field, @value)
+    else fail Problem { line, message: value_mistake(field, @value) }
   entered = read_entered(@entered)
     else fail Problem { line, message: "entered must be like 2026-01-31 or 2026-01-31 14:05:00" }
 
