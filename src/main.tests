@@ -360,6 +360,11 @@ const corrected_raise = """
 
 const unrecovered_warning = "payperiods: warning: 1 employee still owes an overpayment after a year (see unrecovered in balances.csv)\n"
 
+fn guess_warning(line: Int) -> Text {
+  "payperiods: warning: line {line}: what the old system paid this employee is a guess, "
+    + "so check their balance against what was really paid\n"
+}
+
 test "a correction after the last payroll is back pay" with scenarios {
   with_export(header + on_payroll("E1", "36000/year") + corrected_raise, () => {
     expect run_command(june) == CommandResult {
@@ -447,6 +452,44 @@ test "the earlier entries needn't make sense by themselves" with scenarios {
     expect run_command(june) == CommandResult {
       stdout: "2 employees: 3 records, 0 adjustments, 0 losses reported\n"
         + "go-live 2026-06-01: 5 payments, 3000.00 back pay, 1000.00 recovered, 0.00 unrecovered\n",
+      stderr: guess_warning(2) + guess_warning(6),
+    }
+  })
+}
+
+test "back pay for days that had no hours at the cutoff gets a warning" with scenarios {
+  export = header + on_payroll("A", "36000/year").replace("40,2025-12-15", "40,2026-06-02")
+  with_export(export, () => {
+    expect run_command(june) == CommandResult {
+      stdout: "1 employee: 1 record, 0 adjustments, 0 losses reported\n"
+        + "go-live 2026-06-01: 1 payment, 15000.00 back pay, 0.00 recovered, 0.00 unrecovered\n",
+      stderr: guess_warning(2),
+    }
+  })
+}
+
+test "so does back pay that comes of ignoring a hire" with scenarios {
+  export = header + on_payroll("B", "36000/year") + on_payroll("A", "36000/year") + """
+    A,termination,2026-02-10,,2026-02-10
+    A,hire,2026-02-10,,2026-02-10
+    A,termination,2026-02-10,(void),2026-06-02
+    A,termination,2026-02-09,,2026-06-02
+    """
+  with_export(export, () => {
+    expect run_command(june) == CommandResult {
+      stdout: "2 employees: 2 records, 0 adjustments, 3 losses reported\n"
+        + "go-live 2026-06-01: 1 payment, 10950.00 back pay, 0.00 recovered, 0.00 unrecovered\n",
+      stderr: guess_warning(6),
+    }
+  })
+}
+
+test "a starter whose rows are all late gets back pay, and no warning" with scenarios {
+  export = header + on_payroll("A", "36000/year", "2026-05-01").replace("2025-12-15", "2026-06-02")
+  with_export(export, () => {
+    expect run_command(june) == CommandResult {
+      stdout: "1 employee: 1 record, 0 adjustments, 0 losses reported\n"
+        + "go-live 2026-06-01: 1 payment, 3000.00 back pay, 0.00 recovered, 0.00 unrecovered\n",
     }
   })
 }
