@@ -358,9 +358,13 @@ fn Model.report_rows(self) -> List<Text> {
 type PeriodNumber = Int where 0 <= it <= 46
 data Switch { period: PeriodNumber, cutoff: Entered, percent: Percent }
 
+fn Model.without_late_lines(self, cutoff: Entered) -> Model {
+  Model(@lines.filter(line => line.entered.hour < cutoff.hour), @frequency, @rule)
+}
+
 // What the old system knew at the cutoff, without the hires and terminations that it ignores.
 fn Model.at_cutoff(self, cutoff: Entered) -> Model {
-  known = Model(@lines.filter(line => line.entered.hour < cutoff.hour), @frequency, @rule)
+  known = @without_late_lines(cutoff)
   var in_effect = List<Line>(), employed = false
   for line in known.in_effect.sorted_by(line => (line.day, line.value is :termination)) {
     if line.value is :hire | :termination {
@@ -374,6 +378,17 @@ fn Model.at_cutoff(self, cutoff: Entered) -> Model {
   Model { ..known, in_effect }
 }
 
+// Whether it took an assumption to say what the old system paid before this day.
+fn Model.needs_guess(self, cutoff: Entered, first_day: Int) -> Bool {
+  (stood, used) = (@without_late_lines(cutoff), @at_cutoff(cutoff))
+  for day in 0..first_day {
+    lacks_terms = used.value_on(day, "pay") is none or used.value_on(day, "hours") is none
+    if used.is_employed(day) and lacks_terms { return true }
+  }
+
+  stood.in_effect.any(line => line.day < first_day and not used.in_effect.has(line))
+}
+
 data Settled {
   payments: List<Text> = [],
   arrears: List<Text> = [],
@@ -382,6 +397,7 @@ data Settled {
   recovered: Int = 0,
   unrecovered: Int = 0,
   debtors: Int = 0,
+  guessed: List<Int> = [],
 }
 
 fn Settled.add(edit self, model: Model, switch: Switch, first_day: Int) {
@@ -424,13 +440,14 @@ fn Settled.add(edit self, model: Model, switch: Switch, first_day: Int) {
 
   if is_in_arrears {
     @balances.push("{model.lines[0].employee},{money(balance)},{money(left)}")
+    if model.needs_guess(switch.cutoff, first_day) { @guessed.push(model.lines[0].number) }
   }
 
   @unrecovered += left
   if left > 0 { @debtors += 1 }
 }
 
-// Going live adds three files, a line and perhaps a warning to the plain run, and changes no more.
+// Going live adds three files, a line and perhaps warnings to the plain run, and changes no more.
 fn check_going_live(
   export: Str,
   models: [Model],
@@ -465,7 +482,12 @@ fn check_going_live(
     expect warnings.pop() is some(last) and last.starts_with("{expected.debtors} employee")
   }
 
-  expect warnings == plain.warnings()
+  guesses = expected.guessed.sorted().map(number => {
+    "line {number}: what the old system paid this employee is a guess, "
+      + "so check their balance against what was really paid"
+  })
+
+  expect warnings == plain.warnings() + guesses
 }
 
 // If some employees have to be refused, this checks that they are, and goes on with the others.
@@ -653,6 +675,21 @@ test "it matches for every choice of late lines in a history with two breaks" {
   var lines = Person { drafts: [], lengths: [3, 8, 0, 12, 9] }.lines()
   for edit line in lines { line.entered = each(:first, :third) }
   check(lines, :weekly, by_workdays, Switch { period: 6, cutoff: :second, percent: 2 })
+}
+
+test "it matches for every choice of late lines that fall just before go-live, on it or after it" {
+  set_time_limit(120s)
+
+  // The first spell is paid late, so that there's a balance whatever else is late.
+  var lines = Person { drafts: [], lengths: [0, 2] }.lines()
+  lines = lines.map(line => Line { ..line, entered: :third })
+  day = each(6, 7, 8)
+  values: List<Value> = [:hire, :wage, :part_time, :termination]
+  for value in values {
+    lines.push(Line { employee: "7", day, value, entered: each(:first, :third) })
+  }
+
+  check(lines, :weekly, by_workdays, Switch { period: 1, cutoff: :second, percent: 2 })
 }
 
 test "it matches for every calendar and rounding, when a late cut is recovered slowly or fast" {
