@@ -121,6 +121,12 @@ With `--go-live 2026-06-01`, the example's summary gains a second line:
   employed or a termination of someone who isn't is ignored, and a day earns nothing until both pay
   and hours have been given.
 
+That last assumption is a guess, and if the old system did pay for those days, they're paid twice.
+So an employee in balances.csv gets a warning if, among the entries that stood at the cutoff, a hire
+or a termination dated before go-live is ignored, or a day of employment before go-live lacks pay or
+hours. It names their first line. Check their balance against what was really paid. A starter whose
+rows are all late gets no warning.
+
 A date alone in `entered` can't be placed within the cutoff's day. It counts as midnight UTC, so it's
 late if the cutoff is `2026-06-01`, and isn't if the cutoff is `2026-06-01 14:00`. Check such entries.
 

@@ -3,7 +3,7 @@ import time { Timestamp }
 import ./calendar { Calendar, Day, Period }
 import ./corrections { stands }
 import ./entries { Entry, have_own_lines }
-import ./history { History }
+import ./history { AsPaid, History }
 import ./proration { Rule, rate_on, yearly_micros_on }
 import ./terms { Money }
 
@@ -22,11 +22,11 @@ pub spec fn standing_at(cutoff: Timestamp, all: [Entry]) -> [Entry] {
 }
 
 // The history that the old system's last payroll went by. Takes all of one employee's entries.
-pub fn paid_history(all: [Entry], cutoff: Timestamp) -> History {
+pub fn paid_history(all: [Entry], cutoff: Timestamp) -> AsPaid {
   proved require have_own_lines(all), every entry in all { entry.employee == all[0].employee }
-  claim result.follows_for_pay(standing_at(cutoff, all))
+  claim result.history.follows_for_pay(standing_at(cutoff, all))
 
-  History.as_paid(corrections.resolve(all.filter(entry => entry.entered.instant < cutoff)).standing)
+  history.as_paid(corrections.resolve(all.filter(entry => entry.entered.instant < cutoff)).standing)
 }
 
 // Whether every column of its row is true, and the row is called for.

@@ -1,4 +1,4 @@
-// What a run with --go-live adds: three files, a line of the summary and a warning.
+// What a run with --go-live adds: three files, a line of the summary and its warnings.
 import ./calendar { date }
 import ./conversion { Conversion }
 import ./entries { Entry, have_own_lines }
@@ -17,11 +17,12 @@ pub type Handover {
   recovered: i128 = 0,
   unrecovered: i128 = 0,
   employees_unrecovered: Int = 0,
+  guessed_lines: List<Int> = [],  // The first line of each employee whose balance rests on a guess.
 }
 
 pub fn Handover.new(take go_live: GoLive) -> Handover { Handover { go_live } }
 
-// `own` has the entries that were converted.
+// `own` has the entries that were converted, in the order of their lines.
 pub fn Handover.add(edit self, converted: Conversion, own: [Entry]) {
   proved require have_own_lines(own), every entry in own { entry.employee == converted.employee }
   proved require converted.resolved.settles(own), @go_live.schedule == converted.schedule
@@ -31,6 +32,7 @@ pub fn Handover.add(edit self, converted: Conversion, own: [Entry]) {
   if settled.arrears.is_empty() { return }
   @arrears.add_arrears(converted.employee, settled.arrears)
   @balances.add_balance(converted.employee, settled)
+  if settled.is_guessed { @guessed_lines.push(own[0].line) }
   for amount in settled.amounts {
     if amount > 0 { @back_pay += amount.units } else { @recovered -= amount.units }
   }
@@ -47,10 +49,21 @@ pub fn Handover.summary(self) -> Text {
     + "{total_text(@recovered)} recovered, {total_text(@unrecovered)} unrecovered"
 }
 
-pub fn Handover.warning(self) -> Text? {
-  if @employees_unrecovered == 0 { return none }
-  count = @employees_unrecovered.with_noun("employee still owes", "employees still owe")
-  "{count} an overpayment after a year (see unrecovered in balances.csv)"
+pub fn Handover.warnings(self) -> List<Text> {
+  var warnings = List<Text>()
+  for line in @guessed_lines.sorted() {
+    warnings.push(
+      "line {line}: what the old system paid this employee is a guess, "
+        + "so check their balance against what was really paid"
+    )
+  }
+
+  if @employees_unrecovered > 0 {
+    count = @employees_unrecovered.with_noun("employee still owes", "employees still owe")
+    warnings.push("{count} an overpayment after a year (see unrecovered in balances.csv)")
+  }
+
+  warnings
 }
 
 // Each file's name and contents.

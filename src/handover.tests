@@ -13,7 +13,7 @@ test "someone who was paid rightly is in none of the files" {
   handover.add_rows(hired("2026-01-12", "36000/year"))
   expect handover.summary()
     == "go-live 2026-06-01: 0 payments, 0.00 back pay, 0.00 recovered, 0.00 unrecovered"
-  expect handover.warning() is none
+  expect handover.warnings() == []
   expect handover.into_files() == [
     ("payments.csv", "employee,period_start,period_end,adjustment,settlement,amount,has_record\n"),
     ("arrears.csv", "employee,period_start,period_end,paid,old_pay,difference\n"),
@@ -31,8 +31,8 @@ test "a late termination is recovered from what's earned after it, and the rest 
   )
   expect handover.summary()
     == "go-live 2026-06-01: 1 payment, 0.00 back pay, 157.14 recovered, 2842.86 unrecovered"
-  expect handover.warning()
-    == "1 employee still owes an overpayment after a year (see unrecovered in balances.csv)"
+  expect handover.warnings()
+    == ["1 employee still owes an overpayment after a year (see unrecovered in balances.csv)"]
   expect handover.into_files().map(file => file.1.lines()[1..].join(" ")) == [
     "7,2027-05-01,2027-05-31,-1428.57,-157.14,-1585.71,yes",
     "7,2026-05-01,2026-05-31,3000.00,0.00,-3000.00",

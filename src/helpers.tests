@@ -37,7 +37,7 @@ pub fn changes(cells: [(Str, Str, Str)]) -> Text {
 pub fn history_of(text: Str) -> History { History.new(corrections.resolve(rows(text)).standing) }
 
 pub fn paid_history_of(text: Str) -> History {
-  History.as_paid(corrections.resolve(rows(text)).standing)
+  history.as_paid(corrections.resolve(rows(text)).standing).history
 }
 
 // The cutoff is the start of that day.

@@ -101,8 +101,8 @@ pub fn History.new(standing: [Entry]) -> History {
     fail missing_terms(events, first)
   }
 
-  (spells, mistake) = spells_of(events)
-  if mistake is some(problem) { fail problem }
+  (spells, ignored) = spells_of(events)
+  if ignored is some(event) { fail out_of_turn(event) }
 
   // Without this, a mistyped employee would pass for someone whose hire was withdrawn.
   if standing.first() is some(entry) and not standing.any(each => each.change.field() == :hire) {
@@ -120,17 +120,27 @@ pub fn History.new(standing: [Entry]) -> History {
   History { spells, stages }
 }
 
+// `first_guess` is the first day on which a hire or a termination is ignored, or someone is
+// employed without pay or hours. It's `no_end` if there's no such day.
+pub data AsPaid { history: History, first_guess: Day }
+
 // What the old system went by when it had only these entries. They needn't make sense by
 // themselves, so nothing is refused, and someone may be employed before they have terms.
-pub fn History.as_paid(standing: [Entry]) -> History {
+pub fn as_paid(standing: [Entry]) -> AsPaid {
   proved require have_no_conflicts(standing)
   proved require every entry in standing { entry.employee == standing[0].employee }
-  claim result.follows_for_pay(standing)
+  claim result.history.follows_for_pay(standing)
 
   events = in_date_order(standing)
   proof order_is_ignored(events, standing)
-  (spells, _) = spells_of(events)
-  History { spells, stages: stages_of(events, needs_department: false) }
+  (spells, ignored) = spells_of(events)
+  stages = stages_of(events, needs_department: false)
+  var first_guess: Day = ignored?.effective else no_end
+  if spells.first() is some(spell) and (stages.is_empty() or stages[0].first > spell.first) {
+    first_guess = min(first_guess, spell.first)
+  }
+
+  AsPaid { history: History { spells, stages }, first_guess }
 }
 
 // On one day a hire sorts before a termination, so that a spell can be a single day.
@@ -138,8 +148,8 @@ fn in_date_order(standing: [Entry]) -> List<Entry> {
   standing.sorted_by(entry => (entry.effective, Int(entry.change.field())))
 }
 
-// Ignores each hire or termination that's out of turn, and returns the first such mistake too.
-fn spells_of(events: [Entry]) -> (List<Spell>, Problem?) {
+// Ignores each hire or termination that's out of turn, and returns the first of those too.
+fn spells_of(events: [Entry]) -> (List<Spell>, Entry?) {
   proved require is_chronological(events)
   claim (result.1 is not none) == any event in events { is_out_of_turn(events, event) }
   claim have_breaks_between(result.0) and are_spells_of(result.0, events)
@@ -150,9 +160,9 @@ fn spells_of(events: [Entry]) -> (List<Spell>, Problem?) {
       and first.effective == result.0[0].first
   }
 
-  var spells = List<Spell>(), mistake: Problem? = none
+  var spells = List<Spell>(), ignored: Entry? = none
   for at, event in events {
-    invariant mistake is not none
+    invariant ignored is not none
       or match events[..at].first_where(done => done.change is :hire | :termination) {
         some(first) =>
           first.change is :hire and spells.size > 0 and first.effective == spells[0].first
@@ -160,15 +170,14 @@ fn spells_of(events: [Entry]) -> (List<Spell>, Problem?) {
       }
 
     invariant have_breaks_between(spells) and are_spells_of(spells, events[..at])
-    invariant (mistake is not none) == any done in events[..at] { is_out_of_turn(events, done) }
+    invariant (ignored is not none) == any done in events[..at] { is_out_of_turn(events, done) }
 
     proof effect_of_event(events, at)
     day = event.effective
     latest = spells.last()
     if event.change is :hire {
       if latest?.last == no_end {
-        mistake = mistake
-          else Problem { line: event.line, message: "this hire is of someone who's still employed" }
+        ignored = ignored else event
       } else if latest is some(spell) and day <= spell.last + 1 {
         spells[spells.size - 1].last = no_end  // No day was missed, so there's no break.
       } else {
@@ -176,17 +185,14 @@ fn spells_of(events: [Entry]) -> (List<Spell>, Problem?) {
       }
     } else if event.change is :termination {
       if latest?.last != no_end {
-        mistake = mistake else Problem {
-          line: event.line,
-          message: "this termination is of someone who isn't employed",
-        }
+        ignored = ignored else event
       } else {
         spells[spells.size - 1].last = day
       }
     }
   }
 
-  (spells, mistake)
+  (spells, ignored)
 }
 
 // Begins a stage at each change, from the time that all three terms are known. If no department is
@@ -235,6 +241,16 @@ fn stages_of(events: [Entry], needs_department: Bool) -> List<Stage> {
   }
 
   stages
+}
+
+fn out_of_turn(event: Entry) -> Problem {
+  message = if event.change is :hire {
+    "this hire is of someone who's still employed"
+  } else {
+    "this termination is of someone who isn't employed"
+  }
+
+  Problem { line: event.line, message }
 }
 
 fn missing_terms(events: [Entry], hire: Entry) -> Problem {

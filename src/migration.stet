@@ -182,7 +182,7 @@ pub fn Migration.warnings(self) -> List<Text> {
     warnings.push("line {line}: this employee has no record (see report.csv)")
   }
 
-  if @handover?.warning() is some(warning) { warnings.push(warning) }
+  if @handover is some(handover) { warnings.append(handover.warnings()) }
   warnings
 }
 

@@ -6,7 +6,7 @@ import ./calendar { Day, Period }
 import ./conversion { Conversion }
 import ./entries { Entry, have_own_lines }
 import ./go_live { GoLive, Percent }
-import ./history { History }
+import ./history { AsPaid, History }
 import ./proration
 import ./terms { Money }
 import ./timeline { holds_on, is_employed_on }
@@ -15,6 +15,7 @@ import ./timeline { holds_on, is_employed_on }
 // recovery.
 pub data Settlement {
   paid: History,
+  is_guessed: Bool,  // Whether `paid` rests on a guess about a day before go-live.
   arrears: List<Arrear>,
   balance: Money,
   amounts: List<Money>,
@@ -111,7 +112,7 @@ pub fn settle(converted: Conversion, all: [Entry], go_live: GoLive) -> Settlemen
     result.arrears.is_empty()
   }
 
-  paid = arrears.paid_history(all, go_live.cutoff)
+  AsPaid { history: paid, first_guess } = arrears.paid_history(all, go_live.cutoff)
   found = arrears.find(paid, converted.history, converted.schedule, converted.rule, go_live.day)
   prove if every entry in all { entry.entered.instant < go_live.cutoff } { found.is_empty() } by {
     known = standing_at(go_live.cutoff, all)
@@ -130,7 +131,14 @@ pub fn settle(converted: Conversion, all: [Entry], go_live: GoLive) -> Settlemen
 
   balance = found.sum(one => one.difference())
   (amounts, unrecovered) = spread(balance, converted, go_live)
-  Settlement { paid, arrears: found, balance, amounts, unrecovered }
+  Settlement {
+    paid,
+    is_guessed: first_guess < go_live.day,
+    arrears: found,
+    balance,
+    amounts,
+    unrecovered,
+  }
 }
 
 // Whatever the new names are, the arrears, the balance and its settling are the same.
