@@ -365,6 +365,11 @@ fn guess_warning(line: Int) -> Text {
     + "so check their balance against what was really paid\n"
 }
 
+fn cutoff_warning(line: Int, verb: Str) -> Text {
+  "payperiods: warning: line {line}: this entry shares a date with the cutoff and {verb} "
+    + "counted as late, so check it against the last payroll\n"
+}
+
 test "a correction after the last payroll is back pay" with scenarios {
   with_export(header + on_payroll("E1", "36000/year") + corrected_raise, () => {
     expect run_command(june) == CommandResult {
@@ -398,7 +403,7 @@ test "a leaver gets back pay, and what a leaver owes is unrecovered" with scenar
     expect run_command(june) == CommandResult {
       stdout: "2 employees: 3 records, 0 adjustments, 0 losses reported\n"
         + "go-live 2026-06-01: 1 payment, 250.00 back pay, 0.00 recovered, 3000.00 unrecovered\n",
-      stderr: unrecovered_warning,
+      stderr: cutoff_warning(12, "was") + unrecovered_warning,
     }
 
     expect saved("payments.csv") == ["E2,2026-06-01,2026-06-30,0.00,250.00,250.00,no"]
@@ -494,12 +499,38 @@ test "a starter whose rows are all late gets back pay, and no warning" with scen
   })
 }
 
+test "an entry on the cutoff's day gets a warning that says if it was late" with scenarios {
+  (entered, cutoff, verb, totals) = each(
+    ("2026-05-29", " --cutoff 2026-05-29", "was", "1 payment, 5000.00"),
+    ("2026-05-29", " --cutoff '2026-05-29 14:00'", "was not", "0 payments, 0.00"),
+    ("2026-05-31T17:30:00-07:00", "", "was", "1 payment, 5000.00"),
+    ("2026-06-01T08:00:00+10:00", "", "was not", "0 payments, 0.00"),
+  )
+  export = header + on_payroll("A", "36000/year") + "A,pay,2026-01-01,48000/year,{entered}\n"
+  with_export(export, () => {
+    expect run_command(june + cutoff) == CommandResult {
+      stdout: "1 employee: 1 record, 0 adjustments, 1 loss reported\n"
+        + "go-live 2026-06-01: {totals} back pay, 0.00 recovered, 0.00 unrecovered\n",
+      stderr: cutoff_warning(6, verb),
+    }
+  })
+}
+
 test "the warning about what's unrecovered comes after the others" with scenarios {
   export = header + on_payroll("E1", "36000/year") + "E1,hire,2026-01-01,(void),2026-06-01\n"
   with_export(export, () => {
     expect run_command(june).stderr
       == "payperiods: warning: line 2: this employee has no record (see report.csv)\n"
+        + cutoff_warning(6, "was")
         + unrecovered_warning
+  })
+}
+
+test "guesses come before entries on the cutoff's day, each in the order of lines" with scenarios {
+  rows = on_payroll("B", "36000/year") + on_payroll("A", "36000/year")
+  with_export(header + rows.replace("40,2025-12-15", "40,2026-06-01"), () => {
+    expect run_command(june).stderr
+      == guess_warning(2) + guess_warning(6) + cutoff_warning(4, "was") + cutoff_warning(8, "was")
   })
 }
 
