@@ -389,6 +389,19 @@ fn Model.needs_guess(self, cutoff: Entered, first_day: Int) -> Bool {
   stood.in_effect.any(line => line.day < first_day and not used.in_effect.has(line))
 }
 
+// Its dates, as written and in UTC.
+fn Entered.dates(self) -> List<Text> {
+  if @time_on == "" { [@text] } else { @time_on.words().map(date => "{date}") }
+}
+
+fn Line.cutoff_warning(self, cutoff: Entered, first_day: Int) -> Text? {
+  if @day >= first_day or (@entered.time_on != "" and cutoff.time_on != "") { return none }
+  if not @entered.dates().any(date => cutoff.dates().has(date)) { return none }
+  verb = if @entered.hour >= cutoff.hour { "was" } else { "was not" }
+  "line {@number}: this entry shares a date with the cutoff and {verb} counted as late, "
+    + "so check it against the last payroll"
+}
+
 data Settled {
   payments: List<Text> = [],
   arrears: List<Text> = [],
@@ -487,7 +500,9 @@ fn check_going_live(
       + "so check their balance against what was really paid"
   })
 
-  expect warnings == plain.warnings() + guesses
+  lines = models.flat_map(model => model.lines).sorted_by(line => line.number)
+  near_cutoff = lines.filter_map(line => line.cutoff_warning(switch.cutoff, first_day))
+  expect warnings == plain.warnings() + guesses + near_cutoff
 }
 
 // If some employees have to be refused, this checks that they are, and goes on with the others.
@@ -690,6 +705,18 @@ test "it matches for every choice of late lines that fall just before go-live, o
   }
 
   check(lines, :weekly, by_workdays, Switch { period: 1, cutoff: :second, percent: 2 })
+}
+
+test "it matches for every cutoff and time of entry, of a change or a void around go-live" {
+  set_time_limit(120s)
+  var lines = Person { drafts: [], lengths: [0] }.lines()
+  entered = each(Entered.all)
+  for day in [6, 7] {
+    raise = Line { employee: "7", day, value: :wage, entered }
+    lines.extend([raise, Line { ..raise, is_void: true }, Line { ..raise, value: :sales }])
+  }
+
+  check(lines, :weekly, by_workdays, Switch { period: 1, cutoff: each(Entered.all), percent: 2 })
 }
 
 test "it matches for every calendar and rounding, when a late cut is recovered slowly or fast" {
