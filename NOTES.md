@@ -23,9 +23,9 @@ None.
 12. Renaming changes nobody's pay. adjustments.csv and the three files of `--go-live` are byte for
     byte the same as without it.
 13. A salary with a dot between thousands is always refused.
-14. Whenever a balance rests on an ignored hire or termination, or on a day of employment that
-    lacked pay or hours at the cutoff, a warning names the line to check. These warnings change no
-    file and no total.
+14. Whenever a balance rests on an ignored hire or termination, on a day of employment that lacked
+    pay or hours at the cutoff, or on counting a date alone as midnight on the cutoff's day, a
+    warning names the line to check. These warnings change no file and no total.
 
 ## Other rules
 - One mistake in the export stops the whole run. Bad rows are all named first, and once there are
@@ -67,12 +67,16 @@ None.
   counts them, and the run still succeeds.
 - After those, each employee who ends up with no record gets a warning that names their first line,
   in the order of those lines.
-- The warning that counts the employees with something unrecovered comes last.
+- Then come the warnings about guessed balances, and then those about entries on the cutoff's day,
+  each in the order of their lines. The one that counts the employees with something unrecovered
+  comes last.
 - The cutoff may be any time before or after go-live. As a date alone, it's midnight UTC.
 - In what the old system paid, a department is never needed, and even a salary waits for hours. If
   someone who's employed has a hire and a termination on one date, it's the hire that's ignored.
 - A guess gets its warning even if it made no difference to the balance, as when the day that lacks
   hours is a Sunday. Someone who isn't in balances.csv gets none.
+- An entry on the cutoff's day gets its warning even if it's a department, or its employee has no
+  balance.
 - Underpaid and overpaid periods are netted, so someone whose balance is 0.00 is still in arrears.csv
   and balances.csv, and has nothing to settle.
 - The year of recovery begins with the go-live period, and a break doesn't extend it.

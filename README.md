@@ -128,7 +128,10 @@ hours. It names their first line. Check their balance against what was really pa
 rows are all late gets no warning.
 
 A date alone in `entered` can't be placed within the cutoff's day. It counts as midnight UTC, so it's
-late if the cutoff is `2026-06-01`, and isn't if the cutoff is `2026-06-01 14:00`. Check such entries.
+late if the cutoff is `2026-06-01`, and isn't if the cutoff is `2026-06-01 14:00`. So an entry that's
+effective before go-live gets a warning if its `entered` shares a date with the cutoff, as written or
+in UTC, unless both have a time of day. That includes the default cutoff, voids and entries that
+lost. The warning names the line, and says whether it was counted as late. Check such entries.
 
 **An employee's balance** is their old pay less what was paid, over all the periods before go-live.
 

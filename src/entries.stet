@@ -25,6 +25,11 @@ const seconds_per_day = 86_400
 
 pub fn utc_day(instant: Timestamp) -> Int { instant.to_parts().0.floor_div(seconds_per_day) }
 
+// Whether they have the same date as written, or the same date in UTC.
+pub fn share_a_date(a: Entered, b: Entered) -> Bool {
+  a.written_day == b.written_day or utc_day(a.instant) == utc_day(b.instant)
+}
+
 pub data Entry {
   line: Int,
   employee: Text,

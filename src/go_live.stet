@@ -1,13 +1,13 @@
 // When the new software takes over, and how it recovers what was overpaid.
-import time { Timestamp }
 import ./calendar { Calendar, Day, EffectiveDay, Period, are_consecutive }
+import ./entries { Entered, Entry }
 
 pub type Percent = Int where 0 <= it <= 100
 
 pub type GoLive {
   pub readonly schedule: Calendar,
   pub readonly day: Day,  // The first day that the new software pays.
-  pub readonly cutoff: Timestamp,
+  pub readonly cutoff: Entered,
   pub readonly percent: Percent,          // The most of a period's old pay that's recovered.
   pub readonly first_year: List<Period>,  // The periods in which anything is settled.
 }
@@ -21,7 +21,7 @@ pub data MidPeriod { next: Day }
 pub fn GoLive.new(
   schedule: Calendar,
   day: EffectiveDay,
-  cutoff: Timestamp,
+  cutoff: Entered,
   percent: Percent,
 ) -> GoLive {
   claim succeeds == schedule.begins_period(day)
@@ -44,4 +44,11 @@ pub fn GoLive.new(
   }
 
   GoLive { schedule, day, cutoff, percent, first_year }
+}
+
+// Whether the entry could change what was paid, and a date alone leaves it open if it was late.
+pub fn GoLive.is_close_call(self, entry: Entry) -> Bool {
+  entry.effective < @day
+    and not (entry.entered.has_time and @cutoff.has_time)
+    and entries.share_a_date(entry.entered, @cutoff)
 }

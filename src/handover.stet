@@ -7,6 +7,9 @@ import ./payments
 import ./settlement
 import ./tables { Table }
 
+// An entry that may really have been on the other side of the cutoff.
+data CloseCall { line: Int, is_late: Bool }
+
 // The totals are in cents. One employee's fit in a Money, but everyone's together may not.
 pub type Handover {
   pub readonly go_live: GoLive,
@@ -18,6 +21,7 @@ pub type Handover {
   unrecovered: i128 = 0,
   employees_unrecovered: Int = 0,
   guessed_lines: List<Int> = [],  // The first line of each employee whose balance rests on a guess.
+  close_calls: List<CloseCall> = [],
 }
 
 pub fn Handover.new(take go_live: GoLive) -> Handover { Handover { go_live } }
@@ -26,6 +30,13 @@ pub fn Handover.new(take go_live: GoLive) -> Handover { Handover { go_live } }
 pub fn Handover.add(edit self, converted: Conversion, own: [Entry]) {
   proved require have_own_lines(own), every entry in own { entry.employee == converted.employee }
   proved require converted.resolved.settles(own), @go_live.schedule == converted.schedule
+
+  for entry in own {
+    if @go_live.is_close_call(entry) {
+      is_late = entry.entered.instant >= @go_live.cutoff.instant
+      @close_calls.push(CloseCall { line: entry.line, is_late })
+    }
+  }
 
   settled = settlement.settle(converted, own, @go_live)
   @payments.add_payments(converted.employee, payments.build(converted, settled, @go_live))
@@ -55,6 +66,14 @@ pub fn Handover.warnings(self) -> List<Text> {
     warnings.push(
       "line {line}: what the old system paid this employee is a guess, "
         + "so check their balance against what was really paid"
+    )
+  }
+
+  for call in @close_calls.sorted_by(each => each.line) {
+    verb = if call.is_late { "was" } else { "was not" }
+    warnings.push(
+      "line {call.line}: this entry shares a date with the cutoff and {verb} counted as late, "
+        + "so check it against the last payroll"
     )
   }
 

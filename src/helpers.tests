@@ -1,4 +1,3 @@
-import time { Timestamp }
 import ./calendar { Calendar, Day, Period, Span }
 import ./corrections
 import ./entries { Entry }
@@ -40,8 +39,8 @@ pub fn paid_history_of(text: Str) -> History {
   history.as_paid(corrections.resolve(rows(text)).standing).history
 }
 
-// The cutoff is the start of that day.
+// The cutoff is that date.
 pub fn going_live(schedule: Calendar, on: Str, percent: Percent = 10) -> GoLive {
-  cutoff = Timestamp.parse("{on}T00:00:00Z") catch _ { panic("a test has a bad date") }
+  cutoff = entries.read_entered(on) else panic("a test has a bad date")
   GoLive(schedule, day(on), cutoff, percent)
 }

@@ -221,8 +221,7 @@ fn lost_changes(converted: Conversion) -> List<Loss> {
 
 // Whether one is a date alone, and the other a time on that date, as written or in UTC.
 fn are_unordered(a: Entered, b: Entered) -> Bool {
-  a.has_time != b.has_time
-    and (a.written_day == b.written_day or utc_day(a.instant) == utc_day(b.instant))
+  a.has_time != b.has_time and entries.share_a_date(a, b)
 }
 
 fn loss_of(lost: Superseded) -> Loss {

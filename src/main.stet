@@ -69,7 +69,7 @@ fn go_live_of(options: Options, schedule: Calendar) -> GoLive? {
     else fail cli.invalid(program, "--go-live must be in years 1 to 9998")
   cutoff = entries.read_entered(options.cutoff else "{date}")
     else fail cli.invalid(program, "--cutoff must be like 2026-01-31 or 2026-01-31 14:05:00")
-  GoLive(schedule, day, cutoff.instant, options.recover else default_percent) catch refused {
+  GoLive(schedule, day, cutoff, options.recover else default_percent) catch refused {
     fail cli.invalid(
       program,
       "--go-live must begin a period, and the next begins on {calendar.date(refused.next)}",

@@ -476,7 +476,7 @@ fn check_going_live(
   for model in models { expected.add(model, switch, first_day) }
 
   cutoff = entries.read_entered(switch.cutoff.text) else panic("the export has these too")
-  going_live = GoLive(schedule, date_of(first_day).day_number(), cutoff.instant, switch.percent)
+  going_live = GoLive(schedule, date_of(first_day).day_number(), cutoff, switch.percent)
   migrated = migrate(export, schedule, some_model.rule, going_live, names)
   files = migrated.into_files()
   expect files[3..] == migrate(export, schedule, some_model.rule, going_live).into_files()[3..]

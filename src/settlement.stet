@@ -104,19 +104,21 @@ fn spread(balance: Money, converted: Conversion, go_live: GoLive) -> (List<Money
 pub fn settle(converted: Conversion, all: [Entry], go_live: GoLive) -> Settlement {
   proved require have_own_lines(all), every entry in all { entry.employee == converted.employee }
   proved require converted.resolved.settles(all), go_live.schedule == converted.schedule
-  claim result.paid.follows_for_pay(standing_at(go_live.cutoff, all))
+  claim result.paid.follows_for_pay(standing_at(go_live.cutoff.instant, all))
   claim result.is_true_to(converted, go_live)
 
   // Someone with no late entry has nothing to settle.
-  claim if every entry in all { entry.entered.instant < go_live.cutoff } {
+  claim if every entry in all { entry.entered.instant < go_live.cutoff.instant } {
     result.arrears.is_empty()
   }
 
-  AsPaid { history: paid, first_guess } = arrears.paid_history(all, go_live.cutoff)
+  AsPaid { history: paid, first_guess } = arrears.paid_history(all, go_live.cutoff.instant)
   found = arrears.find(paid, converted.history, converted.schedule, converted.rule, go_live.day)
-  prove if every entry in all { entry.entered.instant < go_live.cutoff } { found.is_empty() } by {
-    known = standing_at(go_live.cutoff, all)
-    prove all.filter(entry => not (entry.entered.instant >= go_live.cutoff)) == all
+  prove if every entry in all { entry.entered.instant < go_live.cutoff.instant } {
+    found.is_empty()
+  } by {
+    known = standing_at(go_live.cutoff.instant, all)
+    prove all.filter(entry => not (entry.entered.instant >= go_live.cutoff.instant)) == all
     prove every entry in known { converted.resolved.standing.has(entry) }
     if found.first() is some(one) {
       prove every day in one.period.first..one.period.last + 1 {
