@@ -319,6 +319,34 @@ test "ids and departments with commas and quotes are imported as they are" with 
   })
 }
 
+test "a space that can't be seen makes no second employee, and hides no void" with scenarios {
+  export = header
+    + on_payroll("A", "36000/year")
+    + on_payroll("A\u{a0}", "36000/year")
+    + "A,department,2026-03-01,Sales,2026-02-19\n"
+    + "\u{3000}A,department,2026-03-01,(void)\u{a0},2026-02-20\n"
+  with_export(export, () => {
+    expect run_command(monthly)
+      == CommandResult { stdout: "1 employee: 1 record, 0 adjustments, 5 losses reported\n" }
+    expect saved("report.csv").count(row => row.contains(",duplicate,")) == 4
+  })
+}
+
+test "such a space alone is no department" with scenarios {
+  export = header + on_payroll("A", "36000/year") + "A,department,2026-03-01,\u{a0},2026-02-20\n"
+  with_export(export, () => {
+    expect run_command(monthly)
+      == CommandResult { exit_code: 1, stderr: "payperiods: line 6: the department is blank\n" }
+  })
+}
+
+test "and a department that has one is renamed" with scenarios {
+  with_export(header + on_payroll("A", "36000/year").replace("Parts", "Parts\u{a0}"), () => {
+    expect run_command("{monthly} --rename Parts=410").stderr == ""
+    expect saved("records.csv") == ["A,2026-01-01,,ongoing,36000.00,year,40.00,410,3000.00"]
+  })
+}
+
 const june = "{monthly} --go-live 2026-06-01"
 
 test "the example in README.md, going live" with scenarios {
