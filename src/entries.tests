@@ -1,4 +1,5 @@
-import ./helpers { day, header }
+import random
+import ./helpers { day, header, spaces }
 
 fn problems_in(text: Str) -> List<Text> {
   _ = read(text) catch e {
@@ -63,6 +64,63 @@ test "so are those around a quoted cell" {
   expect read(header + `7, department, 2026-01-05, "Parts, East" , 2026-01-02`)
     == read(header + `7,department,2026-01-05,"Parts, East",2026-01-02`)
 }
+
+fn some_spaces(edit rng: random.Rng) -> Text {
+  all = spaces.char_list()
+  var text = ""
+  for _ in 0..rng.below(3) { text.push_char(all[rng.below(all.size)]) }
+  text
+}
+
+// Writes a cell with spaces around it. If it's quoted, they're on both sides of each quote.
+fn with_spaces(cell: Str, edit rng: random.Rng) -> Text {
+  padded = "{some_spaces(edit rng)}{cell}{some_spaces(edit rng)}"
+  if not cell.has(',') and not cell.has('"') and rng.below(2) == 0 { return padded }
+  "{some_spaces(edit rng)}\"{padded.replace("\"", "\"\"")}\"{some_spaces(edit rng)}"
+}
+
+test "spaces of any kind around any cell change no entry, and those inside it stay" (seed: u64) {
+  var rng = random.new(seed), text = each("", "\u{feff}") + ""
+  ending = each("\n", "\r\n")
+  id = "Lee{some_spaces(edit rng)}à"
+  name = ["12", "\"", "\"", ",", "\"", "Süd"].join(some_spaces(edit rng))
+  cells: List<List<Text>> = [
+    ["employee", "field", "effective", "value", "entered"],
+    [id, "hire", "2026-01-05", "", "2026-01-02"],
+    [id, "pay", "2026-01-05", "21.50/hour", "2026-01-02 09:30"],
+    ["", "", ""],
+    [id, "hours", "2026-01-05", "37.5", "2026-01-02"],
+    [id, "department", "2026-01-05", name, "2026-01-02"],
+    [id, "department", "2026-01-05", "(void)", "2026-01-03"],
+  ]
+  var plain = csv.Writer.for_programs(',')
+  for row in cells {
+    plain.write_row(row)
+    text += row.map(cell => with_spaces(cell, edit rng)).join(",") + ending
+  }
+
+  entries = read(text)
+  expect entries == read(plain.take_text())
+  expect entries.all(entry => entry.employee == id) and entries[3].change == :department(name)
+}
+
+test "each kind of space is read as an ordinary one, even in a bad row" {
+  space = "{each(spaces.char_list())}"
+  expect problems_in(header.replace(",", "{space},{space}") + "{space}\n{space},{space}\n") == []
+  for value in ["_", `_"_"_`, `"a"_"b"`, `"a"_b`, `a_"b"`, `_"a"_`, `_"a`, `"a"_,_"b"`, `"a"_"_"`] {
+    row = "7,department,2026-01-05,{value},2026-01-02"
+    expect problems_in(header + row.replace("_", space))
+      == problems_in(header + row.replace("_", " "))
+  }
+}
+
+test "what isn't a space separator stays in a name, even if it can't be seen" {
+  mark = each("\u{b}", "\u{c}", "\u{85}", "\u{180e}", "\u{200b}", "\u{2028}", "\u{feff}")
+  expect read(header + "7,department,2026-01-05,{mark}Parts{mark},2026-01-02")[0].change
+    == :department("{mark}Parts{mark}")
+}
+
+expect problems_in(header.replace(",", " \u{c} ,")) == []
 
 test "a bad amount is named with its rule, and a termination takes no value" {
   expect problems_in(

@@ -20,6 +20,10 @@ pub fn periods(schedule: Calendar, first: Str, last: Str) -> List<Period> {
 
 pub const header = "employee,field,effective,value,entered\n"
 
+// A tab, and each of Unicode's space separators.
+pub const spaces = "\t \u{a0}\u{1680}\u{2000}\u{2001}\u{2002}\u{2003}\u{2004}\u{2005}\u{2006}"
+  + "\u{2007}\u{2008}\u{2009}\u{200a}\u{202f}\u{205f}\u{3000}"
+
 // Reads rows of an export. The first is on line 2.
 pub fn rows(text: Str) -> List<Entry> { entries.read(header + text) }
 

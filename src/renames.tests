@@ -1,7 +1,16 @@
-import ./helpers { rows }
+import ./helpers { rows, spaces }
 
 test "a value is split at its last =, and spaces and tabs around each name are ignored" {
   expect read([" R&D, grade=2\t= \t730 East "]).name_for("R&D, grade=2") == "730 East"
+}
+
+test "any kind of space is ignored around a name, and stays inside it" {
+  space = "{each(spaces.char_list())}"
+  expect read(["_Parts_East _=_ 410_E_".replace("_", space)]).name_for("Parts{space}East")
+    == "410{space}E"
+  expect read(["Parts={space}"]) fails :bad_name(_)
+  expect read(["Parts=(void){space}"]) fails :bad_name(_)
+  expect read(["Parts=410", "Parts{space}=411"]) fails :repeated("Parts")
 }
 
 test "any other department keeps its name, however like the old one it is" {
