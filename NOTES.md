@@ -26,6 +26,7 @@ None.
 14. Whenever a balance rests on an ignored hire or termination, on a day of employment that lacked
     pay or hours at the cutoff, or on counting a date alone as midnight on the cutoff's day, a
     warning names the line to check. These warnings change no file and no total.
+15. Spaces around a cell never change what a run writes.
 
 ## Other rules
 - One mistake in the export stops the whole run. Bad rows are all named first, and once there are
@@ -43,9 +44,11 @@ None.
 - In choosing a winner, an `entered` with no time of day is midnight. One with no offset is UTC.
   Times are exact and compared to the nanosecond, so `09:00` is before `09:00:30`, and a leap second
   counts as the second after it.
-- Spaces and tabs around cells, even quoted ones, the case of headings, blank rows and extra columns
-  are ignored, but none of the five columns may be repeated. Ids and departments are otherwise
-  compared exactly, so `7` and `007` are two people.
+- The case of headings, blank rows and extra columns are ignored, but none of the five columns may
+  be repeated. Apart from the spaces around them, ids and departments are compared exactly, so `7`
+  and `007` are two people.
+- A zero-width character, such as U+200B or U+FEFF, isn't a space separator, so it stays in an id or
+  a name. The space between a date and its time has to be an ordinary one.
 - Effective dates are in the years 1 to 9998, so a placeholder such as 9999-12-31 is refused. Any
   other is taken literally: a termination on 2999-12-31 ends a record on that day.
 - A salary has up to two decimals and is at most 100 billion. An hourly rate has up to four and is

@@ -33,6 +33,9 @@ A row is one line. No cell may hold a line break, even in the header or in a col
 so notes of several lines have to be flattened or removed first. A line whose quote isn't closed on
 that line, such as one with a ditto mark, is a bad row.
 
+Spaces around a cell are ignored, even if it's quoted. That means tabs and any of Unicode's space
+separators, such as a no-break space. Inside an id or a name they stay as they are.
+
 | Column | Holds |
 |-|-|
 | `employee` | Any id |
@@ -92,9 +95,9 @@ next, where a record would close the break.
 `--rename Parts=410 --rename Sales=520` gives departments the names that the new software uses.
 Nobody's pay changes: adjustments.csv and the three files of `--go-live` are the same as without it.
 
-- The value is split at its last `=`, and spaces and tabs around each name are ignored. Otherwise
-  the whole name must match exactly, so `parts` isn't `Parts`. If OLD begins with a dash, join it to
-  the option, as in `--rename=-none-=100`.
+- The value is split at its last `=`, and spaces around each name are ignored, as around a cell.
+  Otherwise the whole name must match exactly, so `parts` isn't `Parts`. If OLD begins with a dash,
+  join it to the option, as in `--rename=-none-=100`.
 - Any other department keeps its name, and ids are never renamed.
 - A name is replaced only once, so `Parts=Sales` with `Sales=Parts` swaps the two.
 - A new name isn't a loss. In report.csv, `value` and `winning_value` keep the export's names.

@@ -1,7 +1,9 @@
 // Reads the old system's export, which has a row for each dated change.
 import csv
 import time { Date, Timestamp }
+import unicode
 import ./calendar { Day, EffectiveDay }
+import ./padding
 import ./problems { Problem, Problems }
 import ./terms { Pay, WeeklyHours }
 
@@ -46,7 +48,7 @@ pub spec fn have_own_lines(all: [Entry]) -> Bool {
 }
 
 const void_mark = "(void)"
-const padding = ascii_set(" \t")
+const form_feed: Char = '\u{c}'
 
 pub fn Change.field(self) -> Field {
   match self {
@@ -111,7 +113,7 @@ fn read_change(field: Field, value: Str) -> Change? {
 // Reads a name from outside the export. Returns none if no department in an export could have it.
 pub fn read_department(text: Str) -> Text? {
   if text.has('\n') or text.has('\r') { return none }
-  :department(name) = try read_change(:department, text.trim_chars(padding)) else return none
+  :department(name) = try read_change(:department, padding.trim(text)) else return none
   name
 }
 
@@ -149,7 +151,10 @@ fn Row.entry(self, line: Int) -> Entry {
 }
 
 fn Header.new(cells: [Text], line: Int) -> Header {
-  names = cells.map(cell => cell.trim().lower_ascii())
+  names = cells.map(cell => {
+    unicode.trim_where(cell, c => padding.is_space(c) or c == form_feed).lower_ascii()
+  })
+
   var positions = List<Int>(), found = List<Problem>()
   for name in column_names {
     match names.find(name) {
@@ -167,11 +172,11 @@ fn Header.new(cells: [Text], line: Int) -> Header {
 fn Header.entry(self, cells: [Text], line: Int) -> Entry {
   if cells.size != @cell_count { fail bad_row(line, :wrong_cell_count) }
   row = Row {
-    employee: cells[@positions[0]].trim_chars(padding),
-    field: cells[@positions[1]].trim_chars(padding),
-    effective: cells[@positions[2]].trim_chars(padding),
-    value: cells[@positions[3]].trim_chars(padding),
-    entered: cells[@positions[4]].trim_chars(padding),
+    employee: padding.trim(cells[@positions[0]]),
+    field: padding.trim(cells[@positions[1]]),
+    effective: padding.trim(cells[@positions[2]]),
+    value: padding.trim(cells[@positions[3]]),
+    entered: padding.trim(cells[@positions[4]]),
   }
 
   row.entry(line)
@@ -209,7 +214,12 @@ fn Rows.next_line(edit self) -> Str? {
 fn Rows.next(edit self) -> Bool {
   loop {
     text = @next_line() else return false
-    var step = @reader.add_line(text)
+    var step = if text.is_ascii() or not text.has('"') {
+      @reader.add_line(text)
+    } else {
+      @reader.add_line(padding.plain_around_quotes(text))
+    }
+
     if @reader.is_mid_row() { step = @reader.end() }
     match step {
       :row if @reader.row.any(cell => cell.has('\r')) => fail Problem {
