@@ -699,6 +699,30 @@ test "a wrong --rename exits with 2, and nothing is written" with scenarios {
   })
 }
 
+// An argument with these bytes, which needn't be UTF-8.
+fn argument(bytes: [u8]) -> Text { system.decode_file_name(bytes) }
+
+test "a name that isn't UTF-8 exits with 2, and nothing is written" with scenarios {
+  bad: List<u8> = each([0xfc], [0xa0], [0xc3], [0xc0, 0xbd], [0xed, 0xa0, 0x80])
+  value = each(argument(concat(["Parts=B", bad])), argument(concat(["B", bad, "=410"])))
+  with_export(transferred(), () => {
+    run = run_command("{monthly} --rename {value}")
+    expect run.exit_code == 2 and run.stdout == ""
+    expect run.stderr.contains("--rename") and run.stderr.contains("isn't UTF-8")
+    expect read_file("out/records.csv") is none
+  })
+}
+
+// U+10FEFC is what the byte 0xfc becomes in an argument.
+test "a name that is UTF-8 is matched and written just as it was given" with scenarios {
+  name = each("Büro", "B\u{10fefc}ro", "B\u{fffd}ro")
+  with_export(header + on_payroll("A", "36000/year").replace("Parts", name), () => {
+    value = argument("{name}={name}-2")
+    expect run_command("{monthly} --rename {value}").stderr == ""
+    expect saved("records.csv") == ["A,2026-01-01,,ongoing,36000.00,year,40.00,{name}-2,3000.00"]
+  })
+}
+
 test "going live saves all six files or none, whatever fails" with scenarios {
   with_export(example, () => check_all_or_nothing(june))
 }
