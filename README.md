@@ -106,8 +106,8 @@ Nobody's pay changes: adjustments.csv and the three files of `--go-live` are the
 - Each OLD that's on no department row of the export gets a warning, in the order given and before
   the other warnings. The run still succeeds.
 
-It exits with 2 if a value has no `=`, if either name is empty, holds a line break or is `(void)` in
-any case, or if the same OLD is given twice.
+It exits with 2 if a value has no `=`, if either name is empty, isn't UTF-8, holds a line break or is
+`(void)` in any case, or if the same OLD is given twice.
 
 ## Going live
 `--go-live` works out what the new software has to pay, given what the old system has paid already.

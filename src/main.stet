@@ -79,6 +79,7 @@ fn go_live_of(options: Options, schedule: Calendar) -> GoLive? {
 
 // This isn't a `cli.Error`, which would write a quote in a name as an escape.
 table rename_message(mistake: renames.Mistake) -> Text {
+  :not_utf8(argument)    => "--rename \"{argument}\" has a name that isn't UTF-8"
   :no_equals_sign(value) => "--rename must be like Parts=410, and \"{value}\" has no ="
   :bad_name(value)       => "--rename \"{value}\" has a name that's empty, has a line break or is (void)"
   :repeated(old_name)    => "--rename is given twice for \"{old_name}\""

@@ -1,4 +1,5 @@
 // The names that the new software has for the export's departments.
+import system
 import ./entries { Entry }
 import ./terms { Terms }
 
@@ -8,12 +9,17 @@ pub type Renames { new_names: Frozen<Map<Text, Text>> }
 // Every department keeps its name.
 pub fn Renames.new() -> Renames { Renames { new_names: Frozen.of(Map()) } }
 
-pub type Mistake = no_equals_sign(value: Text) | bad_name(value: Text) | repeated(old_name: Text)
+pub type Mistake =
+  | not_utf8(argument: Text)
+  | no_equals_sign(value: Text)
+  | bad_name(value: Text)
+  | repeated(old_name: Text)
 
-// Reads values such as Parts=410.
-pub fn read(values: [Text]) -> Renames {
+// Reads arguments such as Parts=410, in which any bytes that aren't UTF-8 have been escaped.
+pub fn read(arguments: [Text]) -> Renames {
   var new_names = Map<Text, Text>()
-  for value in values {
+  for argument in arguments {
+    value = system.raw_name_bytes(argument).into_text() else fail Mistake.not_utf8(argument)
     (before, some(after)) = value.cut_last('=') else fail Mistake.no_equals_sign(value)
     old_name = entries.read_department(before) else fail Mistake.bad_name(value)
     new_name = entries.read_department(after) else fail Mistake.bad_name(value)
