@@ -6,6 +6,7 @@ import ./entries { Entry, have_own_lines }
 import ./history { AsPaid, History }
 import ./proration { Rule, rate_on, yearly_micros_on }
 import ./terms { Money }
+import ./timeline { needs_guess_before }
 
 pub data Arrear { period: Period, paid: Money, old_pay: Money }
 
@@ -25,6 +26,9 @@ pub spec fn standing_at(cutoff: Timestamp, all: [Entry]) -> [Entry] {
 pub fn paid_history(all: [Entry], cutoff: Timestamp) -> AsPaid {
   proved require have_own_lines(all), every entry in all { entry.employee == all[0].employee }
   claim result.history.follows_for_pay(standing_at(cutoff, all))
+  claim every until: Day {
+    (result.first_guess < until) == needs_guess_before(standing_at(cutoff, all), until)
+  }
 
   history.as_paid(corrections.resolve(all.filter(entry => entry.entered.instant < cutoff)).standing)
 }

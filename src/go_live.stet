@@ -48,7 +48,18 @@ pub fn GoLive.new(
 
 // Whether the entry could change what was paid, and a date alone leaves it open if it was late.
 pub fn GoLive.is_close_call(self, entry: Entry) -> Bool {
+  claim result
+    == (entry.effective < @day
+      and (is_on_date_alone(entry.entered, @cutoff) or is_on_date_alone(@cutoff, entry.entered)))
+
   entry.effective < @day
     and not (entry.entered.has_time and @cutoff.has_time)
     and entries.share_a_date(entry.entered, @cutoff)
+}
+
+// Whether `date` is a date alone, and `other` is on it, as written or in UTC.
+spec fn is_on_date_alone(other: Entered, date: Entered) -> Bool {
+  not date.has_time
+    and (other.written_day == date.written_day
+      or entries.utc_day(other.instant) == date.written_day)
 }

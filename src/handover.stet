@@ -1,4 +1,5 @@
 // What a run with --go-live adds: three files, a line of the summary and its warnings.
+import ./arrears { standing_at }
 import ./calendar { date }
 import ./conversion { Conversion }
 import ./entries { Entry, have_own_lines }
@@ -6,6 +7,7 @@ import ./go_live { GoLive }
 import ./payments
 import ./settlement
 import ./tables { Table }
+import ./timeline { needs_guess_before }
 
 // An entry that may really have been on the other side of the cutoff.
 data CloseCall { line: Int, is_late: Bool }
@@ -30,6 +32,23 @@ pub fn Handover.new(take go_live: GoLive) -> Handover { Handover { go_live } }
 pub fn Handover.add(edit self, converted: Conversion, own: [Entry]) {
   proved require have_own_lines(own), every entry in own { entry.employee == converted.employee }
   proved require converted.resolved.settles(own), @go_live.schedule == converted.schedule
+
+  // The employee is noted for a warning just when they get a balance that rests on a guess.
+  spec known = standing_at((old @go_live).cutoff.instant, own)
+  claim @guessed_lines
+    == if Table.add_balance called and needs_guess_before(known, @go_live.day) {
+      old @guessed_lines + [own[0].line]
+    } else {
+      old @guessed_lines
+    }
+
+  // So is each close call, with the side of the cutoff that it was counted on.
+  claim @close_calls
+    == old @close_calls
+      + own.filter(entry => @go_live.is_close_call(entry)).map(entry => CloseCall {
+        line: entry.line,
+        is_late: not (entry.entered.instant < @go_live.cutoff.instant),
+      })
 
   for entry in own {
     if @go_live.is_close_call(entry) {

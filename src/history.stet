@@ -8,7 +8,7 @@ import ./problems { Problem }
 import ./terms { Pay, Terms, WeeklyHours }
 import ./timeline {
   are_terms_on, has_all_terms, has_pay_and_hours, holds_on, is_employed_on, is_out_of_turn,
-  is_set_by, must_be_refused,
+  is_set_by, must_be_refused, needs_guess_before,
 }
 
 // The last day of a spell that hasn't ended. It's 9999-12-31, which no entry can have.
@@ -130,6 +130,9 @@ pub fn as_paid(standing: [Entry]) -> AsPaid {
   proved require have_no_conflicts(standing)
   proved require every entry in standing { entry.employee == standing[0].employee }
   claim result.history.follows_for_pay(standing)
+  claim every until: Day {
+    (result.first_guess < until) == needs_guess_before(standing, until)
+  }
 
   events = in_date_order(standing)
   proof order_is_ignored(events, standing)
@@ -137,6 +140,8 @@ pub fn as_paid(standing: [Entry]) -> AsPaid {
   stages = stages_of(events, needs_department: false)
   var first_guess: Day = ignored?.effective else no_end
   if spells.first() is some(spell) and (stages.is_empty() or stages[0].first > spell.first) {
+    prove stages.count(stage => stage.first <= spell.first) == 0
+    prove is_employed_on(standing, spell.first) and not has_pay_and_hours(standing, spell.first)
     first_guess = min(first_guess, spell.first)
   }
 
@@ -152,6 +157,7 @@ fn in_date_order(standing: [Entry]) -> List<Entry> {
 fn spells_of(events: [Entry]) -> (List<Spell>, Entry?) {
   proved require is_chronological(events)
   claim (result.1 is not none) == any event in events { is_out_of_turn(events, event) }
+  claim if result.1 is some(first) { is_first_out_of_turn(first, events, events) }
   claim have_breaks_between(result.0) and are_spells_of(result.0, events)
 
   claim if result.1 is none and result.0.size > 0 {
@@ -171,6 +177,7 @@ fn spells_of(events: [Entry]) -> (List<Spell>, Entry?) {
 
     invariant have_breaks_between(spells) and are_spells_of(spells, events[..at])
     invariant (ignored is not none) == any done in events[..at] { is_out_of_turn(events, done) }
+    invariant if ignored is some(first) { is_first_out_of_turn(first, events[..at], events) }
 
     proof effect_of_event(events, at)
     day = event.effective

@@ -9,7 +9,7 @@ import ./go_live { GoLive, Percent }
 import ./history { AsPaid, History }
 import ./proration
 import ./terms { Money }
-import ./timeline { holds_on, is_employed_on }
+import ./timeline { holds_on, is_employed_on, needs_guess_before }
 
 // `amounts` has one for each period of the first year, which is back pay or, if negative, a
 // recovery.
@@ -105,6 +105,8 @@ pub fn settle(converted: Conversion, all: [Entry], go_live: GoLive) -> Settlemen
   proved require have_own_lines(all), every entry in all { entry.employee == converted.employee }
   proved require converted.resolved.settles(all), go_live.schedule == converted.schedule
   claim result.paid.follows_for_pay(standing_at(go_live.cutoff.instant, all))
+  claim result.is_guessed
+    == needs_guess_before(standing_at(go_live.cutoff.instant, all), go_live.day)
   claim result.is_true_to(converted, go_live)
 
   // Someone with no late entry has nothing to settle.

@@ -1,5 +1,6 @@
 // What one employee's standing entries mean, for the claims. None of it depends on their order, or
 // on how the program builds its spells and stages.
+import ./calendar { Day }
 import ./corrections { have_no_conflicts }
 import ./entries { Change, Entry, Field }
 import ./terms { Terms }
@@ -75,4 +76,13 @@ pub spec fn must_be_refused(standing: [Entry]) -> Bool {
       entry.change is :hire and not has_all_terms(standing, entry.effective)
     }
     or (standing.size > 0 and every entry in standing { entry.change.field() != :hire })
+}
+
+// Whether saying what was paid before `until` means ignoring a hire or a termination, or paying
+// nothing for a day of employment that lacks pay or hours.
+pub spec fn needs_guess_before(standing: [Entry], until: Int) -> Bool {
+  any entry in standing { entry.effective < until and is_out_of_turn(standing, entry) }
+    or any day: Day {
+      day < until and is_employed_on(standing, day) and not has_pay_and_hours(standing, day)
+    }
 }
