@@ -157,7 +157,12 @@ fn in_date_order(standing: [Entry]) -> List<Entry> {
 fn spells_of(events: [Entry]) -> (List<Spell>, Entry?) {
   proved require is_chronological(events)
   claim (result.1 is not none) == any event in events { is_out_of_turn(events, event) }
-  claim if result.1 is some(first) { is_first_out_of_turn(first, events, events) }
+  claim if result.1 is some(first) {
+    events.has(first) and is_out_of_turn(events, first) and every event in events {
+      first.effective <= event.effective or not is_out_of_turn(events, event)
+    }
+  }
+
   claim have_breaks_between(result.0) and are_spells_of(result.0, events)
 
   claim if result.1 is none and result.0.size > 0 {
@@ -177,7 +182,6 @@ fn spells_of(events: [Entry]) -> (List<Spell>, Entry?) {
 
     invariant have_breaks_between(spells) and are_spells_of(spells, events[..at])
     invariant (ignored is not none) == any done in events[..at] { is_out_of_turn(events, done) }
-    invariant if ignored is some(first) { is_first_out_of_turn(first, events[..at], events) }
 
     proof effect_of_event(events, at)
     day = event.effective

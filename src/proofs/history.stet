@@ -12,13 +12,6 @@ spec fn is_chronological(events: [Entry]) -> Bool {
   }
 }
 
-// Whether it's the earliest of `some_events` that's out of turn among all the events.
-spec fn is_first_out_of_turn(first: Entry, some_events: [Entry], events: [Entry]) -> Bool {
-  some_events.has(first) and is_out_of_turn(events, first) and every other in some_events {
-    first.effective <= other.effective or not is_out_of_turn(events, other)
-  }
-}
-
 proof fn order_is_ignored(a: [Entry], b: [Entry]) {
   require every entry in a { b.has(entry) }, every entry in b { a.has(entry) }
   claim every day: Day { is_employed_on(a, day) == is_employed_on(b, day) }
