@@ -35,7 +35,7 @@ def history(rng, employee, changes, longest_gap, longest_break=60):
 def seconds_to_convert(name, rows, options=OPTIONS):
     """Returns the processor time, which a busy machine disturbs less than the clock's."""
     random.Random(1).shuffle(rows)
-    with open(f"{name}.csv", "w", newline="") as file:
+    with open(f"{name}.csv", "w", newline="", encoding="utf-8") as file:
         writer = csv.writer(file)
         writer.writerow(COLUMNS)
         writer.writerows(rows)
@@ -116,6 +116,15 @@ def rename(name, rows, new_names):
         assert {record["department"] for record in csv.DictReader(file)} == set(new_names.values())
 
 
+def pad(name, rows):
+    """Spaces that aren't ASCII take about as long to read as none, and change no file."""
+    plain = seconds_to_convert(f"{name}-plain", list(rows))
+    padded = seconds_to_convert(name, [[f"\u00a0{cell}\u3000" for cell in row] for row in rows])
+    assert padded < 1.5 * plain + 0.5, f"{name}: {padded:.1f} s with spaces, {plain:.1f} s without"
+    for file in os.listdir(f"{name}-plain"):
+        assert filecmp.cmp(f"{name}-plain/{file}", f"{name}/{file}", shallow=False), file
+
+
 def refuse(name, row, count):
     with open(f"{name}.csv", "w") as file:
         file.write(",".join(COLUMNS) + "\n" + row * count)
@@ -131,6 +140,8 @@ bureau = [row for n in range(EMPLOYEES) for row in history(rng, n, 40, 365)]
 convert("bureau", bureau, EMPLOYEES)
 long = list(history(rng, "one", 100_000, 20))
 convert("long", long, 1)
+
+pad("padded", bureau)
 
 late_cuts = [(n, "hours", "2025-06-03", 30, "2026-01-06") for n in range(EMPLOYEES)]
 assert go_live("bureau-live", bureau + late_cuts, "2026-01-05") > EMPLOYEES * 0.9
@@ -162,3 +173,8 @@ rename("renamed", hires + late_cuts + transfers, {"Parts": "410", **shops})
 
 refuse("unclosed", '"7","hire","2026-01-05","","2026-01-02\n', 100_000)
 refuse("dittos", '7,department,2026-01-05,",2026-01-02\n', 100_000)
+
+# A real argument from a script in Windows-1252.
+command = [os.environ["PROGRAM"], "long.csv", "-o", "garbled", *OPTIONS, b"--rename=Parts=B\xfcro"]
+run = subprocess.run(command, capture_output=True, timeout=60)
+assert run.returncode == 2 and b"isn't UTF-8" in run.stderr and not os.path.exists("garbled")
