@@ -207,6 +207,11 @@ For any entries, calendar, proration rule and new names, it's proved that:
   follows just the entries that stood at the cutoff, under the assumptions above. The arrears are
   just the periods before go-live in which that isn't the old pay, once each and in order, and the
   balance is their sum. Someone with no late entry has no arrears.
+- **Guesses.** An employee is noted for a warning just when they get a row in balances.csv and, among
+  the entries that stood at the cutoff, a hire or a termination before go-live is ignored, or a day
+  of employment before it lacks pay or hours. An entry is noted just when it's effective before
+  go-live and shares a date with the cutoff, unless both have a time of day, and the note says
+  rightly whether it's late. Turning those notes into warnings is only tested.
 - **Settling.** A go-live date is accepted just when it begins a period. Back pay is all in that
   period. In a recovery, each period of the first year gives its limit or all that's left, and no
   later one gives anything. The payments are just the periods from go-live on with an adjustment or
@@ -232,21 +237,25 @@ These are only tested:
   among `moved`, `joined`, `repeated`, `no_break` and `dropped`, `record_start`, which mistake in a
   history is named, the counts in the summary and the warnings, the warning for each employee with
   no record, and turning the values into rows. For going live, also who's in balances.csv, the
-  summary's totals, the warning, and that the rest of the run stays the same. For renaming, also
-  the warnings, the report's old names, and that the four files of pay are byte for byte the same.
+  summary's totals, the warnings with their lines and their order, and that the rest of the run
+  stays the same. For renaming, also the warnings, the report's old names, and that the four files
+  of pay are byte for byte the same.
 - **By examples and generated rows:** reading the export, including the times that decide which
   correction was entered last and their dates as written and in UTC, that each line is one entry,
+  that a salary with a thousands separator is refused, that spaces around a cell change no entry,
   and naming every bad row.
-- **By examples:** the options and their defaults, the order of the warnings about `--rename`, the
-  next date that's offered for go-live, the exit codes, the report's notes, and keeping formulas out
-  of it.
+- **By examples:** the options and their defaults, refusing a name that isn't UTF-8, the order of
+  the warnings about `--rename`, the next date that's offered for go-live, the exit codes, the
+  report's notes, and keeping formulas out of it.
 - **By simulated crashes, disk failures and simultaneous runs:** that the files appear all together
   or not at all. That they replace nothing is tested too, and test/large.py checks that only their
   owner can read them.
 - **By timing, in test/large.py:** that dates centuries apart take about as long as near ones,
-  that going live takes at most about twice as long, and that renaming thousands of departments
-  takes about as long as renaming none.
+  that going live takes at most about twice as long, that renaming thousands of departments takes
+  about as long as renaming none, and that spaces around the cells add little.
 
 An export of 100,000 employees over 20 years (5 million rows) takes about 15 seconds and 1.7 GB.
-Going live adds about a quarter to that time if everyone has seven months of arrears. It adds more
-when arrears.csv is far longer than the export: with 17 years for everyone, it's 2.6 times as long.
+Going live adds about a quarter to that time if everyone has seven months of arrears. "About twice
+as long" needn't hold when arrears.csv or payments.csv is far longer than the export. With 17 years
+of arrears for everyone, it's 2.6 times as long. With 40 million payments from an export of 5 million
+rows, it's nearly four times.
