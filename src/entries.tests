@@ -120,6 +120,16 @@ test "what isn't a space separator stays in a name, even if it can't be seen" {
     == :department("{mark}Parts{mark}")
 }
 
+test "but a row that holds only such characters is blank" {
+  mark = each("\u{b}", "\u{c}", "\u{85}", "\u{200b}", "\u{2028}", "\u{feff}")
+  expect read(header + "{mark}\n{mark},,{mark},,\n").is_empty()
+}
+
+test "and of those, a heading ignores just the form feed" {
+  mark = each("\u{b}", "\u{85}", "\u{200b}", "\u{2028}", "\u{feff}")
+  expect problems_in(header.replace("value", "value{mark}")) == ["1: no value column"]
+}
+
 expect problems_in(header.replace(",", " \u{c} ,")) == []
 
 test "a bad amount is named with its rule, and a termination takes no value" {

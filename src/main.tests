@@ -100,6 +100,46 @@ test "a tie and a void that withdraws nothing get warnings" with scenarios {
   })
 }
 
+test "one moment on two clocks is a tie, and a rehire on the next day is no break" with scenarios {
+  export = header + on_payroll("A", "36000/year") + """
+    A,hours,2026-03-01,40,2026-02-20 09:00
+    A,hours,2026-03-01,30,2026-02-20T10:00:00+01:00
+    A,termination,2026-04-15,,2026-04-01
+    A,hire,2026-04-16,,2026-04-10
+    """
+  with_export(export, () => {
+    expect run_command(monthly) == CommandResult {
+      stdout: "1 employee: 2 records, 0 adjustments, 3 losses reported\n",
+      stderr: "payperiods: warning: 1 conflict was decided by the order of the lines (see tie in report.csv)\n",
+    }
+
+    expect csv.rows(saved("report.csv").join("\n"), ',').map(cells => cells[5])
+      == ["tie", "no_break", "no_break"]
+  })
+}
+
+test "a void withdraws the original too, and entering it again undoes a correction" with scenarios {
+  (undo, records, pay): (Str, Str, List<Text>) = each(
+    ("(void)", "1 record", ["36000.00"]),
+    ("42000/year", "2 records", ["36000.00", "42000.00"]),
+  )
+  export = """
+    Entered,Note,VALUE\u{c},Effective,Field,Employee
+    2025-12-15,starter,,2026-01-01,hire,A
+    2025-12-15,,36000/year,2026-01-01,pay,A
+    2025-12-15,,40,2026-01-01,hours,A
+    2025-12-15,,Parts,2026-01-01,department,A
+    2026-02-20,raise,42000/year,2026-03-01,pay,A
+    2026-02-23,slip,420000/year,2026-03-01,pay,A
+    2026-02-24,undo,{undo},2026-03-01,pay,A
+    """
+  with_export(export, () => {
+    expect run_command(monthly)
+      == CommandResult { stdout: "1 employee: {records}, 0 adjustments, 2 losses reported\n" }
+    expect csv.rows(saved("records.csv").join("\n"), ',').map(cells => cells[4]) == pay
+  })
+}
+
 test "a date alone and a time on that date are unordered, and get a warning" with scenarios {
   (entered, records, loser, winner) = each(
     ("2026-03-11 09:00", "2 records", ["7", "(void)"], ["6", "48000.00/year"]),
@@ -193,6 +233,29 @@ test "each employee's problem is named, and nothing is written" with scenarios {
   })
 }
 
+test "a hire of someone who's employed is named, and nothing is written" with scenarios {
+  with_export(header + on_payroll("A", "36000/year") + "A,hire,2026-03-02,,2026-02-20\n", () => {
+    expect run_command(monthly) == CommandResult {
+      exit_code: 1,
+      stderr: "payperiods: line 6: this hire is of someone who's still employed\n",
+    }
+
+    expect read_file("out/records.csv") is none
+  })
+}
+
+test "a missing anchor is named, and nothing is written" with scenarios {
+  with_export(example, () => {
+    expect run_command("in.csv -o out --frequency biweekly --prorate-by workdays")
+      == CommandResult {
+        exit_code: 2,
+        stderr: "payperiods: --anchor is needed for weekly and biweekly periods, and only for those (see --help)\n",
+      }
+
+    expect read_file("out/records.csv") is none
+  })
+}
+
 test "a wrong command line or an unreadable export exits with 2" with scenarios {
   with_export(example, () => {
     expect run_command("in.csv -o out --frequency weekly --prorate-by workdays").exit_code == 2
@@ -221,7 +284,8 @@ test "an empty folder is filled, and one with any other file is left alone" with
     main_host().edit_disk(disk => disk.folders["out"] = true)
     expect run_command(monthly).exit_code == 0
     write_file("other/notes.txt", "mine")
-    expect run_command(monthly.replace("-o out", "-o other")).exit_code == 3
+    expect run_command(monthly.replace("-o out", "-o other"))
+      == CommandResult { exit_code: 3, stderr: "payperiods: \"other\": it already exists\n" }
     expect read_file("other/notes.txt") == "mine"
     expect read_file("other/records.csv") is none
   })
@@ -417,6 +481,48 @@ test "the cutoff is a moment, which may have an offset" with scenarios {
     expect run_command("{june} --cutoff 2026-06-02T11:30:01+02:00") == CommandResult {
       stdout: "2 employees: 4 records, 1 adjustment, 2 losses reported\n"
         + "go-live 2026-06-01: 4 payments, 0.00 back pay, 1000.00 recovered, 0.00 unrecovered\n",
+    }
+  })
+}
+
+test "back pay for half of a leap February is rounded as the options say" with scenarios {
+  export = header
+    + on_payroll("A", "50000/year", "2028-01-01").replace("2025-12-15", "2027-12-15")
+    + "A,pay,2028-02-20,57000/year,2028-03-06\n"
+  options = "--frequency semimonthly --prorate-by calendar-days --rounding down"
+  with_export(export, () => {
+    expect run_command("in.csv -o out {options} --go-live 2028-03-01") == CommandResult {
+      stdout: "1 employee: 2 records, 1 adjustment, 1 loss reported\n"
+        + "go-live 2028-03-01: 1 payment, 208.33 back pay, 0.00 recovered, 0.00 unrecovered\n",
+    }
+  })
+}
+
+test "a late half cent a week is owed only if it rounds up" with scenarios {
+  export = header
+    + on_payroll("A", "52000/year", "2026-01-05")
+    + on_payroll("B", "52000/year", "2026-01-05")
+    + "A,pay,2026-01-05,52000.26/year,2026-02-04\nB,pay,2026-01-05,52000.78/year,2026-02-04\n"
+  options = "--frequency weekly --anchor 2026-06-01 --prorate-by workdays --rounding half-even"
+  with_export(export, () => {
+    expect run_command("in.csv -o out {options} --go-live 2026-02-02") == CommandResult {
+      stdout: "2 employees: 2 records, 0 adjustments, 2 losses reported\n"
+        + "go-live 2026-02-02: 1 payment, 0.08 back pay, 0.00 recovered, 0.00 unrecovered\n",
+    }
+
+    expect saved("balances.csv") == ["B,0.08,0.00"]
+  })
+}
+
+test "each rate is rounded by itself in back pay too" with scenarios {
+  export = header
+    + on_payroll("A", "11000/year", "2026-04-01")
+    + "A,pay,2026-04-11,19000/year,2026-05-04\n"
+  options = "--frequency monthly --prorate-by calendar-days --round-each-rate"
+  with_export(export, () => {
+    expect run_command("in.csv -o out {options} --go-live 2026-05-01") == CommandResult {
+      stdout: "1 employee: 2 records, 1 adjustment, 1 loss reported\n"
+        + "go-live 2026-05-01: 1 payment, 444.45 back pay, 0.00 recovered, 0.00 unrecovered\n",
     }
   })
 }
