@@ -1,8 +1,8 @@
 // Reads the old system's export, which has a row for each dated change.
 import csv
-import time { Date, Timestamp }
 import unicode
-import ./calendar { Day, EffectiveDay }
+import ./calendar { EffectiveDay }
+import ./entry_times { Entered }
 import ./padding
 import ./problems { Problem, Problems }
 import ./terms { Pay, WeeklyHours }
@@ -16,21 +16,6 @@ pub type Change =
   | department(Text)
   | termination  // Its effective date is the last day employed.
   | void(Field)  // Withdraws what was entered earlier for this field and date.
-
-// When a row was entered. `written_day` is its date as written, which an offset can put a day away
-// from its date in UTC. A date alone has the `instant` of midnight UTC.
-pub data Entered { instant: Timestamp, written_day: Day, has_time: Bool }
-  where -1 <= written_day - utc_day(instant) <= 1,
-    has_time or instant.to_parts() == (written_day * seconds_per_day, 0)
-
-const seconds_per_day = 86_400
-
-pub fn utc_day(instant: Timestamp) -> Int { instant.to_parts().0.floor_div(seconds_per_day) }
-
-// Whether they have the same date as written, or the same date in UTC.
-pub fn share_a_date(a: Entered, b: Entered) -> Bool {
-  a.written_day == b.written_day or utc_day(a.instant) == utc_day(b.instant)
-}
 
 pub data Entry {
   line: Int,
@@ -79,26 +64,6 @@ const column_names: List<Text> = ["employee", "field", "effective", "value", "en
 // `positions` says where each of `column_names` is.
 data Header { cell_count: Int, positions: List<Int> }
 
-// Reads an RFC 3339 timestamp, which may stop after its date, its minutes or its seconds, and is
-// then in UTC.
-pub fn read_entered(text: Str) -> Entered? {
-  date_size = "2026-01-31".size
-  instant = try if text.size == date_size {
-    read_timestamp("{text}T00:00:00Z")
-  } else if text.size == "2026-01-31 14:05".size {
-    read_timestamp("{text}:00Z")
-  } else {
-    read_timestamp(text) else read_timestamp("{text}Z")
-  }
-
-  written = try Date.parse(text.first_bytes(date_size))
-  Entered { instant, written_day: written.day_number(), has_time: text.size > date_size }
-}
-
-fn read_timestamp(text: Str) -> Timestamp? {
-  Timestamp.parse(text) catch _ { return none }
-}
-
 fn read_change(field: Field, value: Str) -> Change? {
   if value.equals_no_case_ascii(void_mark) { return :void(field) }
   match field {
@@ -144,7 +109,7 @@ fn Row.entry(self, line: Int) -> Entry {
 
   change = read_change(field, @value)
     else fail Problem { line, message: value_mistake(field, @value) }
-  entered = read_entered(@entered)
+  entered = entry_times.read(@entered)
     else fail Problem { line, message: "entered must be like 2026-01-31 or 2026-01-31 14:05:00" }
 
   Entry { line, employee: @employee, effective, change, entered }

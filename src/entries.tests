@@ -1,4 +1,5 @@
 import random
+import time { Timestamp }
 import ./helpers { day, header, spaces }
 
 fn problems_in(text: Str) -> List<Text> {
@@ -186,17 +187,6 @@ test "three decimals are refused just in a salary below 1000" {
       }
     }
   }
-}
-
-test "a time of entry has several spellings" {
-  text = each("1970-01-01 01:30", "1970-01-01T01:30:00", "1970-01-01T03:30:00+02:00")
-  expect read_entered(text)
-    == Entered { instant: Timestamp.of(Moment.epoch() + 90m), written_day: 0, has_time: true }
-}
-
-test "a time that's cut short or ambiguous is refused" {
-  text = each("2026-01", "2026-01-02 14", "2026-01-02 14:05:", "2026-01-02 2:05 PM", "01/02/2026")
-  expect read_entered(text) is none
 }
 
 test "every bad row is named" {

@@ -1,6 +1,7 @@
 // When the new software takes over, and how it recovers what was overpaid.
 import ./calendar { Calendar, Day, EffectiveDay, Period, are_consecutive }
-import ./entries { Entered, Entry }
+import ./entries { Entry }
+import ./entry_times { Entered }
 
 pub type Percent = Int where 0 <= it <= 100
 
@@ -54,12 +55,12 @@ pub fn GoLive.is_close_call(self, entry: Entry) -> Bool {
 
   entry.effective < @day
     and not (entry.entered.has_time and @cutoff.has_time)
-    and entries.share_a_date(entry.entered, @cutoff)
+    and entry_times.share_a_date(entry.entered, @cutoff)
 }
 
 // Whether `date` is a date alone, and `other` is on it, as written or in UTC.
 spec fn is_on_date_alone(other: Entered, date: Entered) -> Bool {
   not date.has_time
     and (other.written_day == date.written_day
-      or entries.utc_day(other.instant) == date.written_day)
+      or entry_times.utc_day(other.instant) == date.written_day)
 }

@@ -1,6 +1,7 @@
 import ./calendar { Calendar, Day, Period, Span }
 import ./corrections
 import ./entries { Entry }
+import ./entry_times
 import ./go_live { GoLive, Percent }
 import ./history { History }
 
@@ -45,6 +46,6 @@ pub fn paid_history_of(text: Str) -> History {
 
 // The cutoff is that date.
 pub fn going_live(schedule: Calendar, on: Str, percent: Percent = 10) -> GoLive {
-  cutoff = entries.read_entered(on) else panic("a test has a bad date")
+  cutoff = entry_times.read(on) else panic("a test has a bad date")
   GoLive(schedule, day(on), cutoff, percent)
 }

@@ -2,7 +2,8 @@
 import ./calendar { Day }
 import ./conversion { Conversion }
 import ./corrections { Superseded, conflict }
-import ./entries { Entered, Entry, have_own_lines, utc_day }
+import ./entries { Entry, have_own_lines }
+import ./entry_times { Entered, utc_day }
 import ./history { no_end }
 import ./records { Record, are_apart }
 import ./renames { Renames }
@@ -221,7 +222,7 @@ fn lost_changes(converted: Conversion) -> List<Loss> {
 
 // Whether one is a date alone, and the other a time on that date, as written or in UTC.
 fn are_unordered(a: Entered, b: Entered) -> Bool {
-  a.has_time != b.has_time and entries.share_a_date(a, b)
+  a.has_time != b.has_time and entry_times.share_a_date(a, b)
 }
 
 fn loss_of(lost: Superseded) -> Loss {

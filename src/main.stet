@@ -6,6 +6,7 @@ import system
 import time { Date }
 import ./calendar { Calendar, EffectiveDay }
 import ./entries
+import ./entry_times
 import ./go_live { GoLive, Percent }
 import ./migration
 import ./proration { CountedDays, Rounding, Rule }
@@ -67,7 +68,7 @@ fn go_live_of(options: Options, schedule: Calendar) -> GoLive? {
 
   day = EffectiveDay.of(date.day_number())
     else fail cli.invalid(program, "--go-live must be in years 1 to 9998")
-  cutoff = entries.read_entered(options.cutoff else "{date}")
+  cutoff = entry_times.read(options.cutoff else "{date}")
     else fail cli.invalid(program, "--cutoff must be like 2026-01-31 or 2026-01-31 14:05:00")
   GoLive(schedule, day, cutoff, options.recover else default_percent) catch refused {
     fail cli.invalid(

@@ -3,6 +3,7 @@
 import csv
 import random
 import time { Date }
+import ./entry_times
 import ./go_live { Percent }
 import ./helpers { header }
 import ./proration
@@ -475,7 +476,7 @@ fn check_going_live(
   var expected = Settled {}
   for model in models { expected.add(model, switch, first_day) }
 
-  cutoff = entries.read_entered(switch.cutoff.text) else panic("the export has these too")
+  cutoff = entry_times.read(switch.cutoff.text) else panic("the export has these too")
   going_live = GoLive(schedule, date_of(first_day).day_number(), cutoff, switch.percent)
   migrated = migrate(export, schedule, some_model.rule, going_live, names)
   files = migrated.into_files()
