@@ -6,6 +6,7 @@ import ./entry_times { Entered }
 import ./padding
 import ./problems { Problem, Problems }
 import ./terms { Pay, WeeklyHours }
+import ./values
 
 pub type Field = hire | pay | hours | department | termination
 
@@ -32,7 +33,7 @@ pub spec fn have_own_lines(all: [Entry]) -> Bool {
   }
 }
 
-const void_mark = "(void)"
+pub const void_mark = "(void)"
 const form_feed: Char = '\u{c}'
 
 pub fn Change.field(self) -> Field {
@@ -64,39 +65,6 @@ const column_names: List<Text> = ["employee", "field", "effective", "value", "en
 // `positions` says where each of `column_names` is.
 data Header { cell_count: Int, positions: List<Int> }
 
-fn read_change(field: Field, value: Str) -> Change? {
-  if value.equals_no_case_ascii(void_mark) { return :void(field) }
-  match field {
-    :hire => if value.is_empty() { :hire } else { none }
-    :pay => :pay(try terms.read_pay(value))
-    :hours => :hours(try terms.read_hours(value))
-    :department => if value.is_empty() { none } else { :department(value) }
-    :termination => if value.is_empty() { :termination } else { none }
-  }
-}
-
-// Reads a name from outside the export. Returns none if no department in an export could have it.
-pub fn read_department(text: Str) -> Text? {
-  if text.has('\n') or text.has('\r') { return none }
-  :department(name) = try read_change(:department, padding.trim(text)) else return none
-  name
-}
-
-table value_rule(field: Field) -> Str {
-  :hire or :termination => "a hire or a termination takes no value, except (void)"
-  :pay                  => "pay must be like 52000.00/year (0 to 100 billion) or 21.5025/hour (0 to 10 million)"
-  :hours                => "hours must be from 0 to 168 a week, with at most two decimals"
-  :department           => "the department is blank"
-}
-
-fn value_mistake(field: Field, value: Str) -> Text {
-  if field is :pay and terms.has_thousands_dot(value) {
-    "a salary must be like 52000/year, so leave out thousands separators"
-  } else {
-    value_rule(field)
-  }
-}
-
 fn Row.entry(self, line: Int) -> Entry {
   if @employee.is_empty() { fail Problem { line, message: "the employee is blank" } }
   field = Field.from_name(@field)
@@ -107,8 +75,10 @@ fn Row.entry(self, line: Int) -> Entry {
     message: "effective must be a date like 2026-01-31, in years 1 to 9998",
   }
 
-  change = read_change(field, @value)
-    else fail Problem { line, message: value_mistake(field, @value) }
+  change = values.read_change(field, @value) catch mistake {
+    fail Problem { line, message: mistake.message }
+  }
+
   entered = entry_times.read(@entered)
     else fail Problem { line, message: "entered must be like 2026-01-31 or 2026-01-31 14:05:00" }
 

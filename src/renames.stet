@@ -2,6 +2,7 @@
 import system
 import ./entries { Entry }
 import ./terms { Terms }
+import ./values
 
 // It's frozen so that every employee's conversion can share it, however many names there are.
 pub type Renames { new_names: Frozen<Map<Text, Text>> }
@@ -21,8 +22,8 @@ pub fn read(arguments: [Text]) -> Renames {
   for argument in arguments {
     value = system.raw_name_bytes(argument).into_text() else fail Mistake.not_utf8(argument)
     (before, some(after)) = value.cut_last('=') else fail Mistake.no_equals_sign(value)
-    old_name = entries.read_department(before) else fail Mistake.bad_name(value)
-    new_name = entries.read_department(after) else fail Mistake.bad_name(value)
+    old_name = values.read_department(before) else fail Mistake.bad_name(value)
+    new_name = values.read_department(after) else fail Mistake.bad_name(value)
     if new_names.has(old_name) { fail Mistake.repeated(old_name) }
     new_names[old_name] = new_name
   }
