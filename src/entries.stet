@@ -1,7 +1,6 @@
 // Reads the old system's export, which has a row for each dated change.
-import csv
-import unicode
 import ./calendar { EffectiveDay }
+import ./csv_rows { Rows }
 import ./entry_times { Entered }
 import ./padding
 import ./problems { Problem, Problems }
@@ -34,7 +33,6 @@ pub spec fn have_own_lines(all: [Entry]) -> Bool {
 }
 
 pub const void_mark = "(void)"
-const form_feed: Char = '\u{c}'
 
 pub fn Change.field(self) -> Field {
   match self {
@@ -86,10 +84,7 @@ fn Row.entry(self, line: Int) -> Entry {
 }
 
 fn Header.new(cells: [Text], line: Int) -> Header {
-  names = cells.map(cell => {
-    unicode.trim_where(cell, c => padding.is_space(c) or c == form_feed).lower_ascii()
-  })
-
+  names = cells.map(cell => padding.trim_heading(cell).lower_ascii())
   var positions = List<Int>(), found = List<Problem>()
   for name in column_names {
     match names.find(name) {
@@ -105,7 +100,7 @@ fn Header.new(cells: [Text], line: Int) -> Header {
 }
 
 fn Header.entry(self, cells: [Text], line: Int) -> Entry {
-  if cells.size != @cell_count { fail bad_row(line, :wrong_cell_count) }
+  if cells.size != @cell_count { fail csv_rows.bad_row(line, :wrong_cell_count) }
   row = Row {
     employee: padding.trim(cells[@positions[0]]),
     field: padding.trim(cells[@positions[1]]),
@@ -117,64 +112,13 @@ fn Header.entry(self, cells: [Text], line: Int) -> Entry {
   row.entry(line)
 }
 
-fn bad_row(line: Int, kind: csv.ErrorKind) -> Problem {
-  Problem { line, message: "{kind.message()}" }
-}
-
-// The export's rows that aren't blank. A row is one line, so that a stray quote can't swallow those
-// after it. `line` is the number of the last line that was read.
-type Rows { unread: Str, reader: csv.LineReader, line: Int = 0 }
-
-fn Rows.new(text: Str) -> Rows {
-  options = csv.Options {
-    leniency: csv.Leniency { trim_around_quotes: true },
-    max_row_bytes: Size.largest(),
-  }
-
-  Rows { unread: text, reader: csv.line_reader_with(options) }
-}
-
-// Returns the next line, with its line break.
-fn Rows.next_line(edit self) -> Str? {
-  if @unread.is_empty() { return none }
-  end = (@unread.find('\n') else @unread.size - 1) + 1
-  line = @unread[..end]
-  @unread = @unread[end..]
-  @line += 1
-  line
-}
-
-// Moves `reader` to the next row, or returns false at the end. It fails for a line that isn't a
-// whole row of CSV, and can then go on with the next.
-fn Rows.next(edit self) -> Bool {
-  loop {
-    text = @next_line() else return false
-    var step = if text.is_ascii() or not text.has('"') {
-      @reader.add_line(text)
-    } else {
-      @reader.add_line(padding.plain_around_quotes(text))
-    }
-
-    if @reader.is_mid_row() { step = @reader.end() }
-    match step {
-      :row if @reader.row.any(cell => cell.has('\r')) => fail Problem {
-        line: @line,
-        message: "a cell has a line break",
-      }
-      :row => if not @reader.row.all(cell => cell.is_blank()) { return true }
-      :need_input => {}
-      :invalid(kind) => fail bad_row(@line, kind)
-    }
-  }
-}
-
 // Returns the entries in the order of their lines.
 pub fn read(text: Str) -> List<Entry> {
   claim if succeeds { have_own_lines(result) }
 
   var rows = Rows(text)
   has_header = rows.next() catch problem { fail Problems { found: [problem] } }
-  header = if has_header { Header(rows.reader.row, rows.line) } else { Header([], 1) }
+  header = if has_header { Header(rows.cells(), rows.line) } else { Header([], 1) }
   var entries = List<Entry>(), found = List<Problem>()
   loop {
     invariant every j in 0..entries.size {
@@ -183,7 +127,7 @@ pub fn read(text: Str) -> List<Entry> {
 
     entry = {
       if not rows.next() { break }
-      header.entry(rows.reader.row, rows.line)
+      header.entry(rows.cells(), rows.line)
     } catch problem {
       found.push(problem)
       continue

@@ -1,3 +1,4 @@
+import csv
 import random
 import time { Timestamp }
 import ./helpers { day, header, spaces }

@@ -1,11 +1,24 @@
-// The spaces that are ignored around a cell or a name: tabs, and Unicode's space separators.
+// What's ignored around the export's text. Padding is tabs and Unicode's space separators. A cell,
+// a heading and a blank row each have their own rule, since less of each is kept than the last.
 import unicode
 
-pub fn is_space(c: Char) -> Bool {
+const form_feed: Char = '\u{c}'
+
+fn is_space(c: Char) -> Bool {
   if Int(c) < 0x80 { c is ' ' | '\t' } else { unicode.category(c) is :space_separator }
 }
 
+// A cell may be an id or a name that's written out again, so it loses nothing but padding.
 pub fn trim(text: Str) -> Str { unicode.trim_where(text, c => is_space(c)) }
+
+// A heading only has to name a column, so it loses form feeds too, as from a page break.
+pub fn trim_heading(text: Str) -> Str {
+  unicode.trim_where(text, c => is_space(c) or c == form_feed)
+}
+
+// A row with nothing to see in it holds no entry, so any white space or zero-width character counts
+// as blank here.
+pub fn is_blank_row(cells: [Text]) -> Bool { cells.all(cell => cell.is_blank()) }
 
 // The CSV reader only ignores ASCII spaces around a quoted cell, so this turns the others there
 // into those. They aren't dropped, since two quotes with a space between them mustn't become one.
