@@ -2,6 +2,7 @@ import ./calendar { Calendar, Day, Period, Span }
 import ./corrections
 import ./entries { Entry }
 import ./entry_times
+import ./exports
 import ./go_live { GoLive, Percent }
 import ./history { History }
 
@@ -26,7 +27,7 @@ pub const spaces = "\t \u{a0}\u{1680}\u{2000}\u{2001}\u{2002}\u{2003}\u{2004}\u{
   + "\u{2007}\u{2008}\u{2009}\u{200a}\u{202f}\u{205f}\u{3000}"
 
 // Reads rows of an export. The first is on line 2.
-pub fn rows(text: Str) -> List<Entry> { entries.read(header + text) }
+pub fn rows(text: Str) -> List<Entry> { exports.read(header + text) }
 
 // Rows that hire employee 7 into Parts, for 40 hours a week.
 pub fn hired(on: Str, pay: Str) -> Text {

@@ -3,6 +3,7 @@ import ./calendar { Calendar }
 import ./conversion { Conversion }
 import ./employees { are_entries_of }
 import ./entries { Entry, have_own_lines }
+import ./exports
 import ./go_live { GoLive }
 import ./handover { Handover }
 import ./losses
@@ -36,7 +37,7 @@ pub fn migrate(
   proved require rule.periods_per_year == schedule.periods_per_year()
   proved require if go_live is some(given) { given.schedule == schedule }
 
-  convert_all(entries.read(export), schedule, rule, go_live, renames)
+  convert_all(exports.read(export), schedule, rule, go_live, renames)
 }
 
 fn convert_all(

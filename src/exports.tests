@@ -1,7 +1,9 @@
 import csv
 import random
 import time { Timestamp }
+import ./entry_times { Entered }
 import ./helpers { day, header, spaces }
+import ./terms { Pay }
 
 fn problems_in(text: Str) -> List<Text> {
   _ = read(text) catch e {
