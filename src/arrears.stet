@@ -1,9 +1,10 @@
-// The periods before go-live for which the old system paid something other than the old pay.
+// The periods before go-live for which the old system paid something other than the old pay. What
+// it paid follows the history at the cutoff, and the old pay follows the corrected one.
 import time { Timestamp }
 import ./calendar { Calendar, Day, Period }
 import ./corrections { stands }
 import ./entries { Entry, have_own_lines }
-import ./history { AsPaid, History }
+import ./history { History, Reconstruction }
 import ./proration { Rule, rate_on, yearly_micros_on }
 import ./terms { Money }
 import ./timeline { needs_guess_before }
@@ -23,20 +24,22 @@ pub spec fn standing_at(cutoff: Timestamp, all: [Entry]) -> [Entry] {
 }
 
 // The history that the old system's last payroll went by. Takes all of one employee's entries.
-pub fn paid_history(all: [Entry], cutoff: Timestamp) -> AsPaid {
+pub fn reconstruct_at_cutoff(all: [Entry], cutoff: Timestamp) -> Reconstruction {
   proved require have_own_lines(all), every entry in all { entry.employee == all[0].employee }
   claim result.history.follows_for_pay(standing_at(cutoff, all))
   claim every until: Day {
     (result.first_guess < until) == needs_guess_before(standing_at(cutoff, all), until)
   }
 
-  history.as_paid(corrections.resolve(all.filter(entry => entry.entered.instant < cutoff)).standing)
+  history.reconstruct(
+    corrections.resolve(all.filter(entry => entry.entered.instant < cutoff)).standing
+  )
 }
 
 // Whether every column of its row is true, and the row is called for.
-pub spec fn Arrear.is_true_to(self, paid: History, owed: History, rule: Rule) -> Bool {
-  @paid.units == rule.old_cents(paid, @period)
-    and @old_pay.units == rule.old_cents(owed, @period)
+pub spec fn Arrear.is_true_to(self, at_cutoff: History, corrected: History, rule: Rule) -> Bool {
+  @paid.units == rule.old_cents(at_cutoff, @period)
+    and @old_pay.units == rule.old_cents(corrected, @period)
     and @paid != @old_pay
 }
 
@@ -50,8 +53,8 @@ pub spec fn are_in_order(all: [Arrear]) -> Bool {
 // order.
 pub spec fn are_arrears(
   all: [Arrear],
-  paid: History,
-  owed: History,
+  at_cutoff: History,
+  corrected: History,
   schedule: Calendar,
   rule: Rule,
   go_live: Day,
@@ -59,12 +62,12 @@ pub spec fn are_arrears(
   every one in all {
     schedule.has_period(one.period)
       and one.period.first < go_live
-      and one.is_true_to(paid, owed, rule)
+      and one.is_true_to(at_cutoff, corrected, rule)
   }
     and are_in_order(all)
     and every period: Period {
       if schedule.has_period(period) and period.last < go_live {
-        rule.old_cents(paid, period) == rule.old_cents(owed, period)
+        rule.old_cents(at_cutoff, period) == rule.old_cents(corrected, period)
           or any one in all { one.period == period }
       }
     }
@@ -72,13 +75,13 @@ pub spec fn are_arrears(
 
 // This goes from change to change while the two histories agree, so a quiet century is one step.
 pub fn find(
-  paid: History,
-  owed: History,
+  at_cutoff: History,
+  corrected: History,
   schedule: Calendar,
   rule: Rule,
   go_live: Day,
 ) -> List<Arrear> {
-  claim are_arrears(result, paid, owed, schedule, rule, go_live)
+  claim are_arrears(result, at_cutoff, corrected, schedule, rule, go_live)
 
   var found = List<Arrear>()
   var day: Int = calendar.earliest_day
@@ -87,16 +90,16 @@ pub fn find(
       schedule.has_period(one.period)
         and one.period.first < go_live
         and one.period.last < day
-        and one.is_true_to(paid, owed, rule)
+        and one.is_true_to(at_cutoff, corrected, rule)
     }
 
     invariant every period: Period {
-      not is_missing(period, found, paid, owed, schedule, rule)
-        or agree_until(paid, owed, period, day)
+      not is_missing(period, found, at_cutoff, corrected, schedule, rule)
+        or agree_until(at_cutoff, corrected, period, day)
     }
 
-    if rate_on(paid, day) == rate_on(owed, day) {
-      day = min(paid.next_change(day + 1), owed.next_change(day + 1))
+    if rate_on(at_cutoff, day) == rate_on(corrected, day) {
+      day = min(at_cutoff.next_change(day + 1), corrected.next_change(day + 1))
       continue
     }
 
@@ -109,17 +112,22 @@ pub fn find(
       calendar.periods_never_overlap(schedule, other, period)
     }
 
-    one = Arrear { period, paid: rule.old_pay(paid, period), old_pay: rule.old_pay(owed, period) }
+    one = Arrear {
+      period,
+      paid: rule.old_pay(at_cutoff, period),
+      old_pay: rule.old_pay(corrected, period),
+    }
+
     if one.paid != one.old_pay { found.push(one) }
     day = period.last + 1
   }
 
   prove every period: Period {
-    if period.last < go_live and agree_until(paid, owed, period, day) {
-      rule.old_cents(paid, period) == rule.old_cents(owed, period)
+    if period.last < go_live and agree_until(at_cutoff, corrected, period, day) {
+      rule.old_cents(at_cutoff, period) == rule.old_cents(corrected, period)
     }
   } by {
-    proration.same_rates_earn_the_same(rule, paid, owed, period)
+    proration.same_rates_earn_the_same(rule, at_cutoff, corrected, period)
   }
 
   found
@@ -128,18 +136,18 @@ pub fn find(
 spec fn is_missing(
   period: Period,
   found: [Arrear],
-  paid: History,
-  owed: History,
+  at_cutoff: History,
+  corrected: History,
   schedule: Calendar,
   rule: Rule,
 ) -> Bool {
   schedule.has_period(period)
-    and rule.old_cents(paid, period) != rule.old_cents(owed, period)
+    and rule.old_cents(at_cutoff, period) != rule.old_cents(corrected, period)
     and every one in found { one.period != period }
 }
 
-spec fn agree_until(paid: History, owed: History, period: Period, until: Int) -> Bool {
+spec fn agree_until(at_cutoff: History, corrected: History, period: Period, until: Int) -> Bool {
   every day in period.first..min(period.last + 1, until) {
-    yearly_micros_on(paid, day) == yearly_micros_on(owed, day)
+    yearly_micros_on(at_cutoff, day) == yearly_micros_on(corrected, day)
   }
 }

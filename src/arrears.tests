@@ -5,9 +5,9 @@ import ./helpers { changes, day, hired, history_of, rows }
 // start of June 1.
 fn arrears_with(lines: Str) -> List<Text> {
   text = hired("2026-03-01", "36000/year") + lines
-  paid = paid_history(rows(text), Timestamp.parse("2026-06-01T00:00:00Z")).history
+  at_cutoff = reconstruct_at_cutoff(rows(text), Timestamp.parse("2026-06-01T00:00:00Z")).history
   rule = Rule { periods_per_year: 12, days: :calendar_days, rounding: :half_up }
-  find(paid, history_of(text), :monthly, rule, day("2026-06-01"))
+  find(at_cutoff, history_of(text), :monthly, rule, day("2026-06-01"))
     .map(one => "{date(one.period.first)}: {one.old_pay} - {one.paid} = {one.difference()}")
 }
 

@@ -145,7 +145,7 @@ pub fn Conversion.ending_of(self, record: Record) -> Ending {
 }
 
 // The new system pays a record in each period that it has a day in, and an open one ever after.
-pub spec fn Conversion.base_paid_cents_in(self, period: Period) -> Int {
+pub spec fn Conversion.new_base_cents_in(self, period: Period) -> Int {
   @records.sum(record => {
     is_paid =
       record.touches(period) or (goes_on(record, @history, @renames) and record.last < period.first)
@@ -153,8 +153,9 @@ pub spec fn Conversion.base_paid_cents_in(self, period: Period) -> Int {
   })
 }
 
-pub spec fn Conversion.paid_cents_in(self, period: Period) -> Int {
-  @base_paid_cents_in(period) + adjusted_cents_in(period, @adjustments)
+// All that the new system pays for a period.
+pub spec fn Conversion.new_cents_in(self, period: Period) -> Int {
+  @new_base_cents_in(period) + adjusted_cents_in(period, @adjustments)
 }
 
 pub spec fn Conversion.pays_record_in(self, period: Period) -> Bool {
@@ -198,7 +199,7 @@ pub proof fn each_period_has_its_record(converted: Conversion, period: Period) {
 // This is about every period of the calendar, including those before and after the converted ones.
 pub proof fn nobody_gains_or_loses(converted: Conversion, period: Period) {
   require converted.schedule.has_period(period)
-  claim converted.paid_cents_in(period) == converted.rule.old_cents(converted.history, period)
+  claim converted.new_cents_in(period) == converted.rule.old_cents(converted.history, period)
 
   history = converted.history
   all = converted.stretches.all

@@ -4,7 +4,7 @@ import ./entries { Entry }
 import ./entry_times
 import ./exports
 import ./go_live { GoLive, Percent }
-import ./history { History }
+import ./history { History, Reconstruction }
 
 pub fn day(text: Str) -> Day { calendar.read_day(text) else panic("a test has a bad date") }
 
@@ -41,8 +41,8 @@ pub fn changes(cells: [(Str, Str, Str)]) -> Text {
 
 pub fn history_of(text: Str) -> History { History.new(corrections.resolve(rows(text)).standing) }
 
-pub fn paid_history_of(text: Str) -> History {
-  history.as_paid(corrections.resolve(rows(text)).standing).history
+pub fn reconstruction_of(text: Str) -> Reconstruction {
+  history.reconstruct(corrections.resolve(rows(text)).standing)
 }
 
 // The cutoff is that date.

@@ -122,11 +122,11 @@ pub fn History.new(standing: [Entry]) -> History {
 
 // `first_guess` is the first day on which a hire or a termination is ignored, or someone is
 // employed without pay or hours. It's `no_end` if there's no such day.
-pub data AsPaid { history: History, first_guess: Day }
+pub data Reconstruction { history: History, first_guess: Day }
 
 // What the old system went by when it had only these entries. They needn't make sense by
 // themselves, so nothing is refused, and someone may be employed before they have terms.
-pub fn as_paid(standing: [Entry]) -> AsPaid {
+pub fn reconstruct(standing: [Entry]) -> Reconstruction {
   proved require have_no_conflicts(standing)
   proved require every entry in standing { entry.employee == standing[0].employee }
   claim result.history.follows_for_pay(standing)
@@ -145,7 +145,7 @@ pub fn as_paid(standing: [Entry]) -> AsPaid {
     first_guess = min(first_guess, spell.first)
   }
 
-  AsPaid { history: History { spells, stages }, first_guess }
+  Reconstruction { history: History { spells, stages }, first_guess }
 }
 
 // On one day a hire sorts before a termination, so that a spell can be a single day.

@@ -1,4 +1,4 @@
-import ./helpers { changes, day, hired, history_of, paid_history_of }
+import ./helpers { changes, day, hired, history_of, reconstruction_of }
 
 fn with_hire(cells: [(Str, Str, Str)]) -> History {
   history_of(hired("2026-01-05", "20/hour") + changes(cells))
@@ -71,7 +71,7 @@ test "of two mistakes, the earlier is named" {
 }
 
 test "in what was paid, a hire or a termination that's out of turn is ignored" {
-  history = paid_history_of(
+  history = reconstruction_of(
     hired("2026-01-05", "20/hour") + changes([
       ("termination", "2026-01-02", ""),
       ("hire", "2026-02-01", ""),
@@ -80,13 +80,13 @@ test "in what was paid, a hire or a termination that's out of turn is ignored" {
       ("termination", "2026-04-01", ""),
       ("hire", "2026-05-01", ""),
     ])
-  )
+  ).history
   expect history.spells == [
     Spell { first: day("2026-01-05"), last: day("2026-03-01") },
     Spell { first: day("2026-05-01"), last: no_end },
   ]
 }
 
-expect paid_history_of(changes([("pay", "2026-01-05", "20/hour")])).spells.is_empty()
+expect reconstruction_of(changes([("pay", "2026-01-05", "20/hour")])).history.spells.is_empty()
 
 expect "{calendar.date(no_end)}" == "9999-12-31"

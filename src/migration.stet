@@ -19,7 +19,7 @@ pub type Migration {
   adjustments: Table = tables.adjustments_table(),
   report: Table = report.new_table(),
   unused_old_names: List<Text> = [],
-  paid_without_record: Int = 0,
+  adjustments_without_record: Int = 0,
   ties: Int = 0,
   unordered: Int = 0,
   unused_voids: Int = 0,
@@ -132,7 +132,9 @@ fn Migration.add(edit self, converted: Conversion) {
   @employee_count += 1
   @records.add_records(converted)
   @adjustments.add_adjustments(converted)
-  @paid_without_record += converted.adjustments.count(adjustment => not adjustment.has_record)
+  @adjustments_without_record += converted.adjustments.count(
+    adjustment => not adjustment.has_record
+  )
   for loss in losses.find(converted) {
     @report.add(report.row(loss))
     if loss.fate is :tie(_) { @ties += 1 }
@@ -157,8 +159,8 @@ pub fn Migration.warnings(self) -> List<Text> {
     warnings.push("--rename: no department in the export is called \"{name}\"")
   }
 
-  if @paid_without_record > 0 {
-    count = @paid_without_record.with_noun("adjustment is", "adjustments are")
+  if @adjustments_without_record > 0 {
+    count = @adjustments_without_record.with_noun("adjustment is", "adjustments are")
     warnings.push("{count} in a period with no record (see has_record in adjustments.csv)")
   }
 

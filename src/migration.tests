@@ -563,7 +563,7 @@ fn check(
   expect migrated.employee_count == models.size
   expect [migrated.records.row_count, migrated.adjustments.row_count, migrated.report.row_count]
     == [files[0].size, files[1].size, files[2].size]
-  expect migrated.paid_without_record == files[1].count(cells => cells[6] == "no")
+  expect migrated.adjustments_without_record == files[1].count(cells => cells[6] == "no")
   expect migrated.ties == files[2].count(cells => cells[5] == "tie")
   expect migrated.unordered == files[2].count(cells => cells[5] == "unordered")
   expect migrated.unused_voids == files[2].count(cells => cells[5] == "unused_void")

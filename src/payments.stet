@@ -156,9 +156,9 @@ pub spec fn received_cents_in(
   go_live: GoLive,
 ) -> Int {
   if period.first < go_live.day {
-    converted.rule.old_cents(settled.paid, period)
+    converted.rule.old_cents(settled.at_cutoff, period)
   } else {
-    converted.base_paid_cents_in(period) + payment_cents_in(period, all)
+    converted.new_base_cents_in(period) + payment_cents_in(period, all)
   }
 }
 
@@ -174,7 +174,7 @@ pub spec fn span_the_settling(
     and every period in periods { converted.schedule.has_period(period) }
     and periods[0].first <= go_live.day
     and every spell in converted.history.spells { periods[0].first <= spell.first }
-    and every spell in settled.paid.spells { periods[0].first <= spell.first }
+    and every spell in settled.at_cutoff.spells { periods[0].first <= spell.first }
     and every period in go_live.first_year { period.last <= periods[periods.size - 1].last }
 }
 

@@ -1,4 +1,4 @@
-import ./helpers { changes, hired, history_of, paid_history_of, period }
+import ./helpers { changes, hired, history_of, reconstruction_of, period }
 
 fn monthly(days: CountedDays, rounding: Rounding = :half_up) -> Rule {
   Rule { periods_per_year: 12, days, rounding }
@@ -34,11 +34,11 @@ test "in what was paid, a day earns nothing until it has pay and hours, and need
     ("2026-01-01", "2026-01-15", 1636.36),
     ("2026-01-01", "2026-02-01", 0),
   )
-  history = paid_history_of(changes([
+  history = reconstruction_of(changes([
     ("hire", "2026-01-01", ""),
     ("pay", pay_from, "36000/year"),
     ("hours", hours_from, "40"),
-  ]))
+  ])).history
   expect monthly(:workdays).old_pay(history, period("2026-01-01", "2026-01-31")) == expected
 }
 

@@ -6,7 +6,7 @@ import ./calendar { Day, Period }
 import ./conversion { Conversion }
 import ./entries { Entry, have_own_lines }
 import ./go_live { GoLive, Percent }
-import ./history { AsPaid, History }
+import ./history { History, Reconstruction }
 import ./proration
 import ./terms { Money }
 import ./timeline { holds_on, is_employed_on, needs_guess_before }
@@ -14,8 +14,8 @@ import ./timeline { holds_on, is_employed_on, needs_guess_before }
 // `amounts` has one for each period of the first year, which is back pay or, if negative, a
 // recovery.
 pub data Settlement {
-  paid: History,
-  is_guessed: Bool,  // Whether `paid` rests on a guess about a day before go-live.
+  at_cutoff: History,  // What the old system's last payroll went by.
+  is_guessed: Bool,    // Whether `at_cutoff` rests on a guess about a day before go-live.
   arrears: List<Arrear>,
   balance: Money,
   amounts: List<Money>,
@@ -47,7 +47,7 @@ pub spec fn are_due(
 pub spec fn Settlement.is_true_to(self, converted: Conversion, go_live: GoLive) -> Bool {
   go_live.schedule == converted.schedule
     and are_arrears(
-      @arrears, @paid, converted.history, converted.schedule, converted.rule, go_live.day,
+      @arrears, @at_cutoff, converted.history, converted.schedule, converted.rule, go_live.day,
     )
     and @balance.units == @arrears.sum(one => one.old_pay.units - one.paid.units)
     and @amounts.size == go_live.first_year.size
@@ -104,7 +104,7 @@ fn spread(balance: Money, converted: Conversion, go_live: GoLive) -> (List<Money
 pub fn settle(converted: Conversion, all: [Entry], go_live: GoLive) -> Settlement {
   proved require have_own_lines(all), every entry in all { entry.employee == converted.employee }
   proved require converted.resolved.settles(all), go_live.schedule == converted.schedule
-  claim result.paid.follows_for_pay(standing_at(go_live.cutoff.instant, all))
+  claim result.at_cutoff.follows_for_pay(standing_at(go_live.cutoff.instant, all))
   claim result.is_guessed
     == needs_guess_before(standing_at(go_live.cutoff.instant, all), go_live.day)
   claim result.is_true_to(converted, go_live)
@@ -114,8 +114,10 @@ pub fn settle(converted: Conversion, all: [Entry], go_live: GoLive) -> Settlemen
     result.arrears.is_empty()
   }
 
-  AsPaid { history: paid, first_guess } = arrears.paid_history(all, go_live.cutoff.instant)
-  found = arrears.find(paid, converted.history, converted.schedule, converted.rule, go_live.day)
+  Reconstruction { history: at_cutoff, first_guess } =
+    arrears.reconstruct_at_cutoff(all, go_live.cutoff.instant)
+  found =
+    arrears.find(at_cutoff, converted.history, converted.schedule, converted.rule, go_live.day)
   prove if every entry in all { entry.entered.instant < go_live.cutoff.instant } {
     found.is_empty()
   } by {
@@ -124,19 +126,20 @@ pub fn settle(converted: Conversion, all: [Entry], go_live: GoLive) -> Settlemen
     prove every entry in known { converted.resolved.standing.has(entry) }
     if found.first() is some(one) {
       prove every day in one.period.first..one.period.last + 1 {
-        proration.yearly_micros_on(paid, day) == proration.yearly_micros_on(converted.history, day)
+        proration.yearly_micros_on(at_cutoff, day)
+          == proration.yearly_micros_on(converted.history, day)
       } by {
-        same_entries_give_the_same_rate(converted, paid, known, day)
+        same_entries_give_the_same_rate(converted, at_cutoff, known, day)
       }
 
-      proration.same_rates_earn_the_same(converted.rule, paid, converted.history, one.period)
+      proration.same_rates_earn_the_same(converted.rule, at_cutoff, converted.history, one.period)
     }
   }
 
   balance = found.sum(one => one.difference())
   (amounts, unrecovered) = spread(balance, converted, go_live)
   Settlement {
-    paid,
+    at_cutoff,
     is_guessed: first_guess < go_live.day,
     arrears: found,
     balance,

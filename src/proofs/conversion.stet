@@ -84,7 +84,7 @@ proof fn steady_period_is_paid(converted: Conversion, period: Period) {
 proof fn open_record_pays(converted: Conversion, period: Period) {
   require converted.history.employs(no_end), converted.schedule.has_period(period)
   require period.first > converted.stretches.all[converted.stretches.all.size - 1].last
-  claim converted.paid_cents_in(period) == converted.rule.old_cents(converted.history, period)
+  claim converted.new_cents_in(period) == converted.rule.old_cents(converted.history, period)
 
   history = converted.history
   all = converted.records

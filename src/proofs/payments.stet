@@ -75,7 +75,7 @@ proof fn arrears_add_up(
     calendar.periods_never_overlap(converted.schedule, one.period, periods[0])
     if one.period.last < periods[0].first {
       proration.no_employment_earns_nothing(converted.rule, converted.history, one.period)
-      proration.no_employment_earns_nothing(converted.rule, settled.paid, one.period)
+      proration.no_employment_earns_nothing(converted.rule, settled.at_cutoff, one.period)
     } else {
       calendar.run_has_each_period(converted.schedule, periods, one.period)
     }

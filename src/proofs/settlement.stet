@@ -3,26 +3,27 @@ part of settlement
 
 proof fn same_entries_give_the_same_rate(
   converted: Conversion,
-  paid: History,
+  at_cutoff: History,
   known: [Entry],
   day: Day,
 ) {
-  require paid.follows_for_pay(known)
+  require at_cutoff.follows_for_pay(known)
   require every entry in known { converted.resolved.standing.has(entry) }
   require every entry in converted.resolved.standing {
     known.has(entry) and entry.employee == converted.employee
   }
 
-  claim proration.yearly_micros_on(paid, day) == proration.yearly_micros_on(converted.history, day)
+  claim proration.yearly_micros_on(at_cutoff, day)
+    == proration.yearly_micros_on(converted.history, day)
 
   standing = converted.resolved.standing
   prove is_employed_on(known, day) == is_employed_on(standing, day)
-  prove paid.employs(day) == converted.history.employs(day)
+  prove at_cutoff.employs(day) == converted.history.employs(day)
   if converted.history.employs(day) {
     prove converted.history.stage_number(day) >= 0
     prove timeline.has_pay_and_hours(known, day)
-    prove paid.stage_number(day) >= 0
-    a = paid.stages[paid.stage_number(day)].terms
+    prove at_cutoff.stage_number(day) >= 0
+    a = at_cutoff.stages[at_cutoff.stage_number(day)].terms
     b = converted.history.stages[converted.history.stage_number(day)].terms
     prove holds_on(standing, :pay(a.pay), day) and holds_on(standing, :hours(a.hours), day)
     timeline.terms_are_unambiguous(standing, terms.Terms { ..a, department: b.department }, b, day)
