@@ -28,7 +28,7 @@ pub fn reconstruct_at_cutoff(all: [Entry], cutoff: Timestamp) -> Reconstruction 
   proved require have_own_lines(all), every entry in all { entry.employee == all[0].employee }
   claim result.history.follows_for_pay(standing_at(cutoff, all))
   claim every until: Day {
-    (result.first_guess < until) == needs_guess_before(standing_at(cutoff, all), until)
+    result.guesses_before(until) == needs_guess_before(standing_at(cutoff, all), until)
   }
 
   history.reconstruct(
@@ -99,7 +99,7 @@ pub fn find(
     }
 
     if rate_on(at_cutoff, day) == rate_on(corrected, day) {
-      day = min(at_cutoff.next_change(day + 1), corrected.next_change(day + 1))
+      day = min(at_cutoff.next_change(day + 1, go_live), corrected.next_change(day + 1, go_live))
       continue
     }
 

@@ -3,8 +3,9 @@ import time { Date }
 
 pub type Day = time.DayNumber
 
-// No entry can be this early. It's 0000-01-01.
+// No entry can be this early or this late. They're 0000-01-01 and 9999-12-31.
 pub const earliest_day: Day = -719_528
+pub const latest_day: Day = 2_932_896
 
 pub fn date(day: Day) -> Date { Date.from_day_number(day) }
 

@@ -27,6 +27,7 @@ test "every day of 400 years is in the period that's listed for it" {
 }
 
 expect "{date(earliest_day)}" == "0000-01-01"
+expect "{date(latest_day)}" == "9999-12-31"
 expect read_day("2026-02-29") is none
 expect read_day("0000-12-31") is none
 expect read_day("9999-01-01") is none

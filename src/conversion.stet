@@ -2,7 +2,7 @@
 part proofs/conversion
 
 import ./adjustments { Adjustment, adjusted_cents_in, base_cents_in }
-import ./calendar { Calendar, Period, Span }
+import ./calendar { Calendar, Period, Span, latest_day }
 import ./corrections { Resolved, stands }
 import ./entries { Entry, have_own_lines }
 import ./history { History, no_end }
@@ -128,7 +128,7 @@ pub type Ending = change | termination | ongoing
 
 // Whether the employee goes on working after the record's last day, on its terms, for good.
 pub spec fn goes_on(record: Record, history: History, renames: Renames) -> Bool {
-  history.employs(record.last + 1) and every day in record.last + 1..no_end + 1 {
+  history.employs(record.last + 1) and every day in record.last + 1..latest_day + 1 {
     history.employs(day) and has_terms_on(history, renames, day, record.terms)
   }
 }
@@ -214,7 +214,7 @@ pub proof fn nobody_gains_or_loses(converted: Conversion, period: Period) {
   if all.first_where(span => is_steady_around(period, span, history)) is some(span) {
     steady_period_shares_a_record(converted, span, period)
     steady_period_is_paid(converted, period)
-  } else if all.size > 0 and period.first > all[all.size - 1].last and history.employs(no_end) {
+  } else if all.size > 0 and period.first > all[all.size - 1].last and history.employs(latest_day) {
     open_record_pays(converted, period)
   } else {
     proration.no_employment_earns_nothing(converted.rule, history, period)

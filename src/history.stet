@@ -1,7 +1,7 @@
 // What the old system says about one employee on each day, once corrections are resolved.
 part proofs/history
 
-import ./calendar { Day }
+import ./calendar { Day, latest_day }
 import ./corrections { have_no_conflicts }
 import ./entries { Change, Entry }
 import ./problems { Problem }
@@ -11,8 +11,8 @@ import ./timeline {
   is_set_by, must_be_refused, needs_guess_before,
 }
 
-// The last day of a spell that hasn't ended. It's 9999-12-31, which no entry can have.
-pub const no_end: Day = 2_932_896
+// The last day of a spell that hasn't ended.
+pub const no_end: Day = latest_day
 
 // An unbroken run of days in employment, including both of these.
 pub data Spell { first: Day, last: Day } where first <= last
@@ -121,8 +121,12 @@ pub fn History.new(standing: [Entry]) -> History {
 }
 
 // `first_guess` is the first day on which a hire or a termination is ignored, or someone is
-// employed without pay or hours. It's `no_end` if there's no such day.
-pub data Reconstruction { history: History, first_guess: Day }
+// employed without pay or hours. It's none if there's no such day.
+pub data Reconstruction { history: History, first_guess: Day? }
+
+pub fn Reconstruction.guesses_before(self, until: Day) -> Bool {
+  @first_guess is some(day) and day < until
+}
 
 // What the old system went by when it had only these entries. They needn't make sense by
 // themselves, so nothing is refused, and someone may be employed before they have terms.
@@ -131,18 +135,18 @@ pub fn reconstruct(standing: [Entry]) -> Reconstruction {
   proved require every entry in standing { entry.employee == standing[0].employee }
   claim result.history.follows_for_pay(standing)
   claim every until: Day {
-    (result.first_guess < until) == needs_guess_before(standing, until)
+    result.guesses_before(until) == needs_guess_before(standing, until)
   }
 
   events = in_date_order(standing)
   proof order_is_ignored(events, standing)
   (spells, ignored) = spells_of(events)
   stages = stages_of(events, needs_department: false)
-  var first_guess: Day = ignored?.effective else no_end
+  var first_guess: Day? = ignored?.effective
   if spells.first() is some(spell) and (stages.is_empty() or stages[0].first > spell.first) {
     prove stages.count(stage => stage.first <= spell.first) == 0
     prove is_employed_on(standing, spell.first) and not has_pay_and_hours(standing, spell.first)
-    first_guess = min(first_guess, spell.first)
+    first_guess = min(first_guess else spell.first, spell.first)
   }
 
   Reconstruction { history: History { spells, stages }, first_guess }
@@ -221,18 +225,18 @@ fn stages_of(events: [Entry], needs_department: Bool) -> List<Stage> {
     invariant not needs_department or are_stages_of(stages, events[..at])
     invariant needs_department or are_wages_of(stages, events[..at])
     invariant match pay {
-      some(value) => holds_on(events[..at], :pay(value), no_end)
-      none => not is_set_by(events[..at], :pay, no_end)
+      some(value) => holds_on(events[..at], :pay(value), latest_day)
+      none => not is_set_by(events[..at], :pay, latest_day)
     }
 
     invariant match hours {
-      some(value) => holds_on(events[..at], :hours(value), no_end)
-      none => not is_set_by(events[..at], :hours, no_end)
+      some(value) => holds_on(events[..at], :hours(value), latest_day)
+      none => not is_set_by(events[..at], :hours, latest_day)
     }
 
     invariant match department {
-      some(value) => not needs_department or holds_on(events[..at], :department(value), no_end)
-      none => needs_department and not is_set_by(events[..at], :department, no_end)
+      some(value) => not needs_department or holds_on(events[..at], :department(value), latest_day)
+      none => needs_department and not is_set_by(events[..at], :department, latest_day)
     }
 
     proof effect_on_terms(events, at)
@@ -311,14 +315,15 @@ pub spec fn History.is_steady(self, first: Int, last: Int) -> Bool {
   }
 }
 
-// The first day, from this one on, that begins a stage, a spell or a break. If none does, it's a
-// day after any that an entry can have.
-pub fn History.next_change(self, day: Day) -> Int {
-  claim day <= result
+// The first day, from this one on, that begins a stage, a spell or a break, or `limit` if none does
+// before it.
+pub fn History.next_change(self, day: Day, limit: Int) -> Int {
+  proved require day <= limit
+  claim day <= result <= limit
   claim @is_steady(day, result - 1)
 
   stage = @stages.get(@stages.partition_point(each => each.first < day))
-  next_stage = stage?.first else no_end
+  next_stage = min(stage?.first else limit, limit)
   spell = @spell_from(day - 1) else return next_stage
   min(next_stage, if spell.first >= day { spell.first } else { spell.last + 1 })
 }

@@ -1,10 +1,9 @@
 // Finds the dates and values in the export that the records don't show.
-import ./calendar { Day }
+import ./calendar { Day, latest_day }
 import ./conversion { Conversion }
 import ./corrections { Superseded, conflict }
 import ./entries { Entry, have_own_lines }
 import ./entry_times { Entered, utc_day }
-import ./history { no_end }
 import ./records { Record, are_apart }
 import ./renames { Renames }
 import ./terms { Terms }
@@ -165,7 +164,7 @@ fn fate_of_term(changes: [Entry], at: Int, all: [Record], renames: Renames) -> F
 
   last: Day = match changes[at..].first_where(later => later.change != entry.change) {
     some(next) if next.change.field() == entry.change.field() => next.effective - 1
-    else => no_end
+    else => latest_day
   }
 
   moved_or_dropped(entry.effective, last, all)

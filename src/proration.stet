@@ -116,7 +116,8 @@ pub fn Rule.old_pay(self, history: History, period: Period) -> Money {
   claim result.units == @old_cents(history, period) and result >= 0
 
   // Most periods in arrears or in a recovery have no change, so they aren't worked out by the day.
-  if period.last - period.first >= 6 and history.next_change(period.first + 1) > period.last {
+  after = period.last + 1
+  if period.last - period.first >= 6 and history.next_change(period.first + 1, after) == after {
     rate = rate_on(history, period.first)
     proof a_week_has_a_counted_day(self, period)
     proof one_rate_earns_a_whole_share(self, history, period, rate)

@@ -6,7 +6,7 @@ import ./calendar { Day, Period }
 import ./conversion { Conversion }
 import ./entries { Entry, have_own_lines }
 import ./go_live { GoLive, Percent }
-import ./history { History, Reconstruction }
+import ./history { History }
 import ./proration
 import ./terms { Money }
 import ./timeline { holds_on, is_employed_on, needs_guess_before }
@@ -114,8 +114,9 @@ pub fn settle(converted: Conversion, all: [Entry], go_live: GoLive) -> Settlemen
     result.arrears.is_empty()
   }
 
-  Reconstruction { history: at_cutoff, first_guess } =
-    arrears.reconstruct_at_cutoff(all, go_live.cutoff.instant)
+  reconstruction = arrears.reconstruct_at_cutoff(all, go_live.cutoff.instant)
+  is_guessed = reconstruction.guesses_before(go_live.day)
+  at_cutoff = take reconstruction.history
   found =
     arrears.find(at_cutoff, converted.history, converted.schedule, converted.rule, go_live.day)
   prove if every entry in all { entry.entered.instant < go_live.cutoff.instant } {
@@ -138,14 +139,7 @@ pub fn settle(converted: Conversion, all: [Entry], go_live: GoLive) -> Settlemen
 
   balance = found.sum(one => one.difference())
   (amounts, unrecovered) = spread(balance, converted, go_live)
-  Settlement {
-    at_cutoff,
-    is_guessed: first_guess < go_live.day,
-    arrears: found,
-    balance,
-    amounts,
-    unrecovered,
-  }
+  Settlement { at_cutoff, is_guessed, arrears: found, balance, amounts, unrecovered }
 }
 
 // Whatever the new names are, the arrears, the balance and its settling are the same.

@@ -45,7 +45,7 @@ pub fn divide(history: History, schedule: Calendar, first: Day, last: Day) -> St
     invariant are_consecutive(all) and are_in_order(periods)
     invariant every one in periods { schedule.has_period(one) and all.has(one) }
 
-    changed = schedule.period_of(min(history.next_change(period.first), last))
+    changed = schedule.period_of(history.next_change(period.first, last))
     proof calendar.periods_never_overlap(schedule, period, changed)
     if changed == period {
       all.push(period)

@@ -31,7 +31,7 @@ proof fn last_record_goes_on(converted: Conversion, record: Record) {
   period = converted.stretches.all[converted.stretches.all.size - 1]
 
   // The last period is wholly after the last change, so its terms are the final ones.
-  prove every day in period.first..no_end + 1 {
+  prove every day in period.first..latest_day + 1 {
     history.stage_number(day) == history.stages.size - 1
   }
 }
@@ -82,14 +82,14 @@ proof fn steady_period_is_paid(converted: Conversion, period: Period) {
 }
 
 proof fn open_record_pays(converted: Conversion, period: Period) {
-  require converted.history.employs(no_end), converted.schedule.has_period(period)
+  require converted.history.employs(latest_day), converted.schedule.has_period(period)
   require period.first > converted.stretches.all[converted.stretches.all.size - 1].last
   claim converted.new_cents_in(period) == converted.rule.old_cents(converted.history, period)
 
   history = converted.history
   all = converted.records
   last = converted.stretches.all[converted.stretches.all.size - 1]
-  prove every day in last.first..no_end + 1 { history.employs(day) }
+  prove every day in last.first..latest_day + 1 { history.employs(day) }
   prove has_right_record(last, all, history, converted.renames)
     and records.needs_record(history, last)
   if all.first_where(each => each.touches(last)) is some(open) {
@@ -156,7 +156,7 @@ proof fn when_a_record_is_paid(converted: Conversion, period: Period) {
       all.size > 0
         and records.needs_record(history, all[all.size - 1])
         and history.employs(all[all.size - 1].last + 1)
-        and history.employs(no_end)
+        and history.employs(latest_day)
     }
 
   prove every record in converted.records {

@@ -31,7 +31,7 @@ proof fn effect_of_event(events: [Entry], at: Int) {
   require is_chronological(events), 0 <= at < events.size
 
   spec event = events[at]
-  spec is_open = is_employed_on(events[..at], no_end)
+  spec is_open = is_employed_on(events[..at], latest_day)
   claim is_out_of_turn(events, event)
     == ((event.change is :hire and is_open) or (event.change is :termination and not is_open))
   claim every day: Day {
@@ -57,7 +57,7 @@ proof fn effect_on_terms(events: [Entry], at: Int) {
         == if day < event.effective {
           holds_on(events[..at], change, day)
         } else {
-          holds_on(events[..at + 1], change, no_end)
+          holds_on(events[..at + 1], change, latest_day)
         }
     }
   }
