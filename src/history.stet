@@ -101,8 +101,8 @@ pub fn History.new(standing: [Entry]) -> History {
     fail missing_terms(events, first)
   }
 
-  (spells, ignored) = spells_of(events)
-  if ignored is some(event) { fail out_of_turn(event) }
+  Employment { spells, first_ignored } = employment_of(events)
+  if first_ignored is some(event) { fail out_of_turn(event) }
 
   // Without this, a mistyped employee would pass for someone whose hire was withdrawn.
   if standing.first() is some(entry) and not standing.any(each => each.change.field() == :hire) {
@@ -140,9 +140,9 @@ pub fn reconstruct(standing: [Entry]) -> Reconstruction {
 
   events = in_date_order(standing)
   proof order_is_ignored(events, standing)
-  (spells, ignored) = spells_of(events)
+  Employment { spells, first_ignored } = employment_of(events)
   stages = stages_of(events, needs_department: false)
-  var first_guess: Day? = ignored?.effective
+  var first_guess: Day? = first_ignored?.effective
   if spells.first() is some(spell) and (stages.is_empty() or stages[0].first > spell.first) {
     prove stages.count(stage => stage.first <= spell.first) == 0
     prove is_employed_on(standing, spell.first) and not has_pay_and_hours(standing, spell.first)
@@ -157,27 +157,29 @@ fn in_date_order(standing: [Entry]) -> List<Entry> {
   standing.sorted_by(entry => (entry.effective, Int(entry.change.field())))
 }
 
-// Ignores each hire or termination that's out of turn, and returns the first of those too.
-fn spells_of(events: [Entry]) -> (List<Spell>, Entry?) {
+data Employment { spells: List<Spell>, first_ignored: Entry? }
+
+// Ignores each hire or termination that's out of turn.
+fn employment_of(events: [Entry]) -> Employment {
   proved require is_chronological(events)
-  claim (result.1 is not none) == any event in events { is_out_of_turn(events, event) }
-  claim if result.1 is some(first) {
+  claim (result.first_ignored is not none) == any event in events { is_out_of_turn(events, event) }
+  claim if result.first_ignored is some(first) {
     events.has(first) and is_out_of_turn(events, first) and every event in events {
       first.effective <= event.effective or not is_out_of_turn(events, event)
     }
   }
 
-  claim have_breaks_between(result.0) and are_spells_of(result.0, events)
+  claim have_breaks_between(result.spells) and are_spells_of(result.spells, events)
 
-  claim if result.1 is none and result.0.size > 0 {
+  claim if result.first_ignored is none and result.spells.size > 0 {
     events.first_where(event => event.change is :hire | :termination) is some(first)
       and first.change is :hire
-      and first.effective == result.0[0].first
+      and first.effective == result.spells[0].first
   }
 
-  var spells = List<Spell>(), ignored: Entry? = none
+  var spells = List<Spell>(), first_ignored: Entry? = none
   for at, event in events {
-    invariant ignored is not none
+    invariant first_ignored is not none
       or match events[..at].first_where(done => done.change is :hire | :termination) {
         some(first) =>
           first.change is :hire and spells.size > 0 and first.effective == spells[0].first
@@ -185,14 +187,15 @@ fn spells_of(events: [Entry]) -> (List<Spell>, Entry?) {
       }
 
     invariant have_breaks_between(spells) and are_spells_of(spells, events[..at])
-    invariant (ignored is not none) == any done in events[..at] { is_out_of_turn(events, done) }
+    invariant (first_ignored is not none)
+      == any done in events[..at] { is_out_of_turn(events, done) }
 
     proof effect_of_event(events, at)
     day = event.effective
     latest = spells.last()
     if event.change is :hire {
       if latest?.last == no_end {
-        ignored = ignored else event
+        first_ignored = first_ignored else event
       } else if latest is some(spell) and day <= spell.last + 1 {
         spells[spells.size - 1].last = no_end  // No day was missed, so there's no break.
       } else {
@@ -200,14 +203,14 @@ fn spells_of(events: [Entry]) -> (List<Spell>, Entry?) {
       }
     } else if event.change is :termination {
       if latest?.last != no_end {
-        ignored = ignored else event
+        first_ignored = first_ignored else event
       } else {
         spells[spells.size - 1].last = day
       }
     }
   }
 
-  (spells, ignored)
+  Employment { spells, first_ignored }
 }
 
 // Begins a stage at each change, from the time that all three terms are known. If no department is

@@ -71,10 +71,13 @@ fn limit_of(old_pay: Money, percent: Percent) -> Money {
   old_pay.mul_div(percent, 100, :down) else panic("a limit is no more than the pay")
 }
 
-// Returns the amounts, and what's unrecovered.
-fn spread(balance: Money, converted: Conversion, go_live: GoLive) -> (List<Money>, Money) {
-  claim result.0.size == go_live.first_year.size and are_due(result.0, balance, converted, go_live)
-  claim result.0.sum(amount => amount.units) == balance.units + result.1.units and result.1 >= 0
+data Spread { amounts: List<Money>, unrecovered: Money }
+
+fn spread(balance: Money, converted: Conversion, go_live: GoLive) -> Spread {
+  claim result.amounts.size == go_live.first_year.size
+    and are_due(result.amounts, balance, converted, go_live)
+  claim result.amounts.sum(amount => amount.units) == balance.units + result.unrecovered.units
+    and result.unrecovered >= 0
 
   var amounts = List<Money>(), left = balance
   for at, period in go_live.first_year {
@@ -97,7 +100,7 @@ fn spread(balance: Money, converted: Conversion, go_live: GoLive) -> (List<Money
     left -= amount
   }
 
-  (amounts, -left)
+  Spread { amounts, unrecovered: -left }
 }
 
 // `all` has the entries that were converted.
@@ -138,7 +141,7 @@ pub fn settle(converted: Conversion, all: [Entry], go_live: GoLive) -> Settlemen
   }
 
   balance = found.sum(one => one.difference())
-  (amounts, unrecovered) = spread(balance, converted, go_live)
+  Spread { amounts, unrecovered } = spread(balance, converted, go_live)
   Settlement { at_cutoff, is_guessed, arrears: found, balance, amounts, unrecovered }
 }
 
