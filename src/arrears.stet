@@ -26,7 +26,7 @@ pub spec fn standing_at(cutoff: Timestamp, all: [Entry]) -> [Entry] {
 // The history that the old system's last payroll went by. Takes all of one employee's entries.
 pub fn reconstruct_at_cutoff(all: [Entry], cutoff: Timestamp) -> Reconstruction {
   proved require have_own_lines(all), every entry in all { entry.employee == all[0].employee }
-  claim result.history.follows_for_pay(standing_at(cutoff, all))
+  claim result.history.follows(standing_at(cutoff, all))
   claim every until: Day {
     result.guesses_before(until) == needs_guess_before(standing_at(cutoff, all), until)
   }

@@ -5,10 +5,10 @@ import ./calendar { Day, latest_day }
 import ./corrections { have_no_conflicts }
 import ./entries { Change, Entry }
 import ./problems { Problem }
-import ./terms { Pay, Terms, WeeklyHours }
+import ./terms { Pay, WeeklyHours, YearlyMicros }
 import ./timeline {
-  are_terms_on, has_all_terms, has_pay_and_hours, holds_on, is_employed_on, is_out_of_turn,
-  is_set_by, must_be_refused, needs_guess_before,
+  has_all_terms, has_pay_and_hours, holds_on, is_employed_on, is_out_of_turn, is_set_by,
+  must_be_refused, needs_guess_before,
 }
 
 // The last day of a spell that hasn't ended.
@@ -17,8 +17,11 @@ pub const no_end: Day = latest_day
 // An unbroken run of days in employment, including both of these.
 pub data Spell { first: Day, last: Day } where first <= last
 
-// Terms that hold until the next stage begins, even across a break in employment.
-pub data Stage { first: Day, terms: Terms }
+// Values that hold until the next stage begins, even across a break in employment. Pay doesn't
+// depend on the department, so the first stage doesn't wait for one.
+pub data Stage { first: Day, pay: Pay, hours: WeeklyHours, department: Text? }
+
+pub fn Stage.yearly_micros(self) -> YearlyMicros { @pay.yearly_micros(@hours) }
 
 pub type History { pub readonly spells: List<Spell>, pub readonly stages: List<Stage> }
   claim have_breaks_between(@spells)
@@ -46,12 +49,21 @@ pub spec fn are_spells_of(spells: [Spell], standing: [Entry]) -> Bool {
   every day: Day { covers(spells, day) == is_employed_on(standing, day) }
 }
 
-// On each day, the last stage that has begun has the values that hold, once all three are set.
+pub spec fn Stage.is_true_on(self, day: Int, standing: [Entry]) -> Bool {
+  holds_on(standing, :pay(@pay), day)
+    and holds_on(standing, :hours(@hours), day)
+    and match @department {
+      some(name) => holds_on(standing, :department(name), day)
+      none => not is_set_by(standing, :department, day)
+    }
+}
+
+// On each day, the last stage that has begun has the values that hold, once pay and hours are set.
 pub spec fn are_stages_of(stages: [Stage], standing: [Entry]) -> Bool {
   every day: Day {
     begun = stages.count(stage => stage.first <= day)
-    (begun > 0) == has_all_terms(standing, day)
-      and (begun == 0 or are_terms_on(standing, stages[begun - 1].terms, day))
+    (begun > 0) == has_pay_and_hours(standing, day)
+      and (begun == 0 or stages[begun - 1].is_true_on(day, standing))
   }
 }
 
@@ -59,23 +71,15 @@ pub spec fn History.follows(self, standing: [Entry]) -> Bool {
   are_spells_of(@spells, standing) and are_stages_of(@stages, standing)
 }
 
-// Like `are_stages_of`, but for just the pay and the hours.
-pub spec fn are_wages_of(stages: [Stage], standing: [Entry]) -> Bool {
-  every day: Day {
-    begun = stages.count(stage => stage.first <= day)
-    (begun > 0) == has_pay_and_hours(standing, day)
-      and (begun == 0
-        or (holds_on(standing, :pay(stages[begun - 1].terms.pay), day)
-          and holds_on(standing, :hours(stages[begun - 1].terms.hours), day)))
-  }
-}
-
-pub spec fn History.follows_for_pay(self, standing: [Entry]) -> Bool {
-  are_spells_of(@spells, standing) and are_wages_of(@stages, standing)
+// Whether pay, hours and a department are all in force.
+pub spec fn History.has_terms(self, day: Int) -> Bool {
+  @stage_number(day) >= 0 and @stages[@stage_number(day)].department is not none
 }
 
 pub spec fn History.has_terms_while_employed(self) -> Bool {
-  every spell in @spells { @stages.size > 0 and @stages[0].first <= spell.first }
+  every day: Day {
+    if @employs(day) { @has_terms(day) }
+  }
 }
 
 // Takes the entries that stand for one employee, in any order.
@@ -90,18 +94,17 @@ pub fn History.new(standing: [Entry]) -> History {
 
   events = in_date_order(standing)
   proof order_is_ignored(events, standing)
-  stages = stages_of(events, needs_department: true)
+  Employment { spells, first_ignored } = employment_of(events)
+  history = History { spells, stages: stages_of(events) }
 
-  // This comes before the spells, so that the earliest mistake is the one that's named.
+  // This comes first, so that the earliest mistake is the one that's named.
   if events.first_where(event => event.change is :hire | :termination) is some(first)
       and first.change is :hire
-      and (stages.is_empty() or stages[0].first > first.effective) {
-    prove stages.count(stage => stage.first <= first.effective) == 0
+      and history.stage_on(first.effective)?.department is none {
     prove standing.has(first) and not has_all_terms(standing, first.effective)
     fail missing_terms(events, first)
   }
 
-  Employment { spells, first_ignored } = employment_of(events)
   if first_ignored is some(event) { fail out_of_turn(event) }
 
   // Without this, a mistyped employee would pass for someone whose hire was withdrawn.
@@ -114,10 +117,9 @@ pub fn History.new(standing: [Entry]) -> History {
     if entry.change is :hire { has_all_terms(standing, entry.effective) }
   } by {
     prove is_employed_on(events, entry.effective)
-    prove stages.count(stage => stage.first <= entry.effective) > 0
   }
 
-  History { spells, stages }
+  history
 }
 
 // `first_guess` is the first day on which a hire or a termination is ignored, or someone is
@@ -133,7 +135,7 @@ pub fn Reconstruction.guesses_before(self, until: Day) -> Bool {
 pub fn reconstruct(standing: [Entry]) -> Reconstruction {
   proved require have_no_conflicts(standing)
   proved require every entry in standing { entry.employee == standing[0].employee }
-  claim result.history.follows_for_pay(standing)
+  claim result.history.follows(standing)
   claim every until: Day {
     result.guesses_before(until) == needs_guess_before(standing, until)
   }
@@ -141,7 +143,7 @@ pub fn reconstruct(standing: [Entry]) -> Reconstruction {
   events = in_date_order(standing)
   proof order_is_ignored(events, standing)
   Employment { spells, first_ignored } = employment_of(events)
-  stages = stages_of(events, needs_department: false)
+  stages = stages_of(events)
   var first_guess: Day? = first_ignored?.effective
   if spells.first() is some(spell) and (stages.is_empty() or stages[0].first > spell.first) {
     prove stages.count(stage => stage.first <= spell.first) == 0
@@ -213,20 +215,16 @@ fn employment_of(events: [Entry]) -> Employment {
   Employment { spells, first_ignored }
 }
 
-// Begins a stage at each change, from the time that all three terms are known. If no department is
-// needed, it's blank until one is given.
-fn stages_of(events: [Entry], needs_department: Bool) -> List<Stage> {
+// Begins a stage at each change, from the time that pay and hours are both known.
+fn stages_of(events: [Entry]) -> List<Stage> {
   proved require is_chronological(events)
-  claim are_in_order(result)
-  claim if needs_department { are_stages_of(result, events) } else { are_wages_of(result, events) }
+  claim are_in_order(result) and are_stages_of(result, events)
 
   var stages = List<Stage>()
-  var pay: Pay? = none, hours: WeeklyHours? = none
-  var department: Text? = if needs_department { none } else { "" }
+  var pay: Pay? = none, hours: WeeklyHours? = none, department: Text? = none
   for at, event in events {
     invariant every stage in stages { at > 0 and stage.first <= events[at - 1].effective }
-    invariant not needs_department or are_stages_of(stages, events[..at])
-    invariant needs_department or are_wages_of(stages, events[..at])
+    invariant are_stages_of(stages, events[..at])
     invariant match pay {
       some(value) => holds_on(events[..at], :pay(value), latest_day)
       none => not is_set_by(events[..at], :pay, latest_day)
@@ -238,8 +236,8 @@ fn stages_of(events: [Entry], needs_department: Bool) -> List<Stage> {
     }
 
     invariant match department {
-      some(value) => not needs_department or holds_on(events[..at], :department(value), latest_day)
-      none => needs_department and not is_set_by(events[..at], :department, latest_day)
+      some(value) => holds_on(events[..at], :department(value), latest_day)
+      none => not is_set_by(events[..at], :department, latest_day)
     }
 
     proof effect_on_terms(events, at)
@@ -250,11 +248,8 @@ fn stages_of(events: [Entry], needs_department: Bool) -> List<Stage> {
       :hire | :termination | :void(_) => continue
     }
 
-    if (pay, hours, department) is (some(p), some(h), some(d)) {
-      stages.push(Stage {
-        first: event.effective,
-        terms: Terms { pay: p, hours: h, department: d },
-      })
+    if (pay, hours) is (some(known_pay), some(known_hours)) {
+      stages.push(Stage { first: event.effective, pay: known_pay, hours: known_hours, department })
     }
   }
 
@@ -304,11 +299,14 @@ pub spec fn History.stage_number(self, day: Int) -> Int {
   @stages.count(stage => stage.first <= day) - 1
 }
 
-pub fn History.terms_on(self, day: Day) -> read Terms {
-  require @stages.size > 0 and @stages[0].first <= day
-  claim @stage_number(day) >= 0 and result == @stages[@stage_number(day)].terms
+// Returns none until there are both pay and hours.
+pub fn History.stage_on(self, day: Day) -> read Stage? {
+  claim match result {
+    some(stage) => @stage_number(day) >= 0 and stage == @stages[@stage_number(day)]
+    none => @stage_number(day) == -1
+  }
 
-  @stages[@stages.partition_point(stage => stage.first <= day) - 1].terms
+  @stages.get(@stages.partition_point(stage => stage.first <= day) - 1)
 }
 
 // Whether each of these days is just like the day before the first.

@@ -41,7 +41,7 @@ pub spec fn Rule.share_in_cents(self, micros: Int, shares: Int) -> Int {
 
 pub spec fn yearly_micros_on(history: History, day: Int) -> Int {
   stage = history.stage_number(day)
-  if history.employs(day) and stage >= 0 { history.stages[stage].terms.yearly_micros() } else { 0 }
+  if history.employs(day) and stage >= 0 { history.stages[stage].yearly_micros() } else { 0 }
 }
 
 pub spec fn Rule.old_cents(self, history: History, period: Period) -> Int {
@@ -87,12 +87,12 @@ fn Rule.is_counted(self, day: Day) -> Bool {
   @days is :calendar_days or (day + 3).floor_mod(7) < 5
 }
 
-// The yearly pay in force on a day, which is 0 outside employment and before there are terms.
+// The yearly pay in force on a day. It's 0 outside employment, and until there are pay and hours.
 pub fn rate_on(history: History, day: Day) -> Int {
   claim result == yearly_micros_on(history, day)
 
-  has_terms = history.stages.first() is some(stage) and stage.first <= day
-  if has_terms and history.is_employed(day) { history.terms_on(day).yearly_micros() } else { 0 }
+  if not history.is_employed(day) { return 0 }
+  history.stage_on(day)?.yearly_micros() else 0
 }
 
 // The rate on each day that counts.

@@ -1,7 +1,7 @@
 // The new system's employment records, each of which has one set of terms for whole periods.
 // A span here is one period, or a run of periods in which nothing changes and so acts like one.
 import ./calendar { Day, Span, are_consecutive }
-import ./history { History }
+import ./history { History, Stage }
 import ./renames { Renames }
 import ./terms { Terms }
 
@@ -28,8 +28,12 @@ pub spec fn is_first_day_employed(history: History, span: Span, day: Int) -> Boo
 }
 
 pub spec fn has_terms_on(history: History, renames: Renames, day: Int, terms: Terms) -> Bool {
-  history.stage_number(day) >= 0
-    and renames.apply(history.stages[history.stage_number(day)].terms) == terms
+  if history.stage_number(day) < 0 { return false }
+  stage = history.stages[history.stage_number(day)]
+  terms.pay == stage.pay
+    and terms.hours == stage.hours
+    and stage.department is some(name)
+    and terms.department == renames.name_for(name)
 }
 
 // A span gets a record if it has a day of employment, unless a break begins on its first day.
@@ -60,8 +64,10 @@ pub fn record_for(history: History, renames: Renames, span: Span) -> Record? {
   if spell.last < span.first or spell.first > span.last { return none }
   terms_day = max(span.first, spell.first)
   prove history.employs(terms_day)
-  last = min(span.last, spell.last)
-  Record { first: span.first, last, terms_day, terms: renames.apply(history.terms_on(terms_day)) }
+  some(Stage { pay, hours, department: some(name), .. }) =
+    history.stage_on(terms_day) else panic("someone who's employed has terms")
+  terms = Terms { pay, hours, department: renames.name_for(name) }
+  Record { first: span.first, last: min(span.last, spell.last), terms_day, terms }
 }
 
 pub spec fn are_apart(records: [Record]) -> Bool {

@@ -1,7 +1,6 @@
 // The names that the new software has for the export's departments.
 import system
 import ./entries { Entry }
-import ./terms { Terms }
 import ./values
 
 // It's frozen so that every employee's conversion can share it, however many names there are.
@@ -31,14 +30,11 @@ pub fn read(arguments: [Text]) -> Renames {
   Renames { new_names: Frozen.of(new_names) }
 }
 
-pub fn Renames.name_for(self, department: Str) -> Str { @new_names.get(department) else department }
-
-pub fn Renames.apply(self, terms: Terms) -> Terms {
+pub fn Renames.name_for(self, department: Str) -> Str {
   // The claims about records rest on this function, so it has its own.
-  claim result.pay == terms.pay and result.hours == terms.hours
-  claim result.department == (@new_names.get(terms.department) else terms.department)
+  claim result == (@new_names.get(department) else department)
 
-  Terms { pay: terms.pay, hours: terms.hours, department: @name_for(terms.department) }
+  @new_names.get(department) else department
 }
 
 // The old names that no entry has as its department, in the order that they were given.

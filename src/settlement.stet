@@ -107,7 +107,7 @@ fn spread(balance: Money, converted: Conversion, go_live: GoLive) -> Spread {
 pub fn settle(converted: Conversion, all: [Entry], go_live: GoLive) -> Settlement {
   proved require have_own_lines(all), every entry in all { entry.employee == converted.employee }
   proved require converted.resolved.settles(all), go_live.schedule == converted.schedule
-  claim result.at_cutoff.follows_for_pay(standing_at(go_live.cutoff.instant, all))
+  claim result.at_cutoff.follows(standing_at(go_live.cutoff.instant, all))
   claim result.is_guessed
     == needs_guess_before(standing_at(go_live.cutoff.instant, all), go_live.day)
   claim result.is_true_to(converted, go_live)

@@ -19,12 +19,14 @@ pub type YearlyMicros = Int where 0 <= it <= 100_000_000_000_000_000
 pub const micros_per_cent = 10_000
 const weeks_per_year = 52
 
-pub fn Terms.yearly_micros(self) -> YearlyMicros {
-  match @pay {
+pub fn Pay.yearly_micros(self, hours: WeeklyHours) -> YearlyMicros {
+  match self {
     :yearly(salary) => salary.units * micros_per_cent
-    :hourly(rate) => rate.units * @hours.units * weeks_per_year
+    :hourly(rate) => rate.units * hours.units * weeks_per_year
   }
 }
+
+pub fn Terms.yearly_micros(self) -> YearlyMicros { @pay.yearly_micros(@hours) }
 
 pub fn Pay.amount_text(self) -> Text {
   match self {

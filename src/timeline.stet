@@ -3,7 +3,6 @@
 import ./calendar { Day }
 import ./corrections { have_no_conflicts }
 import ./entries { Change, Entry, Field }
-import ./terms { Terms }
 
 // Whether there's a termination on one of these days, not counting `until`.
 pub spec fn is_terminated_between(standing: [Entry], from: Int, until: Int) -> Bool {
@@ -42,17 +41,12 @@ pub spec fn holds_on(standing: [Entry], change: Change, day: Int) -> Bool {
   }
 }
 
-pub spec fn are_terms_on(standing: [Entry], terms: Terms, day: Int) -> Bool {
-  holds_on(standing, :pay(terms.pay), day)
-    and holds_on(standing, :hours(terms.hours), day)
-    and holds_on(standing, :department(terms.department), day)
-}
-
-// So saying that some terms hold on a day leaves no choice about what they are.
-pub proof fn terms_are_unambiguous(standing: [Entry], a: Terms, b: Terms, day: Int) {
+// So saying that a value holds on a day leaves no choice about what it is.
+pub proof fn values_are_unambiguous(standing: [Entry], a: Change, b: Change, day: Int) {
   require have_no_conflicts(standing),
     every entry in standing { entry.employee == standing[0].employee }
-  require are_terms_on(standing, a, day), are_terms_on(standing, b, day)
+  require a.field() == b.field(), a is not :void(_), b is not :void(_)
+  require holds_on(standing, a, day), holds_on(standing, b, day)
   claim a == b
 }
 

@@ -23,7 +23,7 @@ proof fn order_is_ignored(a: [Entry], b: [Entry]) {
   }
 
   claim every day: Day {
-    every terms: Terms { are_terms_on(a, terms, day) == are_terms_on(b, terms, day) }
+    is_set_by(a, :department, day) == is_set_by(b, :department, day)
   }
 }
 

@@ -7,7 +7,7 @@ proof fn same_entries_give_the_same_rate(
   known: [Entry],
   day: Day,
 ) {
-  require at_cutoff.follows_for_pay(known)
+  require at_cutoff.follows(known)
   require every entry in known { converted.resolved.standing.has(entry) }
   require every entry in converted.resolved.standing {
     known.has(entry) and entry.employee == converted.employee
@@ -23,9 +23,10 @@ proof fn same_entries_give_the_same_rate(
     prove converted.history.stage_number(day) >= 0
     prove timeline.has_pay_and_hours(known, day)
     prove at_cutoff.stage_number(day) >= 0
-    a = at_cutoff.stages[at_cutoff.stage_number(day)].terms
-    b = converted.history.stages[converted.history.stage_number(day)].terms
+    a = at_cutoff.stages[at_cutoff.stage_number(day)]
+    b = converted.history.stages[converted.history.stage_number(day)]
     prove holds_on(standing, :pay(a.pay), day) and holds_on(standing, :hours(a.hours), day)
-    timeline.terms_are_unambiguous(standing, terms.Terms { ..a, department: b.department }, b, day)
+    timeline.values_are_unambiguous(standing, :pay(a.pay), :pay(b.pay), day)
+    timeline.values_are_unambiguous(standing, :hours(a.hours), :hours(b.hours), day)
   }
 }
