@@ -15,9 +15,9 @@ data CloseCall { line: Int, is_late: Bool }
 // The totals are in cents. One employee's fit in a Money, but everyone's together may not.
 pub type Handover {
   pub readonly go_live: GoLive,
-  payments: Table = tables.payments_table(),
-  arrears: Table = tables.arrears_table(),
-  balances: Table = tables.balances_table(),
+  payments: Table = Table(:payments),
+  arrears: Table = Table(:arrears),
+  balances: Table = Table(:balances),
   back_pay: i128 = 0,
   recovered: i128 = 0,
   unrecovered: i128 = 0,

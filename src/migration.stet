@@ -10,14 +10,13 @@ import ./losses
 import ./problems { Problem, Problems }
 import ./proration { Rule }
 import ./renames { Renames }
-import ./report
 import ./tables { Table }
 
 pub type Migration {
   employee_count: Int = 0,
-  records: Table = tables.records_table(),
-  adjustments: Table = tables.adjustments_table(),
-  report: Table = report.new_table(),
+  records: Table = Table(:records),
+  adjustments: Table = Table(:adjustments),
+  report: Table = Table(:report),
   unused_old_names: List<Text> = [],
   adjustments_without_record: Int = 0,
   ties: Int = 0,
@@ -135,8 +134,9 @@ fn Migration.add(edit self, converted: Conversion) {
   @adjustments_without_record += converted.adjustments.count(
     adjustment => not adjustment.has_record
   )
-  for loss in losses.find(converted) {
-    @report.add(report.row(loss))
+  lost = losses.find(converted)
+  @report.add_losses(lost)
+  for loss in lost {
     if loss.fate is :tie(_) { @ties += 1 }
     if loss.fate is :unordered(_) { @unordered += 1 }
     if loss.fate is :unused_void { @unused_voids += 1 }

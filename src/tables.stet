@@ -1,29 +1,55 @@
 // The CSV files that a run writes.
 import csv
 import ./arrears { Arrear }
-import ./calendar { date }
+import ./calendar { Period, date }
 import ./conversion { Conversion }
+import ./losses { Fate, Loss }
 import ./payments { Payment }
 import ./settlement { Settlement }
 
-pub type Table { name: Text, writer: csv.Writer, pub readonly row_count: Int = 0 }
-
-pub fn Table.new(name: Str, take writer: csv.Writer, columns: Str) -> Table {
-  writer.write_row(columns.words().map(column => "{column}"))
-  Table { name, writer }
+pub table File | columns: Str {
+  records      | "employee start end end_reason pay pay_per hours department base_pay"
+  adjustments  | "employee period_start period_end base_pay adjustment old_pay has_record"
+  report       | "employee line field effective value loss record_start winning_line winning_value note"
+  payments     | "employee period_start period_end adjustment settlement amount has_record"
+  arrears      | "employee period_start period_end paid old_pay difference"
+  balances     | "employee balance unrecovered"
 }
 
-pub fn Table.add(edit self, cells: [Text]) {
+pub type Table { file: File, writer: csv.Writer, pub readonly row_count: Int = 0 }
+
+pub fn Table.new(file: File) -> Table {
+  // The report is opened in a spreadsheet, so its writer keeps a cell from running as a formula.
+  var writer = if file is :report {
+    csv.Writer.for_people(',', line_ending: :lf)
+  } else {
+    csv.Writer.for_programs(',', line_ending: :lf)
+  }
+
+  writer.write_row(file.columns.words().map(column => "{column}"))
+  Table { file, writer }
+}
+
+// The file's name and its contents.
+pub fn Table.into_file(take self) -> (Text, Text) { ("{@file.name}.csv", @writer.take_text()) }
+
+fn Table.add(edit self, cells: [Text]) {
   @writer.write_row(cells)
   @row_count += 1
 }
 
-// The file's name and its contents.
-pub fn Table.into_file(take self) -> (Text, Text) { (@name, @writer.take_text()) }
+// Adds a row that begins with the columns employee, period_start and period_end.
+fn Table.add_for_period(edit self, employee: Str, period: Period, other_cells: [Text]) {
+  @writer.write_cell(employee)
+  @writer.write_cell("{date(period.first)}")
+  @writer.write_cell("{date(period.last)}")
+  for cell in other_cells { @writer.write_cell(cell) }
+  @writer.end_row()
+  @row_count += 1
+}
 
-pub fn records_table() -> Table {
-  columns = "employee start end end_reason pay pay_per hours department base_pay"
-  Table("records.csv", csv.Writer.for_programs(',', line_ending: :lf), columns)
+fn yes_or_no(is_so: Bool) -> Str {
+  if is_so { "yes" } else { "no" }
 }
 
 pub fn Table.add_records(edit self, converted: Conversion) {
@@ -43,68 +69,74 @@ pub fn Table.add_records(edit self, converted: Conversion) {
   }
 }
 
-pub fn adjustments_table() -> Table {
-  columns = "employee period_start period_end base_pay adjustment old_pay has_record"
-  Table("adjustments.csv", csv.Writer.for_programs(',', line_ending: :lf), columns)
-}
-
 pub fn Table.add_adjustments(edit self, converted: Conversion) {
   for adjustment in converted.adjustments {
-    @add([
-      converted.employee,
-      "{date(adjustment.period.first)}",
-      "{date(adjustment.period.last)}",
+    @add_for_period(converted.employee, adjustment.period, [
       "{adjustment.base_pay}",
       "{adjustment.amount}",
       "{adjustment.old_pay}",
-      if adjustment.has_record { "yes" } else { "no" },
+      yes_or_no(adjustment.has_record),
     ])
   }
 }
 
-pub fn payments_table() -> Table {
-  columns = "employee period_start period_end adjustment settlement amount has_record"
-  Table("payments.csv", csv.Writer.for_programs(',', line_ending: :lf), columns)
+// The report's loss and note columns.
+table wording(fate: Fate) -> (Str, Str) {
+  :superseded(_) => ("superseded", "a correction was entered later")
+  :unordered(_)  => ("unordered", "the export doesn't tell which was entered last")
+  :tie(_)        => ("tie", "a conflicting entry has the same time and won by its later line")
+  :duplicate(_)  => ("duplicate", "the same thing was entered again")
+  :unused_void   => ("unused_void", "there is no entry for this field and date to withdraw")
+  :moved(_)      => ("moved", "its record begins on a period boundary instead")
+  :joined(_)     => ("joined", "the record that covers this date already has this value")
+  :repeated      => ("repeated", "this value was already in force")
+  :no_break      => ("no_break", "the rehire is on the day after the termination")
+  :dropped       => ("dropped", "it is in no record")
+}
+
+pub fn Table.add_losses(edit self, all: [Loss]) {
+  for Loss { entry, fate } in all {
+    (kind, note) = wording(fate)
+    (winning_line, winning_value): (Text, Text) = match fate {
+      :superseded(winner) | :unordered(winner) | :tie(winner) | :duplicate(winner) =>
+        ("{winner.line}", winner.change.value_text())
+      :unused_void | :moved(_) | :joined(_) | :repeated | :no_break | :dropped => ("", "")
+    }
+
+    @add([
+      entry.employee,
+      "{entry.line}",
+      "{entry.change.field().name}",
+      "{date(entry.effective)}",
+      entry.change.value_text(),
+      kind,
+      if fate is :moved(start) | :joined(start) { "{date(start)}" } else { "" },
+      winning_line,
+      winning_value,
+      note,
+    ])
+  }
 }
 
 pub fn Table.add_payments(edit self, employee: Str, all: [Payment]) {
   for payment in all {
-    @add([
-      employee,
-      "{date(payment.period.first)}",
-      "{date(payment.period.last)}",
+    @add_for_period(employee, payment.period, [
       "{payment.adjustment}",
       "{payment.settlement}",
       "{payment.amount()}",
-      if payment.has_record { "yes" } else { "no" },
+      yes_or_no(payment.has_record),
     ])
   }
 }
 
-pub fn arrears_table() -> Table {
-  columns = "employee period_start period_end paid old_pay difference"
-  Table("arrears.csv", csv.Writer.for_programs(',', line_ending: :lf), columns)
-}
-
 pub fn Table.add_arrears(edit self, employee: Str, all: [Arrear]) {
   for arrear in all {
-    @add([
-      employee,
-      "{date(arrear.period.first)}",
-      "{date(arrear.period.last)}",
+    @add_for_period(employee, arrear.period, [
       "{arrear.paid}",
       "{arrear.old_pay}",
       "{arrear.difference()}",
     ])
   }
-}
-
-pub fn balances_table() -> Table {
-  Table(
-    "balances.csv",
-    csv.Writer.for_programs(',', line_ending: :lf),
-    "employee balance unrecovered",
-  )
 }
 
 pub fn Table.add_balance(edit self, employee: Str, settled: Settlement) {
