@@ -1,6 +1,7 @@
 // Converts a whole export, an employee at a time.
 import ./calendar { Calendar }
 import ./conversion { Conversion }
+import ./doubts { Doubts }
 import ./employees { are_entries_of }
 import ./entries { Entry, have_own_lines }
 import ./exports
@@ -18,11 +19,7 @@ pub type Migration {
   adjustments: Table = Table(:adjustments),
   report: Table = Table(:report),
   unused_old_names: List<Text> = [],
-  adjustments_without_record: Int = 0,
-  ties: Int = 0,
-  unordered: Int = 0,
-  unused_voids: Int = 0,
-  lines_without_record: List<Int> = [],  // The first line of each employee who has no record.
+  doubts: Doubts = Doubts(),
   handover: Handover? = none,
 }
 
@@ -60,19 +57,19 @@ fn convert_all(
   // Nobody is left out, and nobody is written twice.
   claim if succeeds {
     every entry in old all {
-      any Migration.add(_, added) returned _ { added.employee == entry.employee }
+      any Migration.add(_, added, _) returned _ { added.employee == entry.employee }
     }
   }
 
-  claim before Migration.add(_, next) {
-    every Migration.add(_, added) returned _ { added.employee < next.employee }
+  claim before Migration.add(_, next, _) {
+    every Migration.add(_, added, _) returned _ { added.employee < next.employee }
   }
 
   // Going live settles each of them once, from the same entries and under the given options.
   claim before Handover.add(handover, converted, own) {
     are_entries_of(own, converted.employee, old all)
       and go_live == handover.go_live
-      and last Migration.add(_, added) returned _
+      and last Migration.add(_, added, _) returned _
       and added.employee == converted.employee
   }
 
@@ -96,7 +93,7 @@ fn convert_all(
   var found = List<Problem>()
   groups = employees.group(all)
   for at, own in groups {
-    invariant every Migration.add(_, added) returned _ {
+    invariant every Migration.add(_, added, _) returned _ {
       at > 0 and added.employee <= groups[at - 1][0].employee
     }
 
@@ -107,7 +104,7 @@ fn convert_all(
     invariant migration.handover?.go_live == go_live
     invariant go_live is none or Handover.add.calls.size == Migration.add.calls.size
     invariant not found.is_empty() or every done in groups[..at] {
-      any Migration.add(_, added) returned _ { added.employee == done[0].employee }
+      any Migration.add(_, added, _) returned _ { added.employee == done[0].employee }
     }
 
     converted = conversion.convert(own[0].employee, own, schedule, rule, renames) catch problem {
@@ -115,8 +112,7 @@ fn convert_all(
       continue
     }
 
-    migration.add(converted)
-    if converted.records.is_empty() { migration.lines_without_record.push(own[0].line) }
+    migration.add(converted, first_line: own[0].line)
     if edit migration.handover is some(handover) { handover.add(converted, own) }
   }
 
@@ -127,20 +123,13 @@ fn convert_all(
   migration
 }
 
-fn Migration.add(edit self, converted: Conversion) {
+fn Migration.add(edit self, converted: Conversion, first_line: Int) {
+  lost = losses.find(converted)
   @employee_count += 1
   @records.add_records(converted)
   @adjustments.add_adjustments(converted)
-  @adjustments_without_record += converted.adjustments.count(
-    adjustment => not adjustment.has_record
-  )
-  lost = losses.find(converted)
   @report.add_losses(lost)
-  for loss in lost {
-    if loss.fate is :tie(_) { @ties += 1 }
-    if loss.fate is :unordered(_) { @unordered += 1 }
-    if loss.fate is :unused_void { @unused_voids += 1 }
-  }
+  @doubts.add(converted, lost, first_line)
 }
 
 pub fn Migration.summary(self) -> Text {
@@ -154,37 +143,9 @@ pub fn Migration.summary(self) -> Text {
 
 // What someone should look at before the files are imported.
 pub fn Migration.warnings(self) -> List<Text> {
-  var warnings = List<Text>()
-  for name in @unused_old_names {
-    warnings.push("--rename: no department in the export is called \"{name}\"")
-  }
-
-  if @adjustments_without_record > 0 {
-    count = @adjustments_without_record.with_noun("adjustment is", "adjustments are")
-    warnings.push("{count} in a period with no record (see has_record in adjustments.csv)")
-  }
-
-  if @ties > 0 {
-    count = @ties.with_noun("conflict was", "conflicts were")
-    warnings.push("{count} decided by the order of the lines (see tie in report.csv)")
-  }
-
-  if @unordered > 0 {
-    count = @unordered.with_noun("conflict was", "conflicts were")
-    warnings.push(
-      "{count} between a date alone and a time on that date (see unordered in report.csv)"
-    )
-  }
-
-  if @unused_voids > 0 {
-    count = @unused_voids.with_noun("void withdraws", "voids withdraw")
-    warnings.push("{count} nothing (see unused_void in report.csv)")
-  }
-
-  for line in @lines_without_record.sorted() {
-    warnings.push("line {line}: this employee has no record (see report.csv)")
-  }
-
+  var warnings =
+    @unused_old_names.map(name => "--rename: no department in the export is called \"{name}\"")
+  warnings.append(@doubts.warnings())
   if @handover is some(handover) { warnings.append(handover.warnings()) }
   warnings
 }

@@ -506,6 +506,12 @@ fn check_going_live(
   expect warnings == plain.warnings() + guesses + near_cutoff
 }
 
+// The number that begins the warning which points to this word in a file, or 0 if there's none.
+fn count_in(warnings: [Text], word: Str) -> Int {
+  warning = warnings.first_where(each => each.contains("(see {word} in ")) else return 0
+  warning.cut(' ').0.to_int() else panic("the warning begins with a count")
+}
+
 // If some employees have to be refused, this checks that they are, and goes on with the others.
 fn check(
   unnumbered: [Line],
@@ -560,13 +566,16 @@ fn check(
   }
 
   // The summary and the warnings count what's in the files.
-  expect migrated.employee_count == models.size
-  expect [migrated.records.row_count, migrated.adjustments.row_count, migrated.report.row_count]
-    == [files[0].size, files[1].size, files[2].size]
-  expect migrated.adjustments_without_record == files[1].count(cells => cells[6] == "no")
-  expect migrated.ties == files[2].count(cells => cells[5] == "tie")
-  expect migrated.unordered == files[2].count(cells => cells[5] == "unordered")
-  expect migrated.unused_voids == files[2].count(cells => cells[5] == "unused_void")
+  expect migrated.summary()
+    == "{models.size.with_noun("employee", "employees")}: "
+      + "{files[0].size.with_noun("record", "records")}, "
+      + "{files[1].size.with_noun("adjustment", "adjustments")}, "
+      + "{files[2].size.with_noun("loss", "losses")} reported"
+  warnings = migrated.warnings()
+  expect count_in(warnings, "has_record") == files[1].count(cells => cells[6] == "no")
+  for kind in ["tie", "unordered", "unused_void"] {
+    expect count_in(warnings, kind) == files[2].count(cells => cells[5] == kind)
+  }
 
   // Everyone is in records.csv, or else a warning names their first line, in the export's order.
   first_lines = models.map(model => model.lines[0]).sorted_by(line => line.number)
