@@ -4,6 +4,7 @@ import time { Timestamp }
 import ./calendar { Calendar, Day, Period }
 import ./corrections { stands }
 import ./entries { Entry, have_own_lines }
+import ./go_live { GoLive }
 import ./history { History, Reconstruction }
 import ./proration { Rule, rate_on, yearly_micros_on }
 import ./terms { Money }
@@ -24,16 +25,17 @@ pub spec fn standing_at(cutoff: Timestamp, all: [Entry]) -> [Entry] {
 }
 
 // The history that the old system's last payroll went by. Takes all of one employee's entries.
-pub fn reconstruct_at_cutoff(all: [Entry], cutoff: Timestamp) -> Reconstruction {
+pub fn reconstruct_at_cutoff(all: [Entry], go_live: GoLive) -> Reconstruction {
   proved require have_own_lines(all), every entry in all { entry.employee == all[0].employee }
-  claim result.history.follows(standing_at(cutoff, all))
+
+  spec known = standing_at(go_live.cutoff.instant, all)
+  claim result.history.follows(known)
   claim every until: Day {
-    result.guesses_before(until) == needs_guess_before(standing_at(cutoff, all), until)
+    result.guesses_before(until) == needs_guess_before(known, until)
   }
 
-  history.reconstruct(
-    corrections.resolve(all.filter(entry => entry.entered.instant < cutoff)).standing
-  )
+  in_time = all.filter(entry => not go_live.is_late(entry))
+  history.reconstruct(corrections.resolve(in_time).standing)
 }
 
 // Whether every column of its row is true, and the row is called for.

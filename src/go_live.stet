@@ -47,6 +47,13 @@ pub fn GoLive.new(
   GoLive { schedule, day, cutoff, percent, first_year }
 }
 
+// Whether the entry missed the old system's last payroll.
+pub fn GoLive.is_late(self, entry: Entry) -> Bool {
+  claim result == not (entry.entered.instant < @cutoff.instant)
+
+  entry.entered.instant >= @cutoff.instant
+}
+
 // Whether the entry could change what was paid, and a date alone leaves it open if it was late.
 pub fn GoLive.is_close_call(self, entry: Entry) -> Bool {
   claim result

@@ -5,22 +5,48 @@ import ./conversion { Conversion }
 import ./entries { Entry, have_own_lines }
 import ./go_live { GoLive }
 import ./payments
-import ./settlement
+import ./settlement { Settlement }
 import ./tables { Table }
 import ./timeline { needs_guess_before }
 
 // An entry that may really have been on the other side of the cutoff.
 data CloseCall { line: Int, is_late: Bool }
 
-// The totals are in cents. One employee's fit in a Money, but everyone's together may not.
+fn close_calls_in(all: [Entry], go_live: GoLive) -> List<CloseCall> {
+  var found = List<CloseCall>()
+  for entry in all {
+    if go_live.is_close_call(entry) {
+      found.push(CloseCall { line: entry.line, is_late: go_live.is_late(entry) })
+    }
+  }
+
+  found
+}
+
+// These are in cents. One employee's fit in a Money, but everyone's together may not.
+data Totals { back_pay: i128 = 0, recovered: i128 = 0, unrecovered: i128 = 0 }
+
+fn Totals.add(edit self, settled: Settlement) {
+  for amount in settled.amounts {
+    if amount > 0 { @back_pay += amount.units } else { @recovered -= amount.units }
+  }
+
+  @unrecovered += settled.unrecovered.units
+}
+
+fn total_text(cents: i128) -> Text { "{cents / 100}.{Int(cents % 100).zero_pad(2)}" }
+
+fn Totals.summary(self) -> Text {
+  "{total_text(@back_pay)} back pay, {total_text(@recovered)} recovered, "
+    + "{total_text(@unrecovered)} unrecovered"
+}
+
 pub type Handover {
   pub readonly go_live: GoLive,
   payments: Table = Table(:payments),
   arrears: Table = Table(:arrears),
   balances: Table = Table(:balances),
-  back_pay: i128 = 0,
-  recovered: i128 = 0,
-  unrecovered: i128 = 0,
+  totals: Totals = Totals {},
   employees_unrecovered: Int = 0,
   guessed_lines: List<Int> = [],  // The first line of each employee whose balance rests on a guess.
   close_calls: List<CloseCall> = [],
@@ -50,33 +76,24 @@ pub fn Handover.add(edit self, converted: Conversion, own: [Entry]) {
         is_late: not (entry.entered.instant < @go_live.cutoff.instant),
       })
 
-  for entry in own {
-    if @go_live.is_close_call(entry) {
-      is_late = entry.entered.instant >= @go_live.cutoff.instant
-      @close_calls.push(CloseCall { line: entry.line, is_late })
-    }
-  }
-
+  @close_calls.append(close_calls_in(own, @go_live))
   settled = settlement.settle(converted, own, @go_live)
   @payments.add_payments(converted.employee, payments.build(converted, settled, @go_live))
-  if settled.arrears.is_empty() { return }
-  @arrears.add_arrears(converted.employee, settled.arrears)
-  @balances.add_balance(converted.employee, settled)
-  if settled.is_guessed { @guessed_lines.push(own[0].line) }
-  for amount in settled.amounts {
-    if amount > 0 { @back_pay += amount.units } else { @recovered -= amount.units }
-  }
+  if not settled.arrears.is_empty() { @add_balance(converted.employee, settled, own[0].line) }
+}
 
-  @unrecovered += settled.unrecovered.units
+// Adds what's written, totaled and warned of for an employee who has arrears.
+fn Handover.add_balance(edit self, employee: Str, settled: Settlement, first_line: Int) {
+  @arrears.add_arrears(employee, settled.arrears)
+  @balances.add_balance(employee, settled)
+  @totals.add(settled)
+  if settled.is_guessed { @guessed_lines.push(first_line) }
   if settled.unrecovered > 0 { @employees_unrecovered += 1 }
 }
 
-fn total_text(cents: i128) -> Text { "{cents / 100}.{Int(cents % 100).zero_pad(2)}" }
-
 pub fn Handover.summary(self) -> Text {
   count = @payments.row_count.with_noun("payment", "payments")
-  "go-live {date(@go_live.day)}: {count}, {total_text(@back_pay)} back pay, "
-    + "{total_text(@recovered)} recovered, {total_text(@unrecovered)} unrecovered"
+  "go-live {date(@go_live.day)}: {count}, {@totals.summary()}"
 }
 
 pub fn Handover.warnings(self) -> List<Text> {

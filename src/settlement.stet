@@ -117,7 +117,7 @@ pub fn settle(converted: Conversion, all: [Entry], go_live: GoLive) -> Settlemen
     result.arrears.is_empty()
   }
 
-  reconstruction = arrears.reconstruct_at_cutoff(all, go_live.cutoff.instant)
+  reconstruction = arrears.reconstruct_at_cutoff(all, go_live)
   is_guessed = reconstruction.guesses_before(go_live.day)
   at_cutoff = take reconstruction.history
   found =
