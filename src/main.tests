@@ -383,6 +383,15 @@ test "ids and departments with commas and quotes are imported as they are" with 
   })
 }
 
+// A writer that's given a cell at a time would quote this id, which ends a COPY in Postgres.
+test "an id is quoted only if it needs to be" with scenarios {
+  with_export(header + on_payroll(`\.`, "36000/year", "2026-01-12"), () => {
+    expect run_command(monthly).exit_code == 0
+    expect saved("records.csv")[0].starts_with(`\.,`)
+      and saved("adjustments.csv")[0].starts_with(`\.,`)
+  })
+}
+
 test "a space that can't be seen makes no second employee, and hides no void" with scenarios {
   export = header
     + on_payroll("A", "36000/year")

@@ -38,15 +38,8 @@ fn Table.add(edit self, cells: [Text]) {
   @row_count += 1
 }
 
-// Adds a row that begins with the columns employee, period_start and period_end.
-fn Table.add_for_period(edit self, employee: Str, period: Period, other_cells: [Text]) {
-  @writer.write_cell(employee)
-  @writer.write_cell("{date(period.first)}")
-  @writer.write_cell("{date(period.last)}")
-  for cell in other_cells { @writer.write_cell(cell) }
-  @writer.end_row()
-  @row_count += 1
-}
+// The columns period_start and period_end.
+fn period_cells(period: Period) -> (Text, Text) { ("{date(period.first)}", "{date(period.last)}") }
 
 fn yes_or_no(is_so: Bool) -> Str {
   if is_so { "yes" } else { "no" }
@@ -71,7 +64,11 @@ pub fn Table.add_records(edit self, converted: Conversion) {
 
 pub fn Table.add_adjustments(edit self, converted: Conversion) {
   for adjustment in converted.adjustments {
-    @add_for_period(converted.employee, adjustment.period, [
+    (start, end) = period_cells(adjustment.period)
+    @add([
+      converted.employee,
+      start,
+      end,
       "{adjustment.base_pay}",
       "{adjustment.amount}",
       "{adjustment.old_pay}",
@@ -120,7 +117,11 @@ pub fn Table.add_losses(edit self, all: [Loss]) {
 
 pub fn Table.add_payments(edit self, employee: Str, all: [Payment]) {
   for payment in all {
-    @add_for_period(employee, payment.period, [
+    (start, end) = period_cells(payment.period)
+    @add([
+      employee,
+      start,
+      end,
       "{payment.adjustment}",
       "{payment.settlement}",
       "{payment.amount()}",
@@ -131,11 +132,8 @@ pub fn Table.add_payments(edit self, employee: Str, all: [Payment]) {
 
 pub fn Table.add_arrears(edit self, employee: Str, all: [Arrear]) {
   for arrear in all {
-    @add_for_period(employee, arrear.period, [
-      "{arrear.paid}",
-      "{arrear.old_pay}",
-      "{arrear.difference()}",
-    ])
+    (start, end) = period_cells(arrear.period)
+    @add([employee, start, end, "{arrear.paid}", "{arrear.old_pay}", "{arrear.difference()}"])
   }
 }
 
