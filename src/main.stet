@@ -46,14 +46,19 @@ Options is cli.Cli {
 const program = "payperiods"
 const default_percent: Percent = 10
 
-// Returns none if the anchor is missing where it's needed, or given where it would be ignored.
-fn calendar_of(frequency: Frequency, anchor: Date?) -> Calendar? {
+// Options that can each be read, but don't make sense.
+data Misuse { message: Text }
+
+// Fails if the anchor is missing where it's needed, or given where it would be ignored.
+fn calendar_of(frequency: Frequency, anchor: Date?) -> Calendar {
   match (frequency, anchor) {
     (:weekly, some(date)) => :weekly(date.day_number())
     (:biweekly, some(date)) => :biweekly(date.day_number())
     (:semimonthly, none) => :semimonthly
     (:monthly, none) => :monthly
-    else => none
+    else => fail Misuse {
+      message: "--anchor is needed for weekly and biweekly periods, and only for those",
+    }
   }
 }
 
@@ -63,22 +68,20 @@ fn go_live_of(options: Options, schedule: Calendar) -> GoLive? {
 
   date = options.go_live else {
     if options.cutoff is none and options.recover is none { return none }
-    fail cli.invalid(program, "--cutoff and --recover need --go-live")
+    fail Misuse { message: "--cutoff and --recover need --go-live" }
   }
 
   day = EffectiveDay.of(date.day_number())
-    else fail cli.invalid(program, "--go-live must be in years 1 to 9998")
+    else fail Misuse { message: "--go-live must be in years 1 to 9998" }
   cutoff = entry_times.read(options.cutoff else "{date}")
-    else fail cli.invalid(program, "--cutoff must be like 2026-01-31 or 2026-01-31 14:05:00")
+    else fail Misuse { message: "--cutoff must be like 2026-01-31 or 2026-01-31 14:05:00" }
   GoLive(schedule, day, cutoff, options.recover else default_percent) catch refused {
-    fail cli.invalid(
-      program,
-      "--go-live must begin a period, and the next begins on {calendar.date(refused.next)}",
-    )
+    fail Misuse {
+      message: "--go-live must begin a period, and the next begins on {calendar.date(refused.next)}",
+    }
   }
 }
 
-// This isn't a `cli.Error`, which would write a quote in a name as an escape.
 table rename_message(mistake: renames.Mistake) -> Text {
   :not_utf8(argument)    => "--rename \"{argument}\" has a name that isn't UTF-8"
   :no_equals_sign(value) => "--rename must be like Parts=410, and \"{value}\" has no ="
@@ -94,7 +97,15 @@ fn save(folder: Path, files: [(Text, Text)]) {
   })
 }
 
-fn tell(message: Str) { io.print_error("payperiods: {message}") }
+fn tell(message: Str) { io.print_error("{program}: {message}") }
+
+// Returns the exit code, for main to return.
+fn stop(exit_code: u8, message: Str) -> u8 {
+  tell(message)
+  exit_code
+}
+
+fn stop_for(misuse: Misuse) -> u8 { stop(2, "{misuse.message} (see --help)") }
 
 fn main() -> u8 {
   // Nothing is written unless the whole export has converted, and then only by one save.
@@ -105,16 +116,9 @@ fn main() -> u8 {
   claim if result == 0 { save returned _ or cli.report called }
 
   options = cli.read<Options>(program) catch e { return cli.report(e) }
-  schedule = calendar_of(options.frequency, options.anchor) else return cli.report(
-    cli.invalid(program, "--anchor is needed for weekly and biweekly periods, and only for those")
-  )
-
-  going_live = go_live_of(options, schedule) catch e { return cli.report(e) }
-  renamed = renames.read(options.rename) catch mistake {
-    tell(rename_message(mistake))
-    return 2
-  }
-
+  schedule = calendar_of(options.frequency, options.anchor) catch e { return stop_for(e) }
+  going_live = go_live_of(options, schedule) catch e { return stop_for(e) }
+  renamed = renames.read(options.rename) catch e { return stop(2, rename_message(e)) }
   rule = Rule {
     periods_per_year: schedule.periods_per_year(),
     days: options.prorate_by,
@@ -122,7 +126,7 @@ fn main() -> u8 {
     rounds_each_rate: options.round_each_rate,
   }
 
-  export = io.read_text(options.export.path()) catch e { return io.report(2, "payperiods: {e}") }
+  export = io.read_text(options.export.path()) catch e { return stop(2, "{e}") }
   migrated = migration.migrate(export, schedule, rule, going_live, renamed) catch problems {
     for problem in problems.found { tell("line {problem.line}: {problem.message}") }
     return 1
@@ -130,7 +134,11 @@ fn main() -> u8 {
 
   summary = migrated.summary()
   warnings = migrated.warnings()
-  save(options.out.path(), migrated.into_files()) catch e { return io.report(3, "payperiods: {e}") }
+  save(options.out.path(), migrated.into_files()) catch e {
+    reason: LogLine = "{e}"  // As a Text, it wouldn't name the folder.
+    return stop(3, reason)
+  }
+
   for warning in warnings { tell("warning: {warning}") }
   Console.print(summary)
   0
