@@ -1,5 +1,5 @@
 // One-time payments that make up the difference between the records and the old pay.
-import ./calendar { Period }
+import ./calendar { Period, are_in_period_order }
 import ./history { History }
 import ./proration { Rule }
 import ./records { Record, are_apart }
@@ -28,13 +28,6 @@ pub spec fn Adjustment.is_true_to(self, history: History, all: [Record], rule: R
     and @base_pay.units == base_cents_in(@period, all, rule)
     and @base_pay.units + @amount.units == @old_pay.units
     and @has_record == any record in all { record.touches(@period) }
-}
-
-// So a period never has two.
-pub spec fn are_in_order(all: [Adjustment]) -> Bool {
-  every j in 0..all.size {
-    every i in 0..j { all[i].period.last < all[j].period.first }
-  }
 }
 
 fn record_in(period: Period, all: [Record]) -> read Record? {
@@ -90,7 +83,7 @@ pub fn build(history: History, periods: [Period], all: [Record], rule: Rule) -> 
   claim every adjustment in result { periods.has(adjustment.period) and adjustment.amount != 0 }
 
   claim every adjustment in result { adjustment.is_true_to(history, all, rule) }
-  claim are_in_order(result)
+  claim are_in_period_order(result, one => one.period)
 
   var adjustments = List<Adjustment>()
   for at, period in periods {

@@ -1,7 +1,7 @@
 // The periods before go-live for which the old system paid something other than the old pay. What
 // it paid follows the history at the cutoff, and the old pay follows the corrected one.
 import time { Timestamp }
-import ./calendar { Calendar, Day, Period }
+import ./calendar { Calendar, Day, Period, are_in_period_order }
 import ./corrections { stands }
 import ./entries { Entry, have_own_lines }
 import ./go_live { GoLive }
@@ -45,12 +45,6 @@ pub spec fn Arrear.is_true_to(self, at_cutoff: History, corrected: History, rule
     and @paid != @old_pay
 }
 
-pub spec fn are_in_order(all: [Arrear]) -> Bool {
-  every j in 0..all.size {
-    every i in 0..j { all[i].period.last < all[j].period.first }
-  }
-}
-
 // Whether these are just the periods before go-live in which the two differ, once each and in
 // order.
 pub spec fn are_arrears(
@@ -66,7 +60,7 @@ pub spec fn are_arrears(
       and one.period.first < go_live
       and one.is_true_to(at_cutoff, corrected, rule)
   }
-    and are_in_order(all)
+    and are_in_period_order(all, one => one.period)
     and every period: Period {
       if schedule.has_period(period) and period.last < go_live {
         rule.old_cents(at_cutoff, period) == rule.old_cents(corrected, period)

@@ -83,6 +83,13 @@ pub spec fn are_in_order(spans: [Span]) -> Bool {
   }
 }
 
+// Whether each row's period comes after those of the rows before it. So no period has two rows.
+pub spec fn are_in_period_order<T: Exact>(rows: [T], period_of: fn(T) -> Period) -> Bool {
+  every j in 0..rows.size {
+    every i in 0..j { period_of(rows[i]).last < period_of(rows[j]).first }
+  }
+}
+
 pub spec fn are_consecutive(spans: [Span]) -> Bool {
   every i in 1..spans.size { spans[i].first == spans[i - 1].last + 1 } and are_in_order(spans)
 }
@@ -121,14 +128,7 @@ pub proof fn run_has_each_period(schedule: Calendar, run: [Period], period: Peri
 
 // Two lists with the same rows are equal, if each is in the order of its rows' periods.
 pub proof fn same_rows_in_order<T: Exact>(a: [T], b: [T], period_of: fn(T) -> Period) {
-  require every j in 0..a.size {
-    every i in 0..j { period_of(a[i]).first < period_of(a[j]).first }
-  }
-
-  require every j in 0..b.size {
-    every i in 0..j { period_of(b[i]).first < period_of(b[j]).first }
-  }
-
+  require are_in_period_order(a, period_of), are_in_period_order(b, period_of)
   require every row in a { b.has(row) }, every row in b { a.has(row) }
   decreases a.size
   claim a == b

@@ -2,7 +2,7 @@
 part proofs/conversion
 
 import ./adjustments { Adjustment, adjusted_cents_in, base_cents_in }
-import ./calendar { Calendar, Period, Span, latest_day }
+import ./calendar { Calendar, Period, Span, are_in_period_order, latest_day }
 import ./corrections { Resolved, stands }
 import ./entries { Entry, have_own_lines }
 import ./history { History, no_end }
@@ -47,7 +47,7 @@ pub type Conversion {
       and adjustment.amount != 0
       and adjustment.is_true_to(@history, @records, @rule)
   }
-  claim adjustments.are_in_order(@adjustments)
+  claim are_in_period_order(@adjustments, one => one.period)
 
 // Whether they run from the first hire to the last termination. For someone who's still employed,
 // the last is wholly after the last change, so every later period is the same.

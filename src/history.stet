@@ -25,7 +25,7 @@ pub fn Stage.yearly_micros(self) -> YearlyMicros { @pay.yearly_micros(@hours) }
 
 pub type History { pub readonly spells: List<Spell>, pub readonly stages: List<Stage> }
   claim have_breaks_between(@spells)
-  claim are_in_order(@stages)
+  claim are_sorted_by_first_day(@stages)
 
 pub spec fn have_breaks_between(spells: [Spell]) -> Bool {
   every j in 0..spells.size {
@@ -33,7 +33,7 @@ pub spec fn have_breaks_between(spells: [Spell]) -> Bool {
   }
 }
 
-pub spec fn are_in_order(stages: [Stage]) -> Bool {
+pub spec fn are_sorted_by_first_day(stages: [Stage]) -> Bool {
   every j in 0..stages.size {
     every i in 0..j { stages[i].first <= stages[j].first }
   }
@@ -218,7 +218,7 @@ fn employment_of(events: [Entry]) -> Employment {
 // Begins a stage at each change, from the time that pay and hours are both known.
 fn stages_of(events: [Entry]) -> List<Stage> {
   proved require is_chronological(events)
-  claim are_in_order(result) and are_stages_of(result, events)
+  claim are_sorted_by_first_day(result) and are_stages_of(result, events)
 
   var stages = List<Stage>()
   var pay: Pay? = none, hours: WeeklyHours? = none, department: Text? = none

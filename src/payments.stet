@@ -2,7 +2,7 @@
 part proofs/payments
 
 import ./adjustments { Adjustment, adjusted_cents_in }
-import ./calendar { Period }
+import ./calendar { Period, are_in_period_order }
 import ./conversion { Conversion }
 import ./go_live { GoLive }
 import ./proration
@@ -32,12 +32,6 @@ pub spec fn Payment.is_true_to(
     and @has_record == converted.pays_record_in(@period)
 }
 
-pub spec fn are_in_order(all: [Payment]) -> Bool {
-  every j in 0..all.size {
-    every i in 0..j { all[i].period.last < all[j].period.first }
-  }
-}
-
 // Whether these are just the periods from go-live on with something to pay, once each and in order.
 pub spec fn are_payments(
   all: [Payment],
@@ -46,7 +40,7 @@ pub spec fn are_payments(
   go_live: GoLive,
 ) -> Bool {
   every one in all { one.is_true_to(converted, settled, go_live) }
-    and are_in_order(all)
+    and are_in_period_order(all, one => one.period)
     and every period: Period {
       if converted.schedule.has_period(period) and period.first >= go_live.day {
         (adjusted_cents_in(period, converted.adjustments) == 0
@@ -57,7 +51,7 @@ pub spec fn are_payments(
 }
 
 fn adjustment_in(period: Period, all: [Adjustment]) -> Money {
-  proved require adjustments.are_in_order(all)
+  proved require are_in_period_order(all, one => one.period)
   claim result.units == adjusted_cents_in(period, all)
 
   match all.get(all.partition_point(each => each.period.first < period.first)) {
@@ -72,7 +66,7 @@ pub fn build(converted: Conversion, settled: Settlement, go_live: GoLive) -> Lis
 
   var payments = List<Payment>()
   for at, period in go_live.first_year {
-    invariant are_in_order(payments)
+    invariant are_in_period_order(payments, one => one.period)
     invariant every one in payments {
       one.is_true_to(converted, settled, go_live)
         and at > 0
@@ -98,7 +92,7 @@ pub fn build(converted: Conversion, settled: Settlement, go_live: GoLive) -> Lis
 
   year_end = go_live.first_year[go_live.first_year.size - 1].last
   for at, later in converted.adjustments {
-    invariant are_in_order(payments)
+    invariant are_in_period_order(payments, one => one.period)
     invariant every one in payments { one.is_true_to(converted, settled, go_live) }
     invariant every one in payments {
       one.period.last <= year_end
