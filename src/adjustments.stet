@@ -30,17 +30,6 @@ pub spec fn Adjustment.is_true_to(self, history: History, all: [Record], rule: R
     and @has_record == any record in all { record.touches(@period) }
 }
 
-fn record_in(period: Period, all: [Record]) -> read Record? {
-  proved require are_apart(all)
-  claim match result {
-    some(found) => found.touches(period) and all.has(found)
-    none => every record in all { not record.touches(period) }
-  }
-
-  record = try all.get(all.partition_point(each => each.last < period.first))
-  if record.first <= period.last { record } else { none }
-}
-
 pub proof fn one_record_pays(period: Period, all: [Record], rule: Rule, found: Record) {
   require all.count(record => record.touches(period)) <= 1, all.has(found), found.touches(period)
   claim base_cents_in(period, all, rule) == rule.base_cents(found.terms)
@@ -52,7 +41,7 @@ fn adjustment_for(period: Period, all: [Record], history: History, rule: Rule) -
   proved require are_apart(all), all.count(record => record.touches(period)) <= 1
   claim result.period == period and result.is_true_to(history, all, rule)
 
-  record = record_in(period, all)
+  record = records.first_in(period, all)
   var base_pay: Money = 0
   if record is some(found) {
     proof one_record_pays(period, all, rule, found)

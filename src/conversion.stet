@@ -145,12 +145,12 @@ pub fn Conversion.ending_of(self, record: Record) -> Ending {
 }
 
 // The new system pays a record in each period that it has a day in, and an open one ever after.
+pub spec fn Conversion.pays(self, record: Record, period: Period) -> Bool {
+  record.touches(period) or (goes_on(record, @history, @renames) and record.last < period.first)
+}
+
 pub spec fn Conversion.new_base_cents_in(self, period: Period) -> Int {
-  @records.sum(record => {
-    is_paid =
-      record.touches(period) or (goes_on(record, @history, @renames) and record.last < period.first)
-    if is_paid { @rule.base_cents(record.terms) } else { 0 }
-  })
+  @records.sum(record => if @pays(record, period) { @rule.base_cents(record.terms) } else { 0 })
 }
 
 // All that the new system pays for a period.
@@ -159,9 +159,7 @@ pub spec fn Conversion.new_cents_in(self, period: Period) -> Int {
 }
 
 pub spec fn Conversion.pays_record_in(self, period: Period) -> Bool {
-  any record in @records {
-    record.touches(period) or (goes_on(record, @history, @renames) and record.last < period.first)
-  }
+  any record in @records { @pays(record, period) }
 }
 
 pub fn Conversion.has_record_in(self, period: Period) -> Bool {
@@ -174,10 +172,9 @@ pub fn Conversion.has_record_in(self, period: Period) -> Bool {
     what_follows(self, record)
   }
 
-  match @records.get(@records.partition_point(record => record.last < period.first)) {
-    some(record) => record.first <= period.last
-    none => @records.last() is some(latest) and @ending_of(latest) is :ongoing
-  }
+  latest = @records.last() else return false
+  if latest.last < period.first { return @ending_of(latest) is :ongoing }
+  records.first_in(period, @records) is not none
 }
 
 // The type's claim is about stretches, and this is about each period up to the end of the last.
@@ -218,10 +215,7 @@ pub proof fn nobody_gains_or_loses(converted: Conversion, period: Period) {
     open_record_pays(converted, period)
   } else {
     proration.no_employment_earns_nothing(converted.rule, history, period)
-    prove every record in converted.records {
-      not record.touches(period)
-        and not (goes_on(record, history, converted.renames) and record.last < period.first)
-    }
+    prove every record in converted.records { not converted.pays(record, period) }
   }
 }
 

@@ -1,5 +1,5 @@
 // Finds the dates and values in the export that the records don't show.
-import ./calendar { Day, latest_day }
+import ./calendar { Day, Span, latest_day }
 import ./conversion { Conversion }
 import ./corrections { Superseded, conflict }
 import ./entries { Entry, have_own_lines }
@@ -112,15 +112,8 @@ spec fn are_distinct(losses: [Loss]) -> Bool {
 
 fn record_on(day: Day, all: [Record]) -> read Record? {
   proved require are_apart(all)
-  claim match result {
-    some(found) => all.has(found)
-      and found.first <= day <= found.last
-      and every other in all { other == found or day < other.first or other.last < day }
-    none => every record in all { day < record.first or record.last < day }
-  }
 
-  record = try all.get(all.partition_point(each => each.last < day))
-  if record.first <= day { record } else { none }
+  records.first_in(Span { first: day, last: day }, all)
 }
 
 // The fate of something that holds from `first` to `last`, and isn't shown on its own date.

@@ -76,6 +76,20 @@ pub spec fn are_apart(records: [Record]) -> Bool {
   }
 }
 
+// The first record that has a day in the span.
+pub fn first_in(span: Span, all: [Record]) -> read Record? {
+  proved require are_apart(all)
+  claim match result {
+    some(found) => all.has(found) and found.touches(span) and every other in all {
+      other == found or other.last < span.first or found.last < other.first
+    }
+    none => every record in all { not record.touches(span) }
+  }
+
+  record = try all.get(all.partition_point(each => each.last < span.first))
+  if record.first <= span.last { record } else { none }
+}
+
 pub spec fn are_joined(records: [Record]) -> Bool {
   every i in 1..records.size {
     records[i - 1].last + 1 < records[i].first or records[i - 1].terms != records[i].terms

@@ -94,10 +94,7 @@ proof fn open_record_pays(converted: Conversion, period: Period) {
     and records.needs_record(history, last)
   if all.first_where(each => each.touches(last)) is some(open) {
     last_record_goes_on(converted, open)
-    prove every record in all {
-      (goes_on(record, history, converted.renames) and record.last < period.first)
-        == record.touches(last)
-    } by {
+    prove every record in all { converted.pays(record, period) == record.touches(last) } by {
       what_follows(converted, record)
     }
 
