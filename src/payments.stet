@@ -32,6 +32,16 @@ pub spec fn Payment.is_true_to(
     and @has_record == converted.pays_record_in(@period)
 }
 
+// Whether anything has to be paid or recovered in the period, on top of base pay.
+pub spec fn is_due_in(
+  period: Period,
+  converted: Conversion,
+  settled: Settlement,
+  go_live: GoLive,
+) -> Bool {
+  adjusted_cents_in(period, converted.adjustments) != 0 or settled.cents_in(period, go_live) != 0
+}
+
 // Whether these are just the periods from go-live on with something to pay, once each and in order.
 pub spec fn are_payments(
   all: [Payment],
@@ -43,8 +53,7 @@ pub spec fn are_payments(
     and are_in_period_order(all, one => one.period)
     and every period: Period {
       if converted.schedule.has_period(period) and period.first >= go_live.day {
-        (adjusted_cents_in(period, converted.adjustments) == 0
-            and settled.cents_in(period, go_live) == 0)
+        not is_due_in(period, converted, settled, go_live)
           or any one in all { one.period == period }
       }
     }
@@ -60,27 +69,48 @@ fn adjustment_in(period: Period, all: [Adjustment]) -> Money {
   }
 }
 
+// The periods that may have a payment. Any in the first year may have a settlement. After that only
+// an adjustment can be due, so the periods between those are passed over, however many there are.
+fn candidate_periods(converted: Conversion, go_live: GoLive) -> List<Period> {
+  proved require go_live.schedule == converted.schedule
+
+  spec year = go_live.first_year
+  claim result.size >= year.size and every at, period in year { result[at] == period }
+  claim calendar.are_in_order(result)
+  claim every period in result {
+    converted.schedule.has_period(period) and period.first >= go_live.day
+  }
+
+  claim every one in converted.adjustments {
+    one.period.first < go_live.day or result.has(one.period)
+  }
+
+  var periods = copy go_live.first_year
+  year_end = periods[periods.size - 1].last
+  for one in converted.adjustments {
+    if one.period.first > year_end { periods.push(one.period) }
+  }
+
+  periods
+}
+
 pub fn build(converted: Conversion, settled: Settlement, go_live: GoLive) -> List<Payment> {
   proved require settled.is_true_to(converted, go_live)
   claim are_payments(result, converted, settled, go_live)
 
+  periods = candidate_periods(converted, go_live)
   var payments = List<Payment>()
-  for at, period in go_live.first_year {
-    invariant are_in_period_order(payments, one => one.period)
+  for at, period in periods {
     invariant every one in payments {
-      one.is_true_to(converted, settled, go_live)
-        and at > 0
-        and one.period.last <= go_live.first_year[at - 1].last
+      one.is_true_to(converted, settled, go_live) and periods[..at].has(one.period)
     }
 
-    invariant every done in go_live.first_year[..at] {
-      (adjusted_cents_in(done, converted.adjustments) == 0 and settled.cents_in(done, go_live) == 0)
-        or any one in payments { one.period == done }
+    invariant every done in periods[..at] {
+      not is_due_in(done, converted, settled, go_live) or any one in payments { one.period == done }
     }
 
-    prove go_live.first_year.find(period) == at
     adjustment = adjustment_in(period, converted.adjustments)
-    settlement = settled.amounts[at]
+    settlement: Money = if at < go_live.first_year.size { settled.amounts[at] } else { 0 }
     if adjustment == 0 and settlement == 0 { continue }
     payments.push(Payment {
       period,
@@ -88,50 +118,6 @@ pub fn build(converted: Conversion, settled: Settlement, go_live: GoLive) -> Lis
       settlement,
       has_record: converted.has_record_in(period),
     })
-  }
-
-  year_end = go_live.first_year[go_live.first_year.size - 1].last
-  for at, later in converted.adjustments {
-    invariant are_in_period_order(payments, one => one.period)
-    invariant every one in payments { one.is_true_to(converted, settled, go_live) }
-    invariant every one in payments {
-      one.period.last <= year_end
-        or (at > 0 and one.period.last <= converted.adjustments[at - 1].period.last)
-    }
-
-    invariant every done in go_live.first_year {
-      (adjusted_cents_in(done, converted.adjustments) == 0 and settled.cents_in(done, go_live) == 0)
-        or any one in payments { one.period == done }
-    }
-
-    invariant every done in converted.adjustments[..at] {
-      done.period.first <= year_end or any one in payments { one.period == done.period }
-    }
-
-    period = later.period
-    if period.first <= year_end { continue }
-    prove adjusted_cents_in(period, converted.adjustments) == later.amount.units
-    prove settled.cents_in(period, go_live) == 0
-    prove converted.schedule.has_period(period)
-    payments.push(Payment {
-      period,
-      adjustment: later.amount,
-      settlement: 0,
-      has_record: converted.has_record_in(period),
-    })
-  }
-
-  prove every period: Period {
-    if converted.schedule.has_period(period) and go_live.day <= period.first <= year_end {
-      go_live.first_year.has(period)
-    }
-  } by {
-    calendar.run_has_each_period(converted.schedule, go_live.first_year, period)
-  }
-
-  prove every period: Period {
-    adjusted_cents_in(period, converted.adjustments) == 0
-      or any one in converted.adjustments { one.period == period }
   }
 
   payments
