@@ -184,9 +184,9 @@ pub proof fn each_period_has_its_record(converted: Conversion, period: Period) {
   claim has_right_record(period, converted.records, converted.history, converted.renames)
 
   history = converted.history
-  all = converted.stretches.all
+  spans = converted.stretches.all
   stretches.place_of(converted.stretches, history, converted.schedule, period)
-  if all.first_where(span => is_steady_around(period, span, history)) is some(span) {
+  if spans.first_where(span => is_steady_around(period, span, history)) is some(span) {
     steady_period_shares_a_record(converted, span, period)
   } else if not converted.stretches.periods.has(period) {
     prove every record in converted.records { not record.touches(period) }
@@ -199,19 +199,21 @@ pub proof fn nobody_gains_or_loses(converted: Conversion, period: Period) {
   claim converted.new_cents_in(period) == converted.rule.old_cents(converted.history, period)
 
   history = converted.history
-  all = converted.stretches.all
+  spans = converted.stretches.all
   prove every record in converted.records {
-    not goes_on(record, history, converted.renames) or record.last == all[all.size - 1].last
+    not goes_on(record, history, converted.renames) or record.last == spans[spans.size - 1].last
   } by {
     what_follows(converted, record)
   }
 
   if converted.stretches.periods.has(period) { return }  // The type's claim covers these.
   stretches.place_of(converted.stretches, history, converted.schedule, period)
-  if all.first_where(span => is_steady_around(period, span, history)) is some(span) {
+  if spans.first_where(span => is_steady_around(period, span, history)) is some(span) {
     steady_period_shares_a_record(converted, span, period)
     steady_period_is_paid(converted, period)
-  } else if all.size > 0 and period.first > all[all.size - 1].last and history.employs(latest_day) {
+  } else if spans.size > 0
+      and period.first > spans[spans.size - 1].last
+      and history.employs(latest_day) {
     open_record_pays(converted, period)
   } else {
     proration.no_employment_earns_nothing(converted.rule, history, period)

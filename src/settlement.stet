@@ -122,24 +122,7 @@ pub fn settle(converted: Conversion, all: [Entry], go_live: GoLive) -> Settlemen
   at_cutoff = take reconstruction.history
   found =
     arrears.find(at_cutoff, converted.history, converted.schedule, converted.rule, go_live.day)
-  prove if every entry in all { entry.entered.instant < go_live.cutoff.instant } {
-    found.is_empty()
-  } by {
-    known = standing_at(go_live.cutoff.instant, all)
-    prove all.filter(entry => not (entry.entered.instant >= go_live.cutoff.instant)) == all
-    prove every entry in known { converted.resolved.standing.has(entry) }
-    if found.first() is some(one) {
-      prove every day in one.period.first..one.period.last + 1 {
-        proration.yearly_micros_on(at_cutoff, day)
-          == proration.yearly_micros_on(converted.history, day)
-      } by {
-        same_entries_give_the_same_rate(converted, at_cutoff, known, day)
-      }
-
-      proration.same_rates_earn_the_same(converted.rule, at_cutoff, converted.history, one.period)
-    }
-  }
-
+  proof no_late_entry_leaves_no_arrears(converted, all, at_cutoff, found, go_live)
   balance = found.sum(one => one.difference())
   Spread { amounts, unrecovered } = spread(balance, converted, go_live)
   Settlement { at_cutoff, is_guessed, arrears: found, balance, amounts, unrecovered }

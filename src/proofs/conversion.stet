@@ -5,9 +5,9 @@ part of conversion
 proof fn what_follows(converted: Conversion, record: Record) {
   require converted.records.has(record)
 
-  spec periods = converted.stretches.all
+  spec spans = converted.stretches.all
   spec history = converted.history
-  spec is_last = record.last == periods[periods.size - 1].last
+  spec is_last = record.last == spans[spans.size - 1].last
   claim goes_on(record, history, converted.renames)
     == (history.employs(record.last + 1) and is_last)
   claim (any next in converted.records { next.first == record.last + 1 })
@@ -28,10 +28,10 @@ proof fn last_record_goes_on(converted: Conversion, record: Record) {
   claim goes_on(record, converted.history, converted.renames)
 
   history = converted.history
-  period = converted.stretches.all[converted.stretches.all.size - 1]
+  last_span = converted.stretches.all[converted.stretches.all.size - 1]
 
-  // The last period is wholly after the last change, so its terms are the final ones.
-  prove every day in period.first..latest_day + 1 {
+  // The last stretch is wholly after the last change, so its terms are the final ones.
+  prove every day in last_span.first..latest_day + 1 {
     history.stage_number(day) == history.stages.size - 1
   }
 }
@@ -43,14 +43,14 @@ proof fn earlier_record_is_replaced(converted: Conversion, record: Record) {
   claim not goes_on(record, converted.history, converted.renames)
 
   history = converted.history
-  at = converted.stretches.all.find_where(period => period.last == record.last) else 0
-  period = converted.stretches.all[at + 1]
-  prove period.first == record.last + 1
-  prove records.needs_record(history, period)
-  prove has_right_record(period, converted.records, history, converted.renames)
-  next = converted.records.first_where(each => each.touches(period)) else record
-  prove next.touches(period) and next.first == period.first
-  prove has_terms_on(history, converted.renames, period.first, next.terms)
+  at = converted.stretches.all.find_where(span => span.last == record.last) else 0
+  next_span = converted.stretches.all[at + 1]
+  prove next_span.first == record.last + 1
+  prove records.needs_record(history, next_span)
+  prove has_right_record(next_span, converted.records, history, converted.renames)
+  next = converted.records.first_where(each => each.touches(next_span)) else record
+  prove next.touches(next_span) and next.first == next_span.first
+  prove has_terms_on(history, converted.renames, next_span.first, next.terms)
 }
 
 proof fn steady_period_shares_a_record(converted: Conversion, span: Span, period: Period) {
@@ -88,13 +88,13 @@ proof fn open_record_pays(converted: Conversion, period: Period) {
 
   history = converted.history
   all = converted.records
-  last = converted.stretches.all[converted.stretches.all.size - 1]
-  prove every day in last.first..latest_day + 1 { history.employs(day) }
-  prove has_right_record(last, all, history, converted.renames)
-    and records.needs_record(history, last)
-  if all.first_where(each => each.touches(last)) is some(open) {
+  last_span = converted.stretches.all[converted.stretches.all.size - 1]
+  prove every day in last_span.first..latest_day + 1 { history.employs(day) }
+  prove has_right_record(last_span, all, history, converted.renames)
+    and records.needs_record(history, last_span)
+  if all.first_where(each => each.touches(last_span)) is some(open) {
     last_record_goes_on(converted, open)
-    prove every record in all { converted.pays(record, period) == record.touches(last) } by {
+    prove every record in all { converted.pays(record, period) == record.touches(last_span) } by {
       what_follows(converted, record)
     }
 
@@ -144,28 +144,28 @@ pub proof fn same_periods_have_records(a: Conversion, b: Conversion, period: Per
 proof fn when_a_record_is_paid(converted: Conversion, period: Period) {
   require converted.schedule.has_period(period)
 
-  spec all = converted.stretches.all
+  spec spans = converted.stretches.all
   spec history = converted.history
   claim converted.pays_record_in(period)
-    == if any span in all { period.first <= span.last } {
+    == if any span in spans { period.first <= span.last } {
       records.needs_record(history, period)
     } else {
-      all.size > 0
-        and records.needs_record(history, all[all.size - 1])
-        and history.employs(all[all.size - 1].last + 1)
+      spans.size > 0
+        and records.needs_record(history, spans[spans.size - 1])
+        and history.employs(spans[spans.size - 1].last + 1)
         and history.employs(latest_day)
     }
 
   prove every record in converted.records {
     goes_on(record, history, converted.renames)
-      == (history.employs(record.last + 1) and record.last == all[all.size - 1].last)
+      == (history.employs(record.last + 1) and record.last == spans[spans.size - 1].last)
   } by {
     what_follows(converted, record)
   }
 
-  if all.any(span => period.first <= span.last) {
+  if spans.any(span => period.first <= span.last) {
     each_period_has_its_record(converted, period)
-  } else if all.size > 0 {
-    prove has_right_record(all[all.size - 1], converted.records, history, converted.renames)
+  } else if spans.size > 0 {
+    prove has_right_record(spans[spans.size - 1], converted.records, history, converted.renames)
   }
 }

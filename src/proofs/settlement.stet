@@ -1,5 +1,38 @@
-// A lemma for the employees who have no late entry.
+// Lemmas for the employees who have no late entry.
 part of settlement
+
+proof fn no_late_entry_leaves_no_arrears(
+  converted: Conversion,
+  all: [Entry],
+  at_cutoff: History,
+  found: [Arrear],
+  go_live: GoLive,
+) {
+  require every entry in all { entry.employee == converted.employee }
+  require converted.resolved.settles(all),
+    at_cutoff.follows(standing_at(go_live.cutoff.instant, all))
+  require are_arrears(
+    found, at_cutoff, converted.history, converted.schedule, converted.rule, go_live.day,
+  )
+  claim if every entry in all { entry.entered.instant < go_live.cutoff.instant } {
+    found.is_empty()
+  }
+
+  if all.any(entry => entry.entered.instant >= go_live.cutoff.instant) { return }
+  known = standing_at(go_live.cutoff.instant, all)
+  prove all.filter(entry => not (entry.entered.instant >= go_live.cutoff.instant)) == all
+  prove every entry in known { converted.resolved.standing.has(entry) }
+  if found.first() is some(one) {
+    prove every day in one.period.first..one.period.last + 1 {
+      proration.yearly_micros_on(at_cutoff, day)
+        == proration.yearly_micros_on(converted.history, day)
+    } by {
+      same_entries_give_the_same_rate(converted, at_cutoff, known, day)
+    }
+
+    proration.same_rates_earn_the_same(converted.rule, at_cutoff, converted.history, one.period)
+  }
+}
 
 proof fn same_entries_give_the_same_rate(
   converted: Conversion,
