@@ -1,4 +1,6 @@
 // One-time payments that make up the difference between the records and the old pay.
+part proofs/adjustments
+
 import ./calendar { Period, are_in_period_order }
 import ./history { History }
 import ./proration { Rule }
@@ -28,13 +30,6 @@ pub spec fn Adjustment.is_true_to(self, history: History, all: [Record], rule: R
     and @base_pay.units == base_cents_in(@period, all, rule)
     and @base_pay.units + @amount.units == @old_pay.units
     and @has_record == any record in all { record.touches(@period) }
-}
-
-pub proof fn one_record_pays(period: Period, all: [Record], rule: Rule, found: Record) {
-  require all.count(record => record.touches(period)) <= 1, all.has(found), found.touches(period)
-  claim base_cents_in(period, all, rule) == rule.base_cents(found.terms)
-
-  if all[all.size - 1] != found { one_record_pays(period, all[..all.size - 1], rule, found) }
 }
 
 fn adjustment_for(period: Period, all: [Record], history: History, rule: Rule) -> Adjustment {

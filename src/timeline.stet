@@ -1,5 +1,7 @@
 // What one employee's standing entries mean, for the claims. None of it depends on their order, or
 // on how the program builds its spells and stages.
+part proofs/timeline
+
 import ./calendar { Day }
 import ./corrections { have_no_conflicts }
 import ./entries { Change, Entry, Field }
@@ -39,15 +41,6 @@ pub spec fn holds_on(standing: [Entry], change: Change, day: Int) -> Bool {
       not (sets(later, change.field()) and entry.effective < later.effective <= day)
     }
   }
-}
-
-// So saying that a value holds on a day leaves no choice about what it is.
-pub proof fn values_are_unambiguous(standing: [Entry], a: Change, b: Change, day: Int) {
-  require have_no_conflicts(standing),
-    every entry in standing { entry.employee == standing[0].employee }
-  require a.field() == b.field(), a is not :void(_), b is not :void(_)
-  require holds_on(standing, a, day), holds_on(standing, b, day)
-  claim a == b
 }
 
 pub spec fn is_set_by(standing: [Entry], field: Field, day: Int) -> Bool {
