@@ -112,13 +112,7 @@ pub fn History.new(standing: [Entry]) -> History {
     fail Problem { line: entry.line, message: "this employee has no hire" }
   }
 
-  // Each hire is on a day of employment, and there are terms from the first of those.
-  prove every entry in standing {
-    if entry.change is :hire { has_all_terms(standing, entry.effective) }
-  } by {
-    prove is_employed_on(events, entry.effective)
-  }
-
+  proof first_terms_last(history, standing)
   history
 }
 

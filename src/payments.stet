@@ -87,7 +87,21 @@ fn candidate_periods(converted: Conversion, go_live: GoLive) -> List<Period> {
 
   var periods = copy go_live.first_year
   year_end = periods[periods.size - 1].last
-  for one in converted.adjustments {
+  for at, one in converted.adjustments {
+    invariant calendar.are_in_order(periods)
+    invariant every period in periods {
+      period.last <= year_end
+        or (at > 0 and period.last <= converted.adjustments[at - 1].period.last)
+    }
+
+    invariant every done in converted.adjustments[..at] {
+      done.period.first < go_live.day or periods.has(done.period)
+    }
+
+    proof if go_live.day <= one.period.first <= year_end {
+      calendar.run_has_each_period(converted.schedule, year, one.period)
+    }
+
     if one.period.first > year_end { periods.push(one.period) }
   }
 
@@ -101,14 +115,18 @@ pub fn build(converted: Conversion, settled: Settlement, go_live: GoLive) -> Lis
   periods = candidate_periods(converted, go_live)
   var payments = List<Payment>()
   for at, period in periods {
+    invariant are_in_period_order(payments, one => one.period)
     invariant every one in payments {
-      one.is_true_to(converted, settled, go_live) and periods[..at].has(one.period)
+      one.is_true_to(converted, settled, go_live)
+        and at > 0
+        and one.period.last <= periods[at - 1].last
     }
 
     invariant every done in periods[..at] {
       not is_due_in(done, converted, settled, go_live) or any one in payments { one.period == done }
     }
 
+    prove go_live.first_year.find(period) == if at < go_live.first_year.size { at } else { none }
     adjustment = adjustment_in(period, converted.adjustments)
     settlement: Money = if at < go_live.first_year.size { settled.amounts[at] } else { 0 }
     if adjustment == 0 and settlement == 0 { continue }
@@ -120,6 +138,12 @@ pub fn build(converted: Conversion, settled: Settlement, go_live: GoLive) -> Lis
     })
   }
 
+  prove every period: Period {
+    adjusted_cents_in(period, converted.adjustments) == 0
+      or any one in converted.adjustments { one.period == period }
+  }
+
+  prove every period in go_live.first_year { periods.has(period) }
   payments
 }
 
