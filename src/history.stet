@@ -112,7 +112,7 @@ pub fn History.new(standing: [Entry]) -> History {
     fail Problem { line: entry.line, message: "this employee has no hire" }
   }
 
-  proof first_terms_last(history, standing)
+  proof terms_last_from_the_first_hire(history, standing)
   history
 }
 

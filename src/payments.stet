@@ -94,10 +94,6 @@ fn candidate_periods(converted: Conversion, go_live: GoLive) -> List<Period> {
         or (at > 0 and period.last <= converted.adjustments[at - 1].period.last)
     }
 
-    invariant every done in converted.adjustments[..at] {
-      done.period.first < go_live.day or periods.has(done.period)
-    }
-
     proof if go_live.day <= one.period.first <= year_end {
       calendar.run_has_each_period(converted.schedule, year, one.period)
     }
@@ -138,12 +134,7 @@ pub fn build(converted: Conversion, settled: Settlement, go_live: GoLive) -> Lis
     })
   }
 
-  prove every period: Period {
-    adjusted_cents_in(period, converted.adjustments) == 0
-      or any one in converted.adjustments { one.period == period }
-  }
-
-  prove every period in go_live.first_year { periods.has(period) }
+  proof only_listed_periods_are_adjusted(converted)
   payments
 }
 

@@ -142,6 +142,7 @@ pub fn build(history: History, renames: Renames, spans: [Span]) -> List<Record> 
   for at, span in spans {
     invariant every record in records { at > 0 and record.last <= spans[at - 1].last }
 
+    // Each span so far has the one record that it needs, even after joining.
     invariant every done in spans[..at] {
       records.count(record => record.touches(done))
         == if needs_record(history, done) { 1 } else { 0 }

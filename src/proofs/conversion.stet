@@ -125,11 +125,9 @@ proof fn adjustment_is_shared(a: Conversion, b: Conversion, one: Adjustment) {
       and b.records.first_where(each => each.touches(period)) is some(theirs) {
     adjustments.one_record_pays(period, a.records, a.rule, ours)
     adjustments.one_record_pays(period, b.records, b.rule, theirs)
-    prove ours.terms.pay == theirs.terms.pay and ours.terms.hours == theirs.terms.hours
   }
 
   prove base_cents_in(period, a.records, a.rule) == base_cents_in(period, b.records, b.rule)
-  prove adjusted_cents_in(period, a.adjustments) == one.amount.units
   prove any other in b.adjustments { other.period == period }
 }
 

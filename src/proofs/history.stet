@@ -64,16 +64,11 @@ proof fn effect_on_terms(events: [Entry], at: Int) {
 }
 
 // Each hire is on a day of employment, and there are terms from the first of those on.
-proof fn first_terms_last(history: History, standing: [Entry]) {
+proof fn terms_last_from_the_first_hire(history: History, standing: [Entry]) {
   require history.follows(standing)
   require if history.spells.size > 0 { history.has_terms(history.spells[0].first) }
   claim history.has_terms_while_employed()
   claim every entry in standing {
     if entry.change is :hire { has_all_terms(standing, entry.effective) }
-  }
-
-  prove every day: Day { history.has_terms(day) == has_all_terms(standing, day) }
-  prove every entry in standing {
-    if entry.change is :hire { is_employed_on(standing, entry.effective) }
   }
 }

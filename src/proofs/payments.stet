@@ -9,6 +9,13 @@ spec fn arrears_cents_in(period: Period, settled: Settlement) -> Int {
   })
 }
 
+proof fn only_listed_periods_are_adjusted(converted: Conversion) {
+  claim every period: Period {
+    adjusted_cents_in(period, converted.adjustments) == 0
+      or any one in converted.adjustments { one.period == period }
+  }
+}
+
 proof fn period_is_paid(
   converted: Conversion,
   settled: Settlement,
@@ -32,7 +39,6 @@ proof fn period_is_paid(
     }
   } else {
     conversion.nobody_gains_or_loses(converted, period)
-    prove arrears_cents_in(period, settled) == 0
     if all.first_where(one => one.period == period) is some(found) {
       prove payment_cents_in(period, all) == found.adjustment.units + found.settlement.units
     }

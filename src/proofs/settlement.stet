@@ -21,7 +21,6 @@ proof fn no_late_entry_leaves_no_arrears(
   if all.any(entry => entry.entered.instant >= go_live.cutoff.instant) { return }
   known = standing_at(go_live.cutoff.instant, all)
   prove all.filter(entry => not (entry.entered.instant >= go_live.cutoff.instant)) == all
-  prove every entry in known { converted.resolved.standing.has(entry) }
   if found.first() is some(one) {
     prove every day in one.period.first..one.period.last + 1 {
       proration.yearly_micros_on(at_cutoff, day)
