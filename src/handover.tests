@@ -42,6 +42,6 @@ test "a late termination is recovered from what's earned after it, and the rest 
 
 test "a total may be too large for one amount" {
   var handover = Handover { ..monthly_from_june(), totals: Totals { back_pay: Int.max_value() } }
-  handover.add_rows(hired("2026-05-01", "36000/year").replace("2026-01-01", "2026-06-01"))
+  handover.add_rows(hired("2026-05-01", entered: "2026-06-01"))
   expect handover.summary().contains(" 92233720368550758.07 back pay")
 }

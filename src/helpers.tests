@@ -29,9 +29,23 @@ pub const spaces = "\t \u{a0}\u{1680}\u{2000}\u{2001}\u{2002}\u{2003}\u{2004}\u{
 // Reads rows of an export. The first is on line 2.
 pub fn rows(text: Str) -> List<Entry> { exports.read(header + text) }
 
-// Rows that hire employee 7 into Parts, for 40 hours a week.
-pub fn hired(on: Str, pay: Str) -> Text {
-  changes([("hire", on, ""), ("pay", on, pay), ("hours", on, "40"), ("department", on, "Parts")])
+// Four rows that hire someone for 40 hours a week: the hire, the pay, the hours and the department.
+// The id and the department are cells of CSV, so they may be quoted or padded.
+pub fn hired(
+  on: Str = "2026-01-01",
+  pay: Str = "36000/year",
+  id: Str = "7",
+  department: Str = "Parts",
+  entered: Str = "2026-01-01",
+  hours_entered: Str? = none,
+) -> Text {
+  """
+    {id},hire,{on},,{entered}
+    {id},pay,{on},{pay},{entered}
+    {id},hours,{on},40,{hours_entered else entered}
+    {id},department,{on},{department},{entered}
+
+    """
 }
 
 // Rows for employee 7, each from a field, an effective date and a value.

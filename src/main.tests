@@ -74,7 +74,7 @@ test "the options choose the calendar and the rule" with scenarios {
 test "each rate is rounded by itself only on request" with scenarios {
   (flag, expected) = each(("", "2903.23"), (" --round-each-rate", "2903.22"))
   raises = changes([("pay", "2026-01-04", "36000/year"), ("pay", "2026-01-31", "72002/year")])
-  with_export(header + hired("2026-01-01", "12000/year") + raises, () => {
+  with_export(header + hired(pay: "12000/year") + raises, () => {
     expect run_command(monthly.replace("workdays", "calendar-days") + flag).exit_code == 0
     expect saved("adjustments.csv")[0].ends_with(",{expected},yes")
   })
@@ -82,7 +82,7 @@ test "each rate is rounded by itself only on request" with scenarios {
 
 test "pay in a period with no record gets a warning" with scenarios {
   rehire = changes([("termination", "2026-01-31", ""), ("hire", "2026-02-16", "")])
-  with_export(header + hired("2026-01-01", "36000/year") + rehire, () => {
+  with_export(header + hired() + rehire, () => {
     expect run_command(monthly).stderr
       == "payperiods: warning: 1 adjustment is in a period with no record (see has_record in adjustments.csv)\n"
     expect saved("adjustments.csv") == ["7,2026-02-01,2026-02-28,0.00,1500.00,1500.00,no"]
@@ -91,7 +91,7 @@ test "pay in a period with no record gets a warning" with scenarios {
 
 test "a tie and a void that withdraws nothing get warnings" with scenarios {
   doubtful = changes([("hours", "2026-01-01", "30"), ("pay", "2026-02-01", "(void)")])
-  with_export(header + hired("2026-01-01", "36000/year") + doubtful, () => {
+  with_export(header + hired() + doubtful, () => {
     expect run_command(monthly) == CommandResult {
       stdout: "1 employee: 1 record, 0 adjustments, 2 losses reported\n",
       stderr: "payperiods: warning: 1 conflict was decided by the order of the lines (see tie in report.csv)\n"
@@ -101,7 +101,7 @@ test "a tie and a void that withdraws nothing get warnings" with scenarios {
 }
 
 test "one moment on two clocks is a tie, and a rehire on the next day is no break" with scenarios {
-  export = header + on_payroll("A", "36000/year") + """
+  export = header + hired(id: "A") + """
     A,hours,2026-03-01,40,2026-02-20 09:00
     A,hours,2026-03-01,30,2026-02-20T10:00:00+01:00
     A,termination,2026-04-15,,2026-04-01
@@ -145,9 +145,8 @@ test "a date alone and a time on that date are unordered, and get a warning" wit
     ("2026-03-11 09:00", "2 records", ["7", "(void)"], ["6", "48000.00/year"]),
     ("2026-03-11T08:00:00+10:00", "1 record", ["6", "48000.00/year"], ["7", "(void)"]),
   )
-  export = header
-    + hired("2026-01-01", "36000/year")
-    + "7,pay,2026-04-01,48000/year,{entered}\n7,pay,2026-04-01,(void),2026-03-11\n"
+  export =
+    header + hired() + "7,pay,2026-04-01,48000/year,{entered}\n7,pay,2026-04-01,(void),2026-03-11\n"
   with_export(export, () => {
     expect run_command(monthly) == CommandResult {
       stdout: "1 employee: {records}, 0 adjustments, 1 loss reported\n",
@@ -161,10 +160,7 @@ test "a date alone and a time on that date are unordered, and get a warning" wit
 }
 
 test "an employee whose only hire is withdrawn gets a warning" with scenarios {
-  export = header
-    + hired("2026-01-01", "36000/year")
-    + hired("2026-01-01", "36000/year").replace("7,", "8,")
-    + "8,hire,2026-01-01,(void),2026-01-05\n"
+  export = header + hired() + hired(id: "8") + "8,hire,2026-01-01,(void),2026-01-05\n"
   with_export(export, () => {
     expect run_command(monthly) == CommandResult {
       stdout: "2 employees: 1 record, 0 adjustments, 4 losses reported\n",
@@ -174,7 +170,7 @@ test "an employee whose only hire is withdrawn gets a warning" with scenarios {
 }
 
 test "a void with capitals withdraws its entry, and is reported as (void)" with scenarios {
-  export = header + hired("2026-01-01", "36000/year") + """
+  export = header + hired() + """
     7,department,2026-02-01,Sales,2026-01-20
     7,department,2026-02-01,(VOID),2026-01-21
     7,pay,2026-03-16,48000/year,2026-02-20
@@ -188,8 +184,7 @@ test "a void with capitals withdraws its entry, and is reported as (void)" with 
 }
 
 test "a department is imported as it is, and can't run as a formula in the report" with scenarios {
-  export =
-    header + hired("2026-01-01", "36000/year") + changes([("department", "2026-01-05", "=A1")])
+  export = header + hired() + changes([("department", "2026-01-05", "=A1")])
   with_export(export, () => {
     expect run_command(monthly).exit_code == 0
     expect saved("records.csv")[1].contains(",=A1,")
@@ -209,7 +204,7 @@ test "the earliest and latest dates convert" with scenarios {
 }
 
 test "a placeholder in the distant future is converted like any other termination" with scenarios {
-  export = header + hired("2026-01-01", "36000/year") + changes([("termination", "2999-12-30", "")])
+  export = header + hired() + changes([("termination", "2999-12-30", "")])
   with_export(export, () => {
     expect run_command(monthly).exit_code == 0
     expect saved("records.csv")
@@ -220,7 +215,7 @@ test "a placeholder in the distant future is converted like any other terminatio
 
 test "each employee's problem is named, and nothing is written" with scenarios {
   export = header
-    + hired("2026-01-01", "20/hour")
+    + hired(pay: "20/hour")
     + "9,hours,2026-01-01,40,2026-01-01\n8,hire,2026-01-01,,2026-01-01\n"
   with_export(export, () => {
     expect run_command(monthly) == CommandResult {
@@ -234,7 +229,7 @@ test "each employee's problem is named, and nothing is written" with scenarios {
 }
 
 test "a hire of someone who's employed is named, and nothing is written" with scenarios {
-  with_export(header + on_payroll("A", "36000/year") + "A,hire,2026-03-02,,2026-02-20\n", () => {
+  with_export(header + hired(id: "A") + "A,hire,2026-03-02,,2026-02-20\n", () => {
     expect run_command(monthly) == CommandResult {
       exit_code: 1,
       stderr: "payperiods: line 6: this hire is of someone who's still employed\n",
@@ -292,7 +287,7 @@ test "an empty folder is filled, and one with any other file is left alone" with
 }
 
 test "every bad row is named, and nothing is written" with scenarios {
-  export = header + hired("2026-01-01", "52,000/year") + changes([("hours", "2026-02-30", "30")])
+  export = header + hired(pay: "52,000/year") + changes([("hours", "2026-02-30", "30")])
   with_export(export, () => {
     expect run_command(monthly) == CommandResult {
       exit_code: 1,
@@ -305,7 +300,7 @@ test "every bad row is named, and nothing is written" with scenarios {
 }
 
 test "a salary with a dot between thousands is named, and nothing is written" with scenarios {
-  with_export(header + on_payroll("A", each("52.000/year", "52.125/year")), () => {
+  with_export(header + hired(pay: each("52.000/year", "52.125/year"), id: "A"), () => {
     expect run_command(monthly) == CommandResult {
       exit_code: 1,
       stderr: "payperiods: line 3: a salary must be like 52000/year, so leave out thousands separators\n",
@@ -316,7 +311,7 @@ test "a salary with a dot between thousands is named, and nothing is written" wi
 }
 
 test "other pay may have zeros after its cents" with scenarios {
-  export = header + on_payroll("A", "52000.000/year") + """
+  export = header + hired(pay: "52000.000/year", id: "A") + """
     A,pay,2026-02-01,52000.0000/year,2026-01-20
     A,pay,2026-03-01,21.500/hour,2026-02-20
     """
@@ -331,7 +326,7 @@ test "other pay may have zeros after its cents" with scenarios {
 }
 
 test "each line with a ditto mark is named, and nothing is written" with scenarios {
-  export = header + hired("2026-01-01", "36000/year") + changes([
+  export = header + hired() + changes([
     ("department", "2026-02-01", "\""),
     ("pay", "2026-03-01", "48000/year"),
     ("department", "2026-04-01", "\""),
@@ -348,7 +343,7 @@ test "each line with a ditto mark is named, and nothing is written" with scenari
 
 test "so is each with a ditto mark in a column that's ignored" with scenarios {
   export = header.replace("\n", ",note\n")
-    + hired("2026-01-01", "36000/year").replace("\n", ",new starter\n")
+    + hired().replace("\n", ",new starter\n")
     + changes([("department", "2026-02-01", "Sales"), ("pay", "2026-03-01", "48000/year")])
       .replace("\n", ",\"\n")
   with_export(export, () => {
@@ -360,7 +355,7 @@ test "so is each with a ditto mark in a column that's ignored" with scenarios {
 }
 
 test "a quoted comma, a doubled quote and CR LF endings convert" with scenarios {
-  export = header + hired("2026-01-01", "36000/year") + changes([
+  export = header + hired() + changes([
     ("department", "2026-02-01", `"Pipe 12"", East"`),
     ("pay", "2026-03-01", "48000/year"),
   ])
@@ -373,9 +368,7 @@ test "a quoted comma, a doubled quote and CR LF endings convert" with scenarios 
 
 test "ids and departments with commas and quotes are imported as they are" with scenarios {
   (id, department) = ("Lee, \"7\"", "Parts, \"East\"")
-  export = header + hired("2026-01-01", "36000/year")
-    .replace("7,", "\"Lee, \"\"7\"\"\",")
-    .replace("Parts", "\"Parts, \"\"East\"\"\"")
+  export = header + hired(id: `"Lee, ""7"""`, department: `"Parts, ""East"""`)
   with_export(export, () => {
     expect run_command(monthly).exit_code == 0
     expect csv.rows(read_file("out/records.csv") else "", ',')[1..]
@@ -385,7 +378,7 @@ test "ids and departments with commas and quotes are imported as they are" with 
 
 // A writer that's given a cell at a time would quote this id, which ends a COPY in Postgres.
 test "an id is quoted only if it needs to be" with scenarios {
-  with_export(header + on_payroll(`\.`, "36000/year", "2026-01-12"), () => {
+  with_export(header + hired("2026-01-12", id: `\.`), () => {
     expect run_command(monthly).exit_code == 0
     expect saved("records.csv")[0].starts_with(`\.,`)
       and saved("adjustments.csv")[0].starts_with(`\.,`)
@@ -394,8 +387,8 @@ test "an id is quoted only if it needs to be" with scenarios {
 
 test "a space that can't be seen makes no second employee, and hides no void" with scenarios {
   export = header
-    + on_payroll("A", "36000/year")
-    + on_payroll("A\u{a0}", "36000/year")
+    + hired(id: "A")
+    + hired(id: "A\u{a0}")
     + "A,department,2026-03-01,Sales,2026-02-19\n"
     + "\u{3000}A,department,2026-03-01,(void)\u{a0},2026-02-20\n"
   with_export(export, () => {
@@ -406,7 +399,7 @@ test "a space that can't be seen makes no second employee, and hides no void" wi
 }
 
 test "such a space alone is no department" with scenarios {
-  export = header + on_payroll("A", "36000/year") + "A,department,2026-03-01,\u{a0},2026-02-20\n"
+  export = header + hired(id: "A") + "A,department,2026-03-01,\u{a0},2026-02-20\n"
   with_export(export, () => {
     expect run_command(monthly)
       == CommandResult { exit_code: 1, stderr: "payperiods: line 6: the department is blank\n" }
@@ -414,7 +407,7 @@ test "such a space alone is no department" with scenarios {
 }
 
 test "and a department that has one is renamed" with scenarios {
-  with_export(header + on_payroll("A", "36000/year").replace("Parts", "Parts\u{a0}"), () => {
+  with_export(header + hired(id: "A", department: "Parts\u{a0}"), () => {
     expect run_command("{monthly} --rename Parts=410").stderr == ""
     expect saved("records.csv") == ["A,2026-01-01,,ongoing,36000.00,year,40.00,410,3000.00"]
   })
@@ -448,11 +441,6 @@ test "the example in README.md, going live" with scenarios {
   })
 }
 
-// Rows that hire someone into Parts for 40 hours a week, entered well before any cutoff.
-fn on_payroll(id: Str, pay: Str, on: Str = "2026-01-01") -> Text {
-  hired(on, pay).replace("7,", "{id},").replace(",2026-01-01\n", ",2025-12-15\n")
-}
-
 const corrected_raise = """
   E1,pay,2026-04-21,42000/year,2026-04-10
   E1,pay,2026-04-21,45000/year,2026-06-02 09:30
@@ -472,7 +460,7 @@ fn cutoff_warning(line: Int, verb: Str) -> Text {
 }
 
 test "a correction after the last payroll is back pay" with scenarios {
-  with_export(header + on_payroll("E1", "36000/year") + corrected_raise, () => {
+  with_export(header + hired(id: "E1") + corrected_raise, () => {
     expect run_command(june) == CommandResult {
       stdout: "1 employee: 2 records, 1 adjustment, 2 losses reported\n"
         + "go-live 2026-06-01: 1 payment, 340.91 back pay, 0.00 recovered, 0.00 unrecovered\n",
@@ -482,9 +470,9 @@ test "a correction after the last payroll is back pay" with scenarios {
 
 test "the cutoff is a moment, which may have an offset" with scenarios {
   export = header
-    + on_payroll("E1", "36000/year")
+    + hired(id: "E1")
     + corrected_raise
-    + on_payroll("E2", "36000/year")
+    + hired(id: "E2")
     + "E2,pay,2026-04-01,30000/year,2026-06-02 09:30:01\n"
   with_export(export, () => {
     expect run_command("{june} --cutoff 2026-06-02T11:30:01+02:00") == CommandResult {
@@ -496,7 +484,7 @@ test "the cutoff is a moment, which may have an offset" with scenarios {
 
 test "back pay for half of a leap February is rounded as the options say" with scenarios {
   export = header
-    + on_payroll("A", "50000/year", "2028-01-01").replace("2025-12-15", "2027-12-15")
+    + hired("2028-01-01", "50000/year", id: "A", entered: "2027-12-15")
     + "A,pay,2028-02-20,57000/year,2028-03-06\n"
   options = "--frequency semimonthly --prorate-by calendar-days --rounding down"
   with_export(export, () => {
@@ -509,8 +497,8 @@ test "back pay for half of a leap February is rounded as the options say" with s
 
 test "a late half cent a week is owed only if it rounds up" with scenarios {
   export = header
-    + on_payroll("A", "52000/year", "2026-01-05")
-    + on_payroll("B", "52000/year", "2026-01-05")
+    + hired("2026-01-05", "52000/year", id: "A")
+    + hired("2026-01-05", "52000/year", id: "B")
     + "A,pay,2026-01-05,52000.26/year,2026-02-04\nB,pay,2026-01-05,52000.78/year,2026-02-04\n"
   options = "--frequency weekly --anchor 2026-06-01 --prorate-by workdays --rounding half-even"
   with_export(export, () => {
@@ -524,9 +512,8 @@ test "a late half cent a week is owed only if it rounds up" with scenarios {
 }
 
 test "each rate is rounded by itself in back pay too" with scenarios {
-  export = header
-    + on_payroll("A", "11000/year", "2026-04-01")
-    + "A,pay,2026-04-11,19000/year,2026-05-04\n"
+  export =
+    header + hired("2026-04-01", "11000/year", id: "A") + "A,pay,2026-04-11,19000/year,2026-05-04\n"
   options = "--frequency monthly --prorate-by calendar-days --round-each-rate"
   with_export(export, () => {
     expect run_command("in.csv -o out {options} --go-live 2026-05-01") == CommandResult {
@@ -538,9 +525,9 @@ test "each rate is rounded by itself in back pay too" with scenarios {
 
 test "a leaver gets back pay, and what a leaver owes is unrecovered" with scenarios {
   export = header
-    + on_payroll("E1", "36000/year")
+    + hired(id: "E1")
     + "E1,termination,2026-04-30,,2026-06-03\n"
-    + on_payroll("E2", "36000/year")
+    + hired(id: "E2")
     + "E2,termination,2026-03-31,,2026-03-20\nE2,pay,2026-03-01,39000/year,2026-06-01\n"
   with_export(export, () => {
     expect run_command(june) == CommandResult {
@@ -556,7 +543,7 @@ test "a leaver gets back pay, and what a leaver owes is unrecovered" with scenar
 
 test "recovery is rounded down, and stops after a year" with scenarios {
   export = header
-    + on_payroll("E1", "36011.88/year")
+    + hired(pay: "36011.88/year", id: "E1")
     + "E1,pay,2026-03-01,48000/year,2026-02-20\nE1,pay,2026-03-01,(void),2026-06-05\n"
   with_export(export, () => {
     expect run_command("{june} --recover 1") == CommandResult {
@@ -568,7 +555,7 @@ test "recovery is rounded down, and stops after a year" with scenarios {
 }
 
 test "recovery waits through a break" with scenarios {
-  export = header + on_payroll("E1", "25/hour", "2026-01-05") + """
+  export = header + hired("2026-01-05", "25/hour", id: "E1") + """
     E1,hours,2026-02-02,28,2026-03-03
     E1,termination,2026-03-08,,2026-03-04
     E1,hire,2026-04-13,,2026-04-01
@@ -595,7 +582,7 @@ test "the earlier entries needn't make sense by themselves" with scenarios {
       E2,pay,2026-04-01,30000/year,2026-06-02
 
       """
-    + on_payroll("E2", "24000/year")
+    + hired(pay: "24000/year", id: "E2")
   with_export(export, () => {
     expect run_command(june) == CommandResult {
       stdout: "2 employees: 3 records, 0 adjustments, 0 losses reported\n"
@@ -606,7 +593,7 @@ test "the earlier entries needn't make sense by themselves" with scenarios {
 }
 
 test "back pay for days that had no hours at the cutoff gets a warning" with scenarios {
-  export = header + on_payroll("A", "36000/year").replace("40,2025-12-15", "40,2026-06-02")
+  export = header + hired(id: "A", hours_entered: "2026-06-02")
   with_export(export, () => {
     expect run_command(june) == CommandResult {
       stdout: "1 employee: 1 record, 0 adjustments, 0 losses reported\n"
@@ -617,7 +604,7 @@ test "back pay for days that had no hours at the cutoff gets a warning" with sce
 }
 
 test "so does back pay that comes of ignoring a hire" with scenarios {
-  export = header + on_payroll("B", "36000/year") + on_payroll("A", "36000/year") + """
+  export = header + hired(id: "B") + hired(id: "A") + """
     A,termination,2026-02-10,,2026-02-10
     A,hire,2026-02-10,,2026-02-10
     A,termination,2026-02-10,(void),2026-06-02
@@ -633,7 +620,7 @@ test "so does back pay that comes of ignoring a hire" with scenarios {
 }
 
 test "a starter whose rows are all late gets back pay, and no warning" with scenarios {
-  export = header + on_payroll("A", "36000/year", "2026-05-01").replace("2025-12-15", "2026-06-02")
+  export = header + hired("2026-05-01", id: "A", entered: "2026-06-02")
   with_export(export, () => {
     expect run_command(june) == CommandResult {
       stdout: "1 employee: 1 record, 0 adjustments, 0 losses reported\n"
@@ -649,7 +636,7 @@ test "an entry on the cutoff's day gets a warning that says if it was late" with
     ("2026-05-31T17:30:00-07:00", "", "was", "1 payment, 5000.00"),
     ("2026-06-01T08:00:00+10:00", "", "was not", "0 payments, 0.00"),
   )
-  export = header + on_payroll("A", "36000/year") + "A,pay,2026-01-01,48000/year,{entered}\n"
+  export = header + hired(id: "A") + "A,pay,2026-01-01,48000/year,{entered}\n"
   with_export(export, () => {
     expect run_command(june + cutoff) == CommandResult {
       stdout: "1 employee: 1 record, 0 adjustments, 1 loss reported\n"
@@ -660,7 +647,7 @@ test "an entry on the cutoff's day gets a warning that says if it was late" with
 }
 
 test "the warning about what's unrecovered comes after the others" with scenarios {
-  export = header + on_payroll("E1", "36000/year") + "E1,hire,2026-01-01,(void),2026-06-01\n"
+  export = header + hired(id: "E1") + "E1,hire,2026-01-01,(void),2026-06-01\n"
   with_export(export, () => {
     expect run_command(june).stderr
       == "payperiods: warning: line 2: this employee has no record (see report.csv)\n"
@@ -670,8 +657,10 @@ test "the warning about what's unrecovered comes after the others" with scenario
 }
 
 test "guesses come before entries on the cutoff's day, each in the order of lines" with scenarios {
-  rows = on_payroll("B", "36000/year") + on_payroll("A", "36000/year")
-  with_export(header + rows.replace("40,2025-12-15", "40,2026-06-01"), () => {
+  export = header
+    + hired(id: "B", hours_entered: "2026-06-01")
+    + hired(id: "A", hours_entered: "2026-06-01")
+  with_export(export, () => {
     expect run_command(june).stderr
       == guess_warning(2) + guess_warning(6) + cutoff_warning(4, "was") + cutoff_warning(8, "was")
   })
@@ -683,7 +672,7 @@ test "the earliest and latest dates can go live" with scenarios {
     ("9998-12-31 --go-live 9998-12-31", "52 payments, 0.00 back pay, 2600.00 recovered, 23400.00"),
   )
   export = header
-    + on_payroll("E1", "52000/year", "0001-01-01")
+    + hired("0001-01-01", "52000/year", id: "E1")
     + "E1,pay,9998-01-01,26000/year,9999-12-31\n"
   with_export(export, () => {
     run = run_command("in.csv -o out --prorate-by workdays --frequency weekly --anchor {options}")
@@ -730,7 +719,7 @@ test "the example in README.md, with new names and the same pay" with scenarios 
 }
 
 fn transferred() -> Text {
-  header + on_payroll("A", "36000/year") + "A,department,2026-03-01,Sales,2026-02-20\n"
+  header + hired(id: "A") + "A,department,2026-03-01,Sales,2026-02-20\n"
 }
 
 test "two departments can swap names" with scenarios {
@@ -754,7 +743,7 @@ test "two departments with one name share a record, and the transfer is reported
 }
 
 test "an old name may hold a comma and an =, and the report keeps it" with scenarios {
-  export = header + on_payroll("A", "36000/year") + """
+  export = header + hired(id: "A") + """
     A,department,2026-03-10,Stores,2026-03-02
     A,department,2026-03-10,"R&D, grade=2",2026-03-04
     """
@@ -768,7 +757,7 @@ test "an old name may hold a comma and an =, and the report keeps it" with scena
 }
 
 test "an id isn't renamed, and a new name is quoted if it needs to be" with scenarios {
-  with_export(header + on_payroll("Parts", "36000/year"), () => {
+  with_export(header + hired(id: "Parts"), () => {
     expect run_command(monthly + ` --rename 'Parts=12", East'`).exit_code == 0
     expect saved("records.csv")
       == [`Parts,2026-01-01,,ongoing,36000.00,year,40.00,"12"", East",3000.00`]
@@ -831,7 +820,7 @@ test "a name that isn't UTF-8 exits with 2, and nothing is written" with scenari
 // U+10FEFC is what the byte 0xfc becomes in an argument.
 test "a name that is UTF-8 is matched and written just as it was given" with scenarios {
   name = each("Büro", "B\u{10fefc}ro", "B\u{fffd}ro")
-  with_export(header + on_payroll("A", "36000/year").replace("Parts", name), () => {
+  with_export(header + hired(id: "A", department: name), () => {
     value = argument("{name}={name}-2")
     expect run_command("{monthly} --rename {value}").stderr == ""
     expect saved("records.csv") == ["A,2026-01-01,,ongoing,36000.00,year,40.00,{name}-2,3000.00"]

@@ -800,9 +800,8 @@ test "they match whoever's hire is withdrawn, however the lines are ordered" (se
 }
 
 test "employees are kept apart, and come out in order" {
-  one = helpers.hired("2026-01-01", "12000/year")
-  other = one.replace("7,", "07,").replace("12000", "24000")
-  mixed = (one + other).lines().sorted_by(line => line.cut(',').1 else "").join("\n")
+  both = helpers.hired(pay: "12000/year") + helpers.hired(pay: "24000/year", id: "07")
+  mixed = both.lines().sorted_by(line => line.cut(',').1 else "").join("\n")
   rule = Rule { periods_per_year: 12, days: :workdays, rounding: :half_up }
   expect migrate(header + mixed, :monthly, rule).into_files()[0].1.lines()[1..] == [
     "07,2026-01-01,,ongoing,24000.00,year,40.00,Parts,2000.00",
