@@ -1,12 +1,12 @@
 import ./calendar { date }
-import ./helpers { changes, hired, history_of }
+import ./helpers { changes, hired, history_of, monthly_rule }
 import ./renames { Renames }
 
 // The adjustments for March to May 2026, of someone who's paid 3,000 a month.
 fn adjustments_with(cells: [(Str, Str, Str)]) -> List<Text> {
   history = history_of(hired("2026-03-01", "36000/year") + changes(cells))
   periods = helpers.periods(:monthly, "2026-03-01", "2026-05-31")
-  rule = Rule { periods_per_year: 12, days: :calendar_days, rounding: :half_up }
+  rule = monthly_rule(:calendar_days)
   build(history, periods, records.build(history, Renames(), periods), rule).map(made => {
     "{date(made.period.first)}: {made.base_pay} + {made.amount} = {made.old_pay}, {made.has_record}"
   })

@@ -1,13 +1,9 @@
 import ./calendar { date }
-import ./helpers { changes, day, going_live, hired, history_of, rows }
+import ./helpers { JuneScene, changes }
 
-// The arrears before June 2026, of someone who's paid 3,000 a month from March. The cutoff is the
-// start of June 1.
 fn arrears_with(lines: Str) -> List<Text> {
-  text = hired("2026-03-01", "36000/year") + lines
-  at_cutoff = reconstruct_at_cutoff(rows(text), going_live(:monthly, "2026-06-01")).history
-  rule = Rule { periods_per_year: 12, days: :calendar_days, rounding: :half_up }
-  find(at_cutoff, history_of(text), :monthly, rule, day("2026-06-01"))
+  JuneScene(lines)
+    .settled().arrears
     .map(one => "{date(one.period.first)}: {one.old_pay} - {one.paid} = {one.difference()}")
 }
 

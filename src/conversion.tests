@@ -1,9 +1,8 @@
 import ./calendar { date }
-import ./helpers { changes, hired, rows }
+import ./helpers { changes, conversion_of, hired }
 
 fn endings_with(cells: [(Str, Str, Str)]) -> List<Text> {
-  rule = Rule { periods_per_year: 12, days: :workdays, rounding: :half_up }
-  converted = convert("7", rows(hired("2026-01-12", "20/hour") + changes(cells)), :monthly, rule)
+  converted = conversion_of(hired("2026-01-12", "20/hour") + changes(cells))
   converted.records.map(record => "{date(record.first)} {converted.ending_of(record).name}")
 }
 

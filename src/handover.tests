@@ -1,12 +1,8 @@
-import ./helpers { going_live, hired, rows }
-import ./proration { Rule }
+import ./helpers { conversion_of, going_live, hired, rows }
 
 fn monthly_from_june() -> Handover { Handover(going_live(:monthly, "2026-06-01")) }
 
-fn Handover.add_rows(edit self, text: Str) {
-  rule = Rule { periods_per_year: 12, days: :workdays, rounding: :half_up }
-  @add(conversion.convert("7", rows(text), :monthly, rule), rows(text))
-}
+fn Handover.add_rows(edit self, text: Str) { @add(conversion_of(text), rows(text)) }
 
 test "someone who was paid rightly is in none of the files" {
   var handover = monthly_from_june()

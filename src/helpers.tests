@@ -1,10 +1,14 @@
 import ./calendar { Calendar, Day, Period, Span }
+import ./conversion { Conversion }
 import ./corrections
 import ./entries { Entry }
 import ./entry_times
 import ./exports
 import ./go_live { GoLive, Percent }
 import ./history { History, Reconstruction }
+import ./proration { CountedDays, Rounding, Rule }
+import ./renames
+import ./settlement { Settlement }
 
 pub fn day(text: Str) -> Day { calendar.read_day(text) else panic("a test has a bad date") }
 
@@ -59,8 +63,38 @@ pub fn reconstruction_of(text: Str) -> Reconstruction {
   history.reconstruct(corrections.resolve(rows(text)).standing)
 }
 
+pub fn monthly_rule(days: CountedDays = :workdays, rounding: Rounding = :half_up) -> Rule {
+  Rule { periods_per_year: 12, days, rounding }
+}
+
+// Converts employee 7's rows, by the month. `renamed` has values such as Parts=410.
+pub fn conversion_of(text: Str, days: CountedDays = :workdays, renamed: [Text] = []) -> Conversion {
+  conversion.convert("7", rows(text), :monthly, monthly_rule(days), renames.read(renamed))
+}
+
 // The cutoff is that date.
 pub fn going_live(schedule: Calendar, on: Str, percent: Percent = 10) -> GoLive {
   cutoff = entry_times.read(on) else panic("a test has a bad date")
   GoLive(schedule, day(on), cutoff, percent)
+}
+
+// Someone who's paid 3,000 a month from March 2026, by calendar days, and goes live on June 1. The
+// cutoff is the start of that day.
+pub data JuneScene { all: List<Entry>, converted: Conversion, plan: GoLive }
+
+// `lines` has their rows after the hire.
+pub fn JuneScene.new(lines: Str, percent: Percent = 10) -> JuneScene {
+  text = hired("2026-03-01", "36000/year") + lines
+  JuneScene {
+    all: rows(text),
+    converted: conversion_of(text, :calendar_days),
+    plan: going_live(:monthly, "2026-06-01", percent),
+  }
+}
+
+pub fn JuneScene.settled(self) -> Settlement { settlement.settle(@converted, @all, @plan) }
+
+// Late rows which say that April's pay should have been this much a year, and May's as it was.
+pub fn april_at(pay: Str) -> Text {
+  "7,pay,2026-04-01,{pay}/year,2026-06-02\n7,pay,2026-05-01,36000/year,2026-06-02\n"
 }

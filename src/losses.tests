@@ -1,13 +1,9 @@
 import ./calendar { date }
-import ./helpers { changes, hired, rows }
-import ./proration { Rule }
-import ./renames
+import ./helpers { changes, conversion_of, hired }
 
 // The losses of someone who's paid monthly and hired on January 1. `text` begins on line 6.
 fn losses_in(text: Str, renamed: [Text] = []) -> List<Text> {
-  rule = Rule { periods_per_year: 12, days: :workdays, rounding: :half_up }
-  all = rows(hired("2026-01-01", "20/hour") + text)
-  find(conversion.convert("7", all, :monthly, rule, renames.read(renamed))).map(loss => {
+  find(conversion_of(hired("2026-01-01", "20/hour") + text, renamed: renamed)).map(loss => {
     fate: Text = match loss.fate {
       :superseded(winner) => "superseded by {winner.line}"
       :unordered(winner) => "unordered with {winner.line}"

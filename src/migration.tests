@@ -802,9 +802,9 @@ test "they match whoever's hire is withdrawn, however the lines are ordered" (se
 test "employees are kept apart, and come out in order" {
   both = helpers.hired(pay: "12000/year") + helpers.hired(pay: "24000/year", id: "07")
   mixed = both.lines().sorted_by(line => line.cut(',').1 else "").join("\n")
-  rule = Rule { periods_per_year: 12, days: :workdays, rounding: :half_up }
-  expect migrate(header + mixed, :monthly, rule).into_files()[0].1.lines()[1..] == [
-    "07,2026-01-01,,ongoing,24000.00,year,40.00,Parts,2000.00",
-    "7,2026-01-01,,ongoing,12000.00,year,40.00,Parts,1000.00",
-  ]
+  expect migrate(header + mixed, :monthly, helpers.monthly_rule()).into_files()[0].1.lines()[1..]
+    == [
+      "07,2026-01-01,,ongoing,24000.00,year,40.00,Parts,2000.00",
+      "7,2026-01-01,,ongoing,12000.00,year,40.00,Parts,1000.00",
+    ]
 }

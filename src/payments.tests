@@ -1,21 +1,11 @@
 import ./calendar { date }
-import ./helpers { changes, going_live, hired, rows }
-import ./proration { Rule }
+import ./helpers { JuneScene, april_at, changes }
 
-// The payments from June 2026 on, for someone who's paid 3,000 a month from March.
 fn payments_with(lines: Str) -> List<Text> {
-  all = rows(hired("2026-03-01", "36000/year") + lines)
-  rule = Rule { periods_per_year: 12, days: :calendar_days, rounding: :half_up }
-  plan = going_live(:monthly, "2026-06-01")
-  converted = conversion.convert("7", all, :monthly, rule)
-  build(converted, settlement.settle(converted, all, plan), plan).map(one => {
+  scene = JuneScene(lines)
+  build(scene.converted, scene.settled(), scene.plan).map(one => {
     "{date(one.period.first)}: {one.adjustment} + {one.settlement} = {one.amount()}, {one.has_record}"
   })
-}
-
-// The old system paid 36,000 a year for April, and should have paid this.
-fn april_at(pay: Str) -> Text {
-  "7,pay,2026-04-01,{pay}/year,2026-06-02\n7,pay,2026-05-01,36000/year,2026-06-02\n"
 }
 
 test "an adjustment is paid only from go-live on, however far ahead it is" {

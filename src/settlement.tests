@@ -1,28 +1,25 @@
 import ./calendar { date }
-import ./helpers { changes, going_live, hired, rows }
-import ./proration { Rule }
+import ./helpers { JuneScene, april_at, changes }
 
-// What's settled from June 2026 on, for someone who's paid 3,000 a month from March.
 fn settled_with(lines: Str, percent: Percent = 10) -> Text {
-  all = rows(hired("2026-03-01", "36000/year") + lines)
-  rule = Rule { periods_per_year: 12, days: :calendar_days, rounding: :half_up }
-  plan = going_live(:monthly, "2026-06-01", percent)
-  settled = settle(conversion.convert("7", all, :monthly, rule), all, plan)
+  scene = JuneScene(lines, percent)
+  settled = scene.settled()
   var text = "{settled.balance}:"
   for at, amount in settled.amounts {
-    if amount != 0 { text.add(" {amount} on {date(plan.first_year[at].first)},") }
+    if amount != 0 {
+      text.add(" {amount} on {date(scene.plan.first_year[at].first)},")
+    }
   }
 
   "{text} {settled.unrecovered} left"
 }
 
 // This leaves 700.00 overpaid, and the pay from June on as it was.
-const late_cut = "7,pay,2026-04-01,27600/year,2026-06-02\n7,pay,2026-05-01,36000/year,2026-06-02\n"
+const late_cut = april_at("27600")
 
 test "back pay is all paid at go-live, even to a leaver" {
   leaving = each("", "7,termination,2026-04-30,,2026-04-01")
-  expect settled_with(late_cut.replace("27600", "96000") + leaving)
-    == "5000.00: 5000.00 on 2026-06-01, 0.00 left"
+  expect settled_with(april_at("96000") + leaving) == "5000.00: 5000.00 on 2026-06-01, 0.00 left"
 }
 
 test "an overpayment is recovered as early as the limit allows" {
