@@ -1,5 +1,5 @@
 // What's ignored around the export's text. Padding is tabs and Unicode's space separators. A cell,
-// a heading and a blank row each have their own rule, since less of each is kept than the last.
+// a heading and a blank row each have their own rule, because they differ in what could be lost.
 import unicode
 
 const form_feed: Char = '\u{c}'
