@@ -1,14 +1,23 @@
 # payperiods
 
-Converts separately dated changes of pay, hours and department into whole employment records that
-begin on pay period boundaries. It also writes the one-time adjustments that keep everyone's pay
-the same, and a report of the dates and values that were lost.
+This command helps a payroll bureau move a client to software that allows only one set of employment
+terms in each pay period. The old system's export dates each change of pay, hours and department
+separately, and has corrections and rehires. The command turns it into whole employment records that
+begin on pay period boundaries. It also writes the one-time adjustments that keep everyone's pay the
+same, and a report of the dates and values that were lost.
+
+## Running it
+From the top of this project, build the command and convert the example:
 
     stet build
     tmp/main example/export.csv --out tmp/converted --frequency monthly --prorate-by workdays
 
 That prints `2 employees: 5 records, 3 adjustments, 8 losses reported`, and creates the folder
-tmp/converted. Run it once for each pay calendar.
+tmp/converted. Import records.csv and adjustments.csv from there, and read report.csv. A run never
+replaces an earlier one's files, so remove the folder before you try the example again.
+
+**Each pay calendar needs its own export.** Every run converts everyone in its export, so importing
+two runs of one export pays everyone twice.
 
 | Option | Meaning |
 |-|-|
@@ -27,7 +36,8 @@ It exits with 0 when the files are saved, 1 for mistakes in the export (named by
 written), 2 for a wrong command line or an unreadable export, and 3 if the files can't be saved.
 
 ## The export
-A UTF-8 CSV file with a row for each change, in any order. See [the example](example/export.csv).
+The export is a UTF-8 CSV file with a row for each change, in any order. See
+[the example](example/export.csv).
 
 A row is one line. No cell may hold a line break, even in the header or in a column that's ignored,
 so notes of several lines have to be flattened or removed first. A line whose quote isn't closed on
@@ -48,9 +58,17 @@ Write pay without thousands separators. A salary below 1000 with exactly three d
 point, such as `52.000/year`, is a bad row. An hourly rate may really have three decimals, so a dot
 between its thousands isn't caught: `21.500/hour` is read as 21.50.
 
-A correction is another row with the same employee, field and effective date, and the one entered
-last wins. The value `(void)` withdraws an entry, so to correct a date, void the old and add the new.
-`(void)` may be written in any mix of upper and lower case, and the report shows it in lower case.
+A correction is another row with the same employee, field and effective date. The one entered last
+wins, and of two entered at the same time, the one on the later line does.
+
+The value `(void)` withdraws an entry, so to correct a date, void the old and add the new. **A void
+withdraws the original along with its corrections.** To undo just a correction, enter the earlier
+value again. `(void)` may be written in any mix of upper and lower case, and the report shows it in
+lower case.
+
+An employee's history is refused if it hires someone who's employed, terminates someone who isn't,
+lacks pay, hours or a department on the day of a hire, or has no hire row. One bad row or one
+refused history stops the whole run.
 
 ## The output
 **records.csv** has the terms of each period's first day of employment, with identical neighbors
@@ -111,7 +129,11 @@ It exits with 2 if a value has no `=`, if either name is empty, isn't UTF-8, hol
 
 ## Going live
 `--go-live` works out what the new software has to pay, given what the old system has paid already.
-With `--go-live 2026-06-01`, the example's summary gains a second line:
+
+    tmp/main example/export.csv --out tmp/live --frequency monthly --prorate-by workdays \
+      --go-live 2026-06-01
+
+The summary then has a second line:
 
     go-live 2026-06-01: 1 payment, 340.91 back pay, 0.00 recovered, 0.00 unrecovered
 
@@ -165,97 +187,78 @@ the amount is the sum of the two.
     E1,340.91,0.00
 
 ## What's proved and what's tested
-An entry is a row of the export, once it's been read. It *stands* if no correction beats it. The
-proofs are about working out records, pay and losses from entries, and they share these gaps:
+A bureau relies on these five promises. Each is proved for any entries, calendar, proration rule and
+new names. An entry is a row of the export, once it's been read.
 
-- Reading the export and the options, handing them to the proved code, and putting all of its
-  answers into the files are only tested.
+1. **Nobody gains or loses a cent.** In every period, base pay plus the adjustment is the old pay.
+2. **Records never overlap or bridge a break.** Each begins on the first day of a period, and has
+   the terms of the first day employed in each of its periods.
+3. **The correction that was entered last wins,** and the other is reported.
+4. **Nothing is lost silently.** Every entry shows in a record, has a row in the report, or is the
+   winner named in one.
+5. **Going live pays nobody twice or short.** From the end of the first year on, all that both
+   systems have paid comes to the old pay plus what's unrecovered, to the cent. No period recovers
+   more than its limit, and nobody's pay for a period is negative.
+
+### What the proofs leave out
+- Reading the export and the options, handing them to the proved code, and putting its answers into
+  the files and the warnings are only tested.
 - So are the formula for a year's pay and the number of periods in a year. A mistake in either
   would change the old pay and the new alike, and the proofs wouldn't notice.
 - Both systems are assumed to pay as described above. What the old system paid is worked out from
   `entered` and the cutoff, so a wrong cutoff can still pay someone twice or short.
-- It isn't proved that a run never crashes.
+- The proofs rely on each entry having its own line number, which is checked on every run. It isn't
+  proved that a run never crashes.
 
-For any entries, calendar, proration rule and new names, it's proved that:
+### What else is proved
+- Each employee is converted and settled once, from their own entries, and is refused just for the
+  reasons above. One refusal fails the whole run, and a failed conversion writes nothing.
+- The days of employment, and each day's terms, are just those that the winning entries give.
+- Identical neighbors are joined, and each record's `end_reason` is true. A period with a day of
+  employment has exactly one record, unless a break begins on its first day, and others have none.
+- The report has only real losses, once each. `superseded`, `unordered`, `tie`, `duplicate` and
+  `unused_void` are used rightly, with the true winner.
+- The adjustments, the arrears and the payments are for just the periods that call for them, once
+  each, with true amounts. Balances are settled as described above, and someone with no late entry
+  has no arrears.
+- A go-live date is accepted just when it begins a period. The right balances and entries are picked
+  out for the warnings about guesses and about the cutoff's day.
+- Renaming changes nobody's adjustments, arrears, balance or payments, and an OLD counts as unused
+  just when no entry has it as its department.
 
-- **Employees.** Each is converted once, from all of their own entries and nobody else's.
-- **Corrections.** Of conflicting entries, the one entered last stands, and a tie goes to the later
-  line. The days of employment, and each day's pay, hours and department, are just those that the
-  standing entries give.
-- **Refusals.** A history is refused just when it hires someone who's employed, terminates someone
-  who isn't, lacks pay, hours or a department on the day of a hire, or has no hire row.
-- **Records** never overlap, and identical neighbors are joined. Each begins on the first day of a
-  period. It has the terms of the first day employed in each of its periods, with the department
-  under its new name. A period with a day of employment has exactly one record, unless a break
-  begins on its first day. Other periods have none.
-- **Breaks.** No record covers the first day of a break, so no break disappears. A rehire's record
-  may cover its later days.
-- **Endings.** A record ends in a `termination` just when a break begins the next day, and in a
-  `change` just when another record does. It's `ongoing` just when the employee stays on its terms
-  for good.
-- **Pay.** Base pay plus the adjustment is the old pay to the cent, in every period of the calendar.
-  That includes those after the last change, in which an ongoing record goes on being paid. No
-  period has two adjustments, and each one's `base_pay`, `old_pay` and `has_record` are true.
-- **The report** has each entry that lost to a correction, each other change whose date and value no
-  record shows, and each void that withdraws nothing. It has nothing else, and no line twice.
-  So every entry shows in a record, has a row in the report, or is the winner named in one. A record
-  shows a department by its new name.
-- **Kinds of loss.** `superseded`, `unordered`, `tie`, `duplicate` and `unused_void` are used
-  rightly, with the true winner. A loss is `superseded` only if the winner was entered later. If
-  either has a date alone, that means on a later date, both as written and in UTC.
-- **What was paid.** Going live settles each employee once, from their own entries. What was paid
-  follows just the entries that stood at the cutoff, under the assumptions above. The arrears are
-  just the periods before go-live in which that isn't the old pay, once each and in order, and the
-  balance is their sum. Someone with no late entry has no arrears.
-- **Guesses.** An employee is noted for a warning just when they get a row in balances.csv and, among
-  the entries that stood at the cutoff, a hire or a termination before go-live is ignored, or a day
-  of employment before it lacks pay or hours. An entry is noted just when it's effective before
-  go-live and shares a date with the cutoff, unless both have a time of day, and the note says
-  rightly whether it's late. Turning those notes into warnings is only tested.
-- **Settling.** A go-live date is accepted just when it begins a period. Back pay is all in that
-  period. In a recovery, each period of the first year gives its limit or all that's left, and no
-  later one gives anything. The payments are just the periods from go-live on with an adjustment or
-  a settlement, once each and in order, and each one's amounts and `has_record` are true.
-- **Nobody is paid twice or short.** Add what the old system paid to the base pay and payments from
-  go-live on. At the end of the first year, and of every later period, that comes to the old pay
-  plus what's unrecovered, to the cent. What's unrecovered is never negative, no period recovers
-  more than its limit, and nobody's pay for a period is negative.
-- **Renaming changes nobody's pay.** Whatever the new names are, an employee's adjustments, arrears,
-  balance, settling and payments are the same. An OLD counts as unused just when no entry has it as
-  its department.
-- **Saving.** One refused history fails the whole conversion, and a failed conversion writes
-  nothing. That a bad row fails it too is only tested.
+### What is only tested
+- A slow model works through made-up exports a day at a time, and the program's files, summary and
+  warnings are compared with it. That also tests the choice among the other kinds of loss,
+  `record_start`, who's in balances.csv, and which mistake in a history is named.
+- Examples and generated rows test the reading of the export, including its times, spaces and
+  thousands separators, and that a bad row stops the run. Examples test the options, the exit codes,
+  the wording and order of messages, and keeping formulas out of the report.
+- Simulated crashes, disk failures and simultaneous runs test that the files appear all together or
+  not at all. Examples test that they replace nothing.
+- test/large.py runs the built program on large exports. It checks that only their owner can read
+  the files, that distant dates, renaming and spaces add little time, and that going live takes at
+  most about twice as long.
 
-The main claims are in src/conversion.stet, src/settlement.stet and src/payments.stet, and
-src/timeline.stet says what the entries mean. They rely on each entry having its own line number,
-which is checked on every run.
-
-These are only tested:
-
-- **Against a day-by-day model** of up to three employees, with corrections, voids and histories
-  that must be refused: the formula for a year's pay, the number of periods in a year, the choice
-  among `moved`, `joined`, `repeated`, `no_break` and `dropped`, `record_start`, which mistake in a
-  history is named, the counts in the summary and the warnings, the warning for each employee with
-  no record, and turning the values into rows. For going live, also who's in balances.csv, the
-  summary's totals, the warnings with their lines and their order, and that the rest of the run
-  stays the same. For renaming, also the warnings, the report's old names, and that the four files
-  of pay are byte for byte the same.
-- **By examples and generated rows:** reading the export, including the times that decide which
-  correction was entered last and their dates as written and in UTC, that each line is one entry,
-  that a salary with a thousands separator is refused, that spaces around a cell change no entry,
-  and naming every bad row.
-- **By examples:** the options and their defaults, refusing a name that isn't UTF-8, the order of
-  the warnings about `--rename`, the next date that's offered for go-live, the exit codes, the
-  report's notes, and keeping formulas out of it.
-- **By simulated crashes, disk failures and simultaneous runs:** that the files appear all together
-  or not at all. That they replace nothing is tested too, and test/large.py checks that only their
-  owner can read them.
-- **By timing, in test/large.py:** that dates centuries apart take about as long as near ones,
-  that going live takes at most about twice as long, that renaming thousands of departments takes
-  about as long as renaming none, and that spaces around the cells add little.
-
+## Speed
 An export of 100,000 employees over 20 years (5 million rows) takes about 15 seconds and 1.7 GB.
-Going live adds about a quarter to that time if everyone has seven months of arrears. "About twice
-as long" needn't hold when arrears.csv or payments.csv is far longer than the export. With 17 years
-of arrears for everyone, it's 2.6 times as long. With 40 million payments from an export of 5 million
-rows, it's nearly four times.
+Going live adds about a quarter to that time if everyone has seven months of arrears. It can take
+more than twice as long when arrears.csv or payments.csv is far longer than the export. With 17
+years of arrears for everyone, it's 2.6 times as long. With 40 million payments from an export of 5
+million rows, it's nearly four times.
+
+## Changing the program
+[NOTES.md](NOTES.md) has the rules that must always hold, and the finer ones that this page leaves
+out. A change has to pass `stet prove --thorough` and `stet test --thorough --scripts`.
+
+| To find | Start in src/ at |
+|-|-|
+| The options, and saving | main.stet |
+| Reading the export | exports.stet |
+| What the entries mean | timeline.stet |
+| Records and adjustments, and the main claims about them | conversion.stet |
+| What's in the report | losses.stet |
+| Going live, and the main claims about it | settlement.stet and payments.stet |
+| The files' columns | tables.stet |
+| The lemmas that the proofs use | proofs/ |
+| Tests of the whole command | main.tests and command/ |
+| The slow model, which must share no logic with the program | migration.tests and model/ |
